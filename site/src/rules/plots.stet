@@ -1,0 +1,72 @@
+// The four plots, and what each needs in order to take a secret step.
+import ./house { Room, Turn }
+import ./party { Role }
+
+// A plot's steps are taken wherever its lead is, and it's complete once it has `goal` of them.
+pub table Plot | lead: Role | goal: Int {
+  love_match   | :admirer   | 5
+  bad_match    | :hunter    | 5
+  snooping     | :snoop     | 4
+  swapping     | :magpie    | 5
+}
+
+pub table plot_of(role: Role) -> Plot {
+  :admirer or :beloved => :love_match
+  :hunter or :heir     => :bad_match
+  :snoop               => :snooping
+  :magpie              => :swapping
+}
+
+// One secret step.
+pub data Event { turn: Turn, room: Room, plot: Plot }
+
+// Where everyone is for one turn, in the order of their roles.
+pub data Places { rooms: [Room; 6] }
+
+pub fn Places.room_of(self, role: Role) -> Room { @rooms[Int(role)] }
+
+pub fn Places.head_count(self, room: Room) -> Int { @rooms.count(other => other == room) }
+
+// There's no other count of a plot's progress, so it can't advance without a recorded event.
+pub fn progress(events: [Event], plot: Plot) -> Int { events.count(event => event.plot == plot) }
+
+pub fn is_complete(events: [Event], plot: Plot) -> Bool { progress(events, plot) >= plot.goal }
+
+pub fn has_happened_in(events: [Event], plot: Plot, room: Room) -> Bool {
+  events.any(event => event.plot == plot and event.room == room)
+}
+
+// Whether the plot will take a step this turn, unless the chaperone is watching.
+pub fn is_ready(plot: Plot, places: Places, events: [Event]) -> Bool {
+  if is_complete(events, plot) { return false }
+
+  room = places.room_of(plot.lead)
+  match plot {
+    :love_match => places.room_of(:beloved) == room and places.head_count(room) == 2
+    :bad_match => places.room_of(:heir) == room
+    :snooping => places.head_count(room) == 1 and not has_happened_in(events, plot, room)
+    :swapping => places.head_count(room) >= 2 and not has_happened_in(events, plot, room)
+  }
+}
+
+// The step that a plot takes on this turn, if it takes one.
+pub fn secret_step(
+  plot: Plot,
+  turn: Turn,
+  places: Places,
+  watched: Room,
+  events: [Event],
+) -> Event? {
+  claim (result is none)
+    == (places.room_of(plot.lead) == watched or not is_ready(plot, places, events))
+  claim if result is some(event) {
+    event.turn == turn
+      and event.plot == plot
+      and event.room != watched
+      and every role: Role { plot_of(role) != plot or places.room_of(role) == event.room }
+  }
+
+  room = places.room_of(plot.lead)
+  if room == watched or not is_ready(plot, places, events) { return none }
+  Event { turn, room, plot }
+}
