@@ -1,0 +1,90 @@
+// Guests choose where to go from their aims and the rooms that the chaperone has lately favored.
+import ./house { Room, Turn }
+import ./party { Party, Role }
+import ./plots { Event, Places, has_happened_in, is_complete, plot_of }
+
+pub type Favor = Int where 0 <= it <= 3
+
+// How lately a room was watched. It's 3 just afterward, and fades by 1 on each turn.
+pub fn favor(watches: [Room], room: Room) -> Favor {
+  claim (result == 3) == (watches.last() == room)
+
+  if watches.get(watches.size - 1) == room { return 3 }
+  if watches.get(watches.size - 2) == room { return 2 }
+  if watches.get(watches.size - 3) == room { return 1 }
+  0
+}
+
+// An aim outweighs any whim, and the freshest favor outweighs the two together.
+const aim_weight = 6
+const wariness = 4
+const shelter_weight = 2
+
+// All that the guests know as they choose. It doesn't include the room that will be watched next.
+pub data Situation { party: Party, turn: Turn, watches: List<Room>, events: List<Event> }
+
+// A schemer who has just taken a step spends the next turn seeming to have no plans.
+fn Situation.is_lying_low(self, role: Role) -> Bool {
+  @events.any(event => event.plot == plot_of(role) and event.turn + 1 == @turn)
+}
+
+fn Situation.serves_aim(self, role: Role, room: Room, heirs_room: Room?) -> Bool {
+  plot = plot_of(role)
+  is_at_leisure = @is_lying_low(role) or is_complete(@events, plot)
+  is_untouched = not has_happened_in(@events, plot, room)
+  is_nook = room == @party.nook
+  match role {
+    :admirer | :beloved => is_nook and not is_at_leisure
+    :hunter => heirs_room == room and not is_at_leisure
+    :heir => false
+    :snoop => if is_at_leisure { is_nook } else { is_untouched }
+    :magpie => if is_at_leisure { is_nook } else { is_untouched }
+  }
+}
+
+// Sweethearts have nothing to be ashamed of, and they know that the others keep out of a favored
+// room. So favor draws them to their nook, while it drives everyone else away.
+fn Situation.appeal(self, role: Role, room: Room, heirs_room: Room?) -> Int {
+  aim = if @serves_aim(role, room, heirs_room) { aim_weight } else { 0 }
+  wish = aim + @party.whim(@turn, role, room)
+  if not role.is_sweetheart() { return wish - wariness * favor(@watches, room) }
+  if room == @party.nook { wish + shelter_weight * favor(@watches, room) } else { wish }
+}
+
+fn Situation.choose(self, role: Role, heirs_room: Room?) -> Room {
+  claim every room: Room {
+    @appeal(role, room, heirs_room) <= @appeal(role, result, heirs_room)
+  }
+
+  claim role.is_sweetheart() or @watches.last() != result
+  claim if role.is_sweetheart() and @watches.last() == @party.nook { result == @party.nook }
+
+  Room.all.max_by(room => @appeal(role, room, heirs_room)) else panic("the house has rooms")
+}
+
+// Where everyone goes. The heir chooses first, so that the hunter can follow.
+pub fn Situation.places(self) -> Places {
+  // Only a sweetheart will enter the room that was just watched.
+  claim every role: Role {
+    role.is_sweetheart() or @watches.last() != result.room_of(role)
+  }
+
+  // Watching the nook leaves it to the sweethearts on the next turn.
+  claim if @watches.last() == @party.nook {
+    every role: Role {
+      (result.room_of(role) == @party.nook) == role.is_sweetheart()
+    }
+  }
+
+  heir = @choose(:heir, none)
+  Places {
+    rooms: [
+      @choose(:admirer, heir),
+      @choose(:beloved, heir),
+      @choose(:hunter, heir),
+      heir,
+      @choose(:snoop, heir),
+      @choose(:magpie, heir),
+    ],
+  }
+}
