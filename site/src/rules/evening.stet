@@ -1,0 +1,71 @@
+// The record of one evening. Only `watch` can add to it, so its claims hold whatever the page does.
+import ./house { Room, Turn, turn_count }
+import ./movement { Situation }
+import ./party { Party, Role }
+import ./plots { Event, Places, Plot, plot_of, secret_step }
+
+// One turn that has been played.
+pub data Scene { places: Places, watched: Room }
+
+pub type Evening {
+  pub readonly party: Party,
+  pub readonly scenes: List<Scene> = [],
+  pub readonly events: List<Event> = [],
+}
+  claim @scenes.size <= turn_count
+  // No secret step happens in the watched room.
+  claim every event in @events {
+    event.turn < @scenes.size and event.room != @scenes[event.turn].watched
+  }
+  // Everyone who takes part in a step is in its room, so a watched guest can't act from afar.
+  claim every event in @events {
+    every role: Role {
+      plot_of(role) != event.plot or @scenes[event.turn].places.room_of(role) == event.room
+    }
+  }
+
+pub fn Evening.new(party: Party) -> Evening { Evening { party } }
+
+// The turn that's waiting to be played.
+pub fn Evening.turn(self) -> Turn { @scenes.size }
+
+pub fn Evening.is_over(self) -> Bool { @scenes.size == turn_count }
+
+pub fn Evening.watches(self) -> List<Room> { @scenes.map(scene => scene.watched) }
+
+// Where the guests have gone for the turn that's waiting to be played.
+pub fn Evening.places(self) -> Places {
+  Situation { party: @party, turn: @turn(), watches: @watches(), events: @events }.places()
+}
+
+// Plays one turn. After midnight it does nothing.
+pub fn Evening.watch(edit self, room: Room) {
+  claim if (old self).is_over() {
+    identical(self, old self)
+  } else {
+    @scenes == old @scenes + [Scene { places: (old self).places(), watched: room }]
+  }
+
+  if @is_over() { return }
+  turn = @turn()
+  places = @places()
+  steps = secret_steps(turn, places, room, @events)
+  @scenes.push(Scene { places, watched: room })
+  @events.extend(steps)
+}
+
+fn secret_steps(turn: Turn, places: Places, watched: Room, events: [Event]) -> List<Event> {
+  // Every plot that's ready does advance, if it's anywhere else.
+  claim every plot: Plot {
+    result.any(event => event.plot == plot)
+      == (plots.is_ready(plot, places, events) and places.room_of(plot.lead) != watched)
+  }
+
+  Plot.all.filter_map(plot => secret_step(plot, turn, places, watched, events))
+}
+
+pub fn replay(party: Party, watches: [Room]) -> Evening {
+  var evening = Evening(party)
+  for room in watches { evening.watch(room) }
+  evening
+}
