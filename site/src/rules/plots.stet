@@ -4,10 +4,10 @@ import ./party { Role }
 
 // A plot's steps are taken wherever its lead is, and it's complete once it has `goal` of them.
 pub table Plot | lead: Role | goal: Int {
-  love_match   | :admirer   | 5
+  love_match   | :admirer   | 6
   bad_match    | :hunter    | 5
   snooping     | :snoop     | 4
-  swapping     | :magpie    | 5
+  swapping     | :magpie    | 4
 }
 
 pub table plot_of(role: Role) -> Plot {
