@@ -7,10 +7,14 @@ import ./plots { Event, Places, Plot, plot_of, secret_step }
 // One turn that has been played.
 pub data Scene { places: Places, watched: Room }
 
+// Something that the chaperone found. `event` is the index of the event that left it.
+pub data Trace { event: Size, found_on: Turn }
+
 pub type Evening {
   pub readonly party: Party,
   pub readonly scenes: List<Scene> = [],
   pub readonly events: List<Event> = [],
+  pub readonly traces: List<Trace> = [],
 }
   claim @scenes.size <= turn_count
   // No secret step happens in the watched room.
@@ -22,6 +26,16 @@ pub type Evening {
     every role: Role {
       plot_of(role) != event.plot or @scenes[event.turn].places.room_of(role) == event.room
     }
+  }
+  // Every trace was left by a recorded event, on an earlier turn, in the room where it was found.
+  claim every trace in @traces {
+    trace.event < @events.size
+      and @events[trace.event].turn < trace.found_on < @scenes.size
+      and @events[trace.event].room == @scenes[trace.found_on].watched
+  }
+  // No event leaves two traces.
+  claim every later in 0..@traces.size {
+    every earlier in 0..later { @traces[earlier].event != @traces[later].event }
   }
 
 pub fn Evening.new(party: Party) -> Evening { Evening { party } }
@@ -46,11 +60,24 @@ pub fn Evening.watch(edit self, room: Room) {
     @scenes == old @scenes + [Scene { places: (old self).places(), watched: room }]
   }
 
+  // Nothing that has happened in the room is overlooked, and nothing that was found is forgotten.
+  claim (old self).is_over() or every id in 0..@events.size {
+    @events[id].room != room or @traces.any(trace => trace.event == id)
+  }
+
+  claim @traces.size >= old @traces.size and @traces[..old @traces.size] == old @traces
+
   if @is_over() { return }
   turn = @turn()
   places = @places()
   steps = secret_steps(turn, places, room, @events)
   @scenes.push(Scene { places, watched: room })
+  for id, event in @events {
+    if event.room == room and not @traces.any(trace => trace.event == id) {
+      @traces.push(Trace { event: id, found_on: turn })
+    }
+  }
+
   @events.extend(steps)
 }
 

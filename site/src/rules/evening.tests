@@ -32,3 +32,16 @@ test "clearing the nook and then looking away shelters the good match" (
   watches = List.filled_by(turn_count, turn => if turn % 2 == 0 { party.nook } else { away })
   expect plots.is_complete(replay(party, watches).events, :love_match)
 }
+
+test "a trace is found the first time that its room is watched afterward" (
+  number: PartyNumber,
+  watches: [Room; 12],
+) {
+  evening = replay(Party(number), watches)
+  for id, event in evening.events {
+    wait = watches[event.turn..].find(event.room)
+    found = evening.traces.filter(trace => trace.event == id)
+    expect found.size == if wait is none { 0 } else { 1 }
+    for trace in found { expect wait == trace.found_on - event.turn }
+  }
+}
