@@ -1,0 +1,55 @@
+// What the chaperone can tell from a trace.
+import ./evening { Evening }
+import ./house { Room, Turn }
+import ./party { Guest, Party }
+import ./plots { Places, Plot }
+
+// A trace that's older than this has gone cold, and can't be dated.
+const turns_until_cold = 2
+
+// Clues are numbered from 1 as they're found. The suspects are whoever was in the room when the
+// trace was left, so a cold one has none.
+pub data Clue {
+  key number: Int,
+  plot: Plot,
+  room: Room,
+  found_on: Turn,
+  left_on: Turn?,
+  suspects: List<Guest>,
+}
+
+// The guests come in alphabetical order, since the order of their roles would give them away.
+pub fn guests_in(party: Party, places: Places, room: Room) -> List<Guest> {
+  Guest.all.filter(guest => places.room_of(party.role(guest)) == room)
+}
+
+fn clue(evening: Evening, index: Size) -> Clue {
+  trace = evening.traces[index]
+  event = evening.events[trace.event]
+  is_fresh = trace.found_on - event.turn <= turns_until_cold
+  places = evening.scenes[event.turn].places
+  Clue {
+    number: index + 1,
+    plot: event.plot,
+    room: event.room,
+    found_on: trace.found_on,
+    left_on: if is_fresh { event.turn } else { none },
+    suspects: if is_fresh { guests_in(evening.party, places, event.room) } else { [] },
+  }
+}
+
+pub fn found(evening: Evening) -> List<Clue> {
+  claim result.size == evening.traces.size
+  claim every index, trace in evening.traces {
+    result[index].number == index + 1
+      and result[index].plot == evening.events[trace.event].plot
+      and result[index].room == evening.events[trace.event].room
+  }
+
+  List.filled_by(evening.traces.size, index => clue(evening, index))
+}
+
+// The first trace of the sweethearts or of the snoop comes with a love note, which names the nook.
+pub fn love_note(clues: [Clue]) -> Clue? {
+  clues.first_where(clue => clue.plot == :love_match or clue.plot == :snooping)
+}
