@@ -22,6 +22,7 @@ pub type PartyNumber = Int where 1 <= it <= party_count
 
 // `cast` has a guest for each role. The nook is the room where the sweethearts try to meet.
 pub type Party { pub readonly number: PartyNumber, pub readonly nook: Room, cast: [Guest; 6] }
+  claim every guest: Guest { @cast.has(guest) }
 
 pub fn Party.new(number: PartyNumber) -> Party {
   var dice = random.new(number)

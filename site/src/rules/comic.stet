@@ -1,0 +1,126 @@
+// What each panel of the comic shows, during the evening and in the final reprint.
+import ./clues { Clue }
+import ./evening { Evening }
+import ./house { Room, Turn }
+import ./party { Guest, Role }
+import ./plots { Event, Places, Plot }
+
+// A room is open while the chaperone chooses. Then it's either watched or hidden, and a hidden one
+// is revealed in the reprint.
+pub type Light = open | watched | hidden | revealed
+
+// Only the reprint gives a figure's role.
+pub data Figure { key guest: Guest, came_from: Room?, role: Role? = none }
+
+// An event as it's printed. `step` counts from 0 in its plot, and `clue` is the number of its
+// trace.
+pub data Secret { key event: Size, plot: Plot, step: Int, clue: Int? }
+
+pub data Panel {
+  turn: Turn,
+  key room: Room,
+  light: Light,
+  figures: List<Figure>,
+  has_decoy: Bool,
+  clues: List<Clue> = [],
+  secrets: List<Secret> = [],
+  foiled: List<Plot> = [],
+}
+
+fn figures(evening: Evening, turn: Turn, places: Places, room: Room) -> List<Figure> {
+  claim every figure in result { figure.role is none }
+
+  previous = evening.scenes.get(turn - 1)
+  clues.guests_in(evening.party, places, room).map(guest => Figure {
+    guest,
+    came_from: previous.map(scene => scene.places.room_of(evening.party.role(guest))),
+  })
+}
+
+// A panel as the chaperone saw it. The turn may be the one that's waiting to be played.
+pub fn as_seen(evening: Evening, turn: Turn, room: Room) -> Panel {
+  claim result.secrets.is_empty() and result.foiled.is_empty()
+  claim every figure in result.figures { figure.role is none }
+  claim result.light == :watched or result.clues.is_empty()
+
+  scene = evening.scenes.get(turn)
+  is_watched = scene?.watched == room
+  known = clues.found(evening).filter(clue => clue.room == room and clue.found_on <= turn)
+  Panel {
+    turn,
+    room,
+    light: if scene is none { :open } else if is_watched { :watched } else { :hidden },
+    figures: figures(evening, turn, scene?.places else evening.places(), room),
+    has_decoy: known.any(clue => clue.plot == :swapping),
+    clues: known.filter(clue => is_watched and clue.found_on == turn),
+  }
+}
+
+fn secrets(evening: Evening, turn: Turn, room: Room) -> List<Secret> {
+  // Each event is printed once, in the panel of its own turn and room, and nothing else is.
+  claim every id in 0..evening.events.size {
+    result.count(secret => secret.event == id)
+      == if evening.events[id].turn == turn and evening.events[id].room == room { 1 } else { 0 }
+  }
+
+  claim every secret in result {
+    secret.event < evening.events.size
+      and evening.events[secret.event] == Event { turn, room, plot: secret.plot }
+      and secret.clue == clue_number(evening, secret.event)
+  }
+
+  var printed = List<Secret>()
+  for id, event in evening.events {
+    if event.turn != turn or event.room != room { continue }
+    step = plots.progress(evening.events[..id], event.plot)
+    printed.push(Secret { event: id, plot: event.plot, step, clue: clue_number(evening, id) })
+  }
+
+  printed
+}
+
+fn clue_number(evening: Evening, event: Size) -> Int? {
+  index = try evening.traces.find_where(trace => trace.event == event)
+  index + 1
+}
+
+// The plots that would have advanced if the chaperone had looked elsewhere.
+fn foiled(evening: Evening, turn: Turn) -> List<Plot> {
+  scene = evening.scenes[turn]
+  earlier = evening.events.filter(event => event.turn < turn)
+  Plot.all.filter(plot => {
+    scene.places.room_of(plot.lead) == scene.watched and plots.is_ready(plot, scene.places, earlier)
+  })
+}
+
+// A panel of the final comic.
+pub fn reprinted(evening: Evening, turn: Turn, room: Room) -> Panel {
+  require turn < evening.scenes.size
+  claim result.light == if evening.scenes[turn].watched == room { :watched } else { :revealed }
+  claim result.light == :revealed or result.secrets.is_empty()
+  claim result.secrets == secrets(evening, turn, room)
+
+  var panel = as_seen(evening, turn, room)
+  for edit figure in panel.figures { figure.role = evening.party.role(figure.guest) }
+  so_far = evening.events.filter(event => event.turn <= turn)
+  panel.has_decoy = plots.has_happened_in(so_far, :swapping, room)
+  panel.secrets = secrets(evening, turn, room)
+  if panel.light == :watched {
+    panel.foiled = foiled(evening, turn)
+  } else {
+    panel.light = :revealed
+  }
+
+  panel
+}
+
+// Every trace that's found corresponds to one event in the final comic, which bears its number.
+pub proof fn trace_is_reprinted_once(evening: Evening, index: Size, turn: Turn, room: Room) {
+  require index < evening.traces.size and turn < evening.scenes.size
+
+  spec id = evening.traces[index].event
+  spec is_its_panel = evening.events[id].turn == turn and evening.events[id].room == room
+  spec printed = secrets(evening, turn, room)
+  claim printed.count(secret => secret.event == id) == if is_its_panel { 1 } else { 0 }
+  claim every secret in printed { (secret.clue == index + 1) == (secret.event == id) }
+}
