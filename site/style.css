@@ -16,7 +16,16 @@
   --font-size: 1.0625rem;
 }
 
-body { background: var(--paper); color: var(--ink) }
+html {
+  background: radial-gradient(#2a202612 1px, transparent 1.3px) 0 0 / 7px 7px var(--paper);
+  color: var(--ink);
+}
+
+button:not(.plain, .ghost, [role="tab"]) {
+  border: 2px solid var(--ink);
+  box-shadow: 2px 2px var(--ink);
+  font: 700 0.9rem var(--font-lettering);
+}
 
 /* Every drawing is outlined with the same pen. */
 .ink { fill: none; stroke: var(--ink); stroke-width: 2; stroke-linecap: round; stroke-linejoin: round }
@@ -25,3 +34,31 @@ body { background: var(--paper); color: var(--ink) }
 .ink text { fill: var(--ink); stroke: none; font-family: var(--font-lettering); font-weight: 700; text-anchor: middle }
 
 .comic-page { display: grid; grid-template-columns: repeat(3, minmax(0, 1fr)); gap: 10px }
+
+.picture { display: block; width: 100%; transition: filter 0.6s, opacity 0.6s }
+.scenery { transition: opacity 0.6s }
+[data-light="hidden"] .picture { filter: grayscale(1); opacity: 0.75 }
+[data-light="hidden"] .scenery { opacity: 0.4 }
+.live [data-light="watched"] { box-shadow: 0 0 0 4px var(--red) }
+
+/* Guests walk in from the side that they came from. They freeze as soon as they're watched. */
+[data-light="open"] .actor { transition: translate 0.8s }
+[data-light="open"] .actor:not(.stayed) { animation: walk-in 0.9s ease-out }
+[data-light="open"] .gait { animation: sway 1.7s ease-in-out infinite alternate }
+[data-light="open"] .actor:nth-child(odd) .gait { animation-duration: 1.3s; animation-direction: alternate-reverse }
+.from_left { --doorway: -340px }
+.from_right { --doorway: 340px }
+
+@keyframes walk-in { from { transform: translateX(var(--doorway)) } }
+@keyframes sway { from { rotate: -1.5deg } to { rotate: 1.5deg } }
+@keyframes appear { from { opacity: 0 } }
+
+@media screen and (width < 640px) {
+  .comic-page { grid-template-columns: repeat(2, minmax(0, 1fr)); gap: 6px }
+  .comic-page.watching { grid-template-columns: repeat(3, minmax(0, 1fr)) }
+  .comic-page.watching [data-light="watched"] { grid-column: 1 / -1; order: -1 }
+}
+
+@media (prefers-reduced-motion: reduce) {
+  * { animation: none !important; transition: none !important }
+}

@@ -1,0 +1,8 @@
+/* The page grows with the window's height, so that the whole house stays in view. */
+main { max-width: max(1280px, 160vh); margin: 0 auto; padding: 10px 20px 16px; background: none }
+
+header { display: flex; flex-wrap: wrap; align-items: center; gap: 4px 12px; margin-bottom: 10px }
+h1 { margin: 0 auto 0 0; font-size: clamp(1.5rem, 4.5vw, 2.4rem); font-style: italic; font-weight: 700 }
+h1 em { color: var(--red); text-shadow: 2px 2px var(--caption) }
+
+@media (width < 640px) { main { padding-inline: 10px } }

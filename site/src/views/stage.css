@@ -1,0 +1,45 @@
+.stage { display: grid; gap: 10px; outline: none }
+
+.watch { position: absolute; inset: 0; width: 100%; height: 100%; background: none; cursor: pointer; outline: none }
+.watch:is(:hover, :focus-visible) { background: none; box-shadow: inset 0 0 0 4px var(--caption) }
+
+.watch span {
+  position: absolute;
+  top: 20%;
+  left: 50%;
+  translate: -50%;
+  rotate: -3deg;
+  padding: 0.4em 0.8em;
+  background: var(--ink);
+  color: white;
+  font: 700 4.6cqw var(--font-lettering);
+  text-transform: uppercase;
+  white-space: nowrap;
+  opacity: 0;
+  transition: opacity 0.15s;
+}
+
+.watch:focus-visible span { opacity: 1 }
+@media (hover: hover) { .watch:hover span { opacity: 1 } }
+
+.narrator {
+  position: sticky;
+  bottom: 6px;
+  z-index: 2;
+  display: flex;
+  align-items: center;
+  gap: 6px 16px;
+  min-height: 68px;
+  padding: 8px 14px;
+  border: 3px solid var(--ink);
+  background: var(--caption);
+}
+
+.narrator p { flex: 1; margin: 0; line-height: 1.3 }
+.time { font-size: 1.7rem; font-style: italic }
+
+@media (width < 640px) {
+  .narrator { flex-wrap: wrap; font-size: 0.95rem }
+  .narrator button { width: 100% }
+  .time { font-size: 1.3rem }
+}

@@ -1,0 +1,31 @@
+import test_tabs { css }
+import ../player { open_party, watching_turn, whereabouts }
+
+with test_tabs
+
+test "the guests stand in their rooms, and move when the page is turned" {
+  tab = open_party()
+  expect whereabouts(tab) == ["Augusta Cosmo Dolly Ezra", "Bertie Farida", "", "", "", ""]
+  tab.click("Watch the Library")
+  expect tab.texts(css(".time")) == ["8:00"]
+  tab.click("Turn the page")
+  expect tab.texts(css(".time")) == ["8:20"]
+  expect whereabouts(tab) == ["Augusta Dolly", "Bertie", "", "Cosmo Farida", "", "Ezra"]
+}
+
+test "the watched guests turn angelic, and the other five rooms fade" {
+  tab = watching_turn(0)
+  expect tab.attribute(css(".library"), "data-light") == "watched"
+  expect tab.count(css("[data-light=hidden]")) == 5
+  expect tab.count(css(".library .halo")) == 4 and tab.count(css(".halo")) == 4
+  expect tab.count(css(".watch")) == 0
+  tab.click("Turn the page")
+  expect tab.count(css(".watch")) == 6 and tab.count(css("[data-light=hidden]")) == 0
+}
+
+test "a double click spends one turn" {
+  tab = open_party()
+  tab.double_click("Watch the Terrace")
+  tab.double_click("Turn the page")
+  expect tab.texts(css(".time")) == ["8:20"] and tab.count(css(".watch")) == 6
+}
