@@ -51,6 +51,7 @@ button:not(.plain, .ghost, [role="tab"]) {
 
 @keyframes walk-in { from { transform: translateX(var(--doorway)) } }
 @keyframes sway { from { rotate: -1.5deg } to { rotate: 1.5deg } }
+@keyframes pop { from { opacity: 0; scale: 0.6 } 70% { scale: 1.08 } }
 @keyframes appear { from { opacity: 0 } }
 
 @media screen and (width < 640px) {

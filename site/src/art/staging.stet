@@ -32,3 +32,6 @@ fn entrance(panel: Panel, figure: Figure) -> Entrance {
   if origin == panel.room { return :stayed }
   if Int(origin) % 3 <= Int(panel.room) % 3 { :from_left } else { :from_right }
 }
+
+// Converts the picture's units, for lettering that's laid over it.
+pub fn percent_across(x: Int) -> F64 { F64(x) / 4.0 }

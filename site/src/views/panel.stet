@@ -1,6 +1,8 @@
 // One framed panel: its picture, with the lettering laid over it as HTML.
+import ./balloons { Balloons }
 import ../art/picture { Picture }
-import ../art/staging
+import ../art/staging { percent_across }
+import ../game
 import ../rules/comic { Panel }
 
 pub view Frame(panel: Panel, children: view()) {
@@ -21,8 +23,7 @@ pub view Frame(panel: Panel, children: view()) {
         {actor.guest.first_name}
       </span>
     }
+    <Balloons party={game.evening.party} panel={panel}/>
     children()
   </div>
 }
-
-pub fn percent_across(x: Int) -> F64 { F64(x) / 4.0 }

@@ -29,3 +29,13 @@ test "a double click spends one turn" {
   tab.double_click("Turn the page")
   expect tab.texts(css(".time")) == ["8:20"] and tab.count(css(".watch")) == 6
 }
+
+test "only the watched guests make small talk" {
+  tab = watching_turn(0)
+  expect tab.texts(css(".balloon"))
+    == ["Cosmo: Nothing to report. Carry on.", "Dolly: Darling, do go on."]
+  tab.click("Turn the page")
+  expect tab.count(css(".balloon")) == 0
+  tab.click("Watch the Drawing Room")
+  expect tab.texts(css(".balloon")) == ["Bertie: I once nearly read a book."]
+}

@@ -1,0 +1,36 @@
+.balloon {
+  position: absolute;
+  bottom: 67%;
+  left: var(--speaker);
+  translate: -50%;
+  width: max-content;
+  max-width: 64%;
+  margin: 0;
+  padding: 0.4em 0.65em;
+  border: 2px solid var(--ink);
+  border-radius: 1.2em;
+  background: white;
+  font-size: 4cqw;
+  text-align: center;
+}
+
+.balloon::after {
+  content: "";
+  position: absolute;
+  top: 100%;
+  left: 50%;
+  width: 0.8em;
+  height: 0.8em;
+  border: solid var(--ink);
+  border-width: 0 2px 2px 0;
+  background: linear-gradient(135deg, transparent 42%, white 42%);
+  transform: translate(-50%, -42%) scaleY(1.5) rotate(45deg);
+}
+
+.leftward { left: calc(var(--speaker) + 6.5%); translate: -100%; max-width: calc(var(--speaker) + 5%) }
+.leftward::after { left: calc(100% - 6cqw) }
+.rightward { left: calc(var(--speaker) - 6.5%); translate: 0; max-width: calc(105% - var(--speaker)) }
+.rightward::after { left: 6cqw }
+
+:global(.live) .balloon { animation: pop 0.25s 0.1s backwards }
+:global(.live) .rightward { animation-delay: 0.5s }
