@@ -49,6 +49,9 @@ button:not(.plain, .ghost, [role="tab"]) {
 .from_left { --doorway: -340px }
 .from_right { --doorway: 340px }
 
+.live .steam { animation: steam 1.8s ease-out infinite }
+
+@keyframes steam { to { translate: 0 -6px; opacity: 0.2 } }
 @keyframes walk-in { from { transform: translateX(var(--doorway)) } }
 @keyframes sway { from { rotate: -1.5deg } to { rotate: 1.5deg } }
 @keyframes pop { from { opacity: 0; scale: 0.6 } 70% { scale: 1.08 } }

@@ -6,12 +6,14 @@ import ./staging { Actor }
 import ../rules/comic { Panel }
 
 pub view Picture(panel: Panel) {
+  live teacups = panel.clues.filter(clue => clue.plot == :love_match)
+
   <svg class="ink picture" viewBox="0 0 400 300" aria-hidden="true">
     <g class="scenery">
       <Backdrop room={panel.room}/>
-      <TeaTable pairs={0} is_steaming={false}/>
-      <Chair is_moved={false}/>
-      <Cabinet room={panel.room} is_open={false} has_decoy={panel.has_decoy}/>
+      <TeaTable pairs={@teacups.size} is_steaming={@teacups.any(clue => clue.left_on is not none)}/>
+      <Chair is_moved={panel.clues.any(clue => clue.plot == :bad_match)}/>
+      <Cabinet room={panel.room} is_open={panel.is_searched} has_decoy={panel.has_decoy}/>
     </g>
     for actor in staging.actors(panel) { <Standing actor={actor}/> }
   </svg>

@@ -2,6 +2,7 @@
 import ./clues { Clue }
 import ./evening { Evening }
 import ./house { Room, Turn }
+import ./movement { Favor }
 import ./party { Guest, Role }
 import ./plots { Event, Places, Plot }
 
@@ -21,6 +22,9 @@ pub data Panel {
   key room: Room,
   light: Light,
   figures: List<Figure>,
+  favor: Favor,
+  is_known_nook: Bool,
+  is_searched: Bool,
   has_decoy: Bool,
   clues: List<Clue> = [],
   secrets: List<Secret> = [],
@@ -39,18 +43,23 @@ fn figures(evening: Evening, turn: Turn, places: Places, room: Room) -> List<Fig
 
 // A panel as the chaperone saw it. The turn may be the one that's waiting to be played.
 pub fn as_seen(evening: Evening, turn: Turn, room: Room) -> Panel {
+  require turn <= evening.scenes.size
   claim result.secrets.is_empty() and result.foiled.is_empty()
   claim every figure in result.figures { figure.role is none }
   claim result.light == :watched or result.clues.is_empty()
 
   scene = evening.scenes.get(turn)
   is_watched = scene?.watched == room
-  known = clues.found(evening).filter(clue => clue.room == room and clue.found_on <= turn)
+  notebook = clues.found(evening).filter(clue => clue.found_on <= turn)
+  known = notebook.filter(clue => clue.room == room)
   Panel {
     turn,
     room,
     light: if scene is none { :open } else if is_watched { :watched } else { :hidden },
     figures: figures(evening, turn, scene?.places else evening.places(), room),
+    favor: movement.favor(evening.watches()[..turn], room),
+    is_known_nook: room == evening.party.nook and clues.love_note(notebook) is not none,
+    is_searched: known.any(clue => clue.plot == :snooping),
     has_decoy: known.any(clue => clue.plot == :swapping),
     clues: known.filter(clue => is_watched and clue.found_on == turn),
   }
@@ -103,6 +112,8 @@ pub fn reprinted(evening: Evening, turn: Turn, room: Room) -> Panel {
   var panel = as_seen(evening, turn, room)
   for edit figure in panel.figures { figure.role = evening.party.role(figure.guest) }
   so_far = evening.events.filter(event => event.turn <= turn)
+  panel.is_known_nook = room == evening.party.nook
+  panel.is_searched = plots.has_happened_in(so_far, :snooping, room)
   panel.has_decoy = plots.has_happened_in(so_far, :swapping, room)
   panel.secrets = secrets(evening, turn, room)
   if panel.light == :watched {

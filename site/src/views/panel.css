@@ -37,3 +37,19 @@
 .name-tag.crowded { font-size: 3cqw }
 [data-light="open"] .name-tag { animation: appear 0.3s 0.7s backwards }
 [data-light="hidden"] :is(.room-name, .name-tag) { background: #e4e1dc; color: #555; border-color: #8d888a }
+
+.nook { margin-left: 0.3em; color: var(--red) }
+.nook :global(svg) { fill: currentColor }
+
+.favor {
+  position: absolute;
+  inset: 0 0 auto auto;
+  display: flex;
+  gap: 0.15em;
+  padding: 0.2em 0.4em;
+  background: var(--ink);
+  color: white;
+  font-size: max(10px, 4.4cqw);
+}
+
+:is(.nook, .favor) :global(svg) { width: 1.1em; height: 1.1em }

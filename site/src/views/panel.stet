@@ -1,5 +1,7 @@
 // One framed panel: its picture, with the lettering laid over it as HTML.
+import icons { Icon }
 import ./balloons { Balloons }
+import ./marks { Marks }
 import ../art/picture { Picture }
 import ../art/staging { percent_across }
 import ../game
@@ -13,7 +15,7 @@ pub view Frame(panel: Panel, children: view()) {
     aria-label={panel.room.title}
   >
     <Picture panel={panel}/>
-    <span class="room-name">{panel.room.title}</span>
+    <RoomName panel={panel}/>
     for actor in staging.actors(panel) {
       <span
         class="name-tag"
@@ -24,6 +26,25 @@ pub view Frame(panel: Panel, children: view()) {
       </span>
     }
     <Balloons party={game.evening.party} panel={panel}/>
+    <Marks clues={panel.clues}/>
     children()
   </div>
+}
+
+view RoomName(panel: Panel) {
+  live turns_ago = 4 - panel.favor
+
+  <span class="room-name">
+    {panel.room.title}
+    if panel.is_known_nook {
+      <span class="nook" role="img" aria-label="The sweethearts’ nook">
+        <Icon name={icons.heart}/>
+      </span>
+    }
+  </span>
+  if panel.favor > 0 and panel.light == :open {
+    <span class="favor" role="img" aria-label="Watched {@turns_ago.with_noun("turn", "turns")} ago">
+      for _ in 0..panel.favor { <Icon name={icons.eye}/> }
+    </span>
+  }
 }

@@ -3,6 +3,7 @@ import ./panel { Frame }
 import ../game
 import ../rules/comic
 import ../rules/house { Room, clock_time }
+import ../script/narration
 
 pub view Stage() {
   <section class="stage" aria-label="The house" tabindex="-1">
@@ -29,7 +30,11 @@ view Narrator() {
   <div class="narrator">
     <strong class="time">{clock_time(game.turn)}</strong>
     <p role="status">
-      if game.phase == :choosing { "Choose a room to watch." } else { "Meanwhile, elsewhere…" }
+      if game.evening.scenes.get(game.turn) is some(scene) {
+        {narration.report(comic.as_seen(game.evening, game.turn, scene.watched))}
+      } else {
+        {narration.prompt(game.evening.party, game.turn)}
+      }
     </p>
     if game.phase == :watching {
       <button class="primary" autofocus on.click={game.turn_page()}>"Turn the page"</button>

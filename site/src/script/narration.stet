@@ -1,0 +1,54 @@
+// The narrator's words during the evening.
+import ../rules/clues { Clue }
+import ../rules/comic { Panel }
+import ../rules/house { Turn, turn_count }
+import ../rules/party { Guest, Party }
+
+pub fn names(guests: [Guest]) -> Text {
+  last = guests.last() else return "Nobody"
+  if guests.size == 1 { return last.first_name }
+  others = guests[..guests.size - 1].map(guest => "{guest.first_name}").join(", ")
+  "{others} and {last.first_name}"
+}
+
+// The first few prompts teach the game, a rule at a time.
+pub fn prompt(party: Party, turn: Turn) -> Text {
+  heir = party.guest(:heir).first_name
+  match turn {
+    0 => "You’re the chaperone, and someone here is after {heir}’s fortune. Choose a room to watch. Nobody misbehaves there, but the other five rooms are another matter."
+    1 => "Schemers avoid the rooms you’ve lately watched, which are marked with eyes. Follow the guests, or look for traces where they’ve just been."
+    2 => "A trace stays fresh for two turns. Find it by then, and you’ll know who was in the room. Where next?"
+    _ if turn == turn_count - 1 => "There’s time for one last look before midnight. Choose a room."
+    else =>
+      "The guests drift about. Choose a room to watch. You have {turn_count - turn} looks left."
+  }
+}
+
+// What the chaperone sees in the watched panel.
+pub fn report(panel: Panel) -> Text {
+  guests = panel.figures.map(figure => figure.guest)
+  scene = match guests.size {
+    0 => "There’s nobody {panel.room.place}."
+    1 => "{names(guests)} is the picture of innocence."
+    else => "{names(guests)} behave perfectly."
+  }
+
+  match panel.clues[..] {
+    [] => "{scene} You find no new traces."
+    [clue] => "{scene} But look! {trace(clue)}"
+    else => "{scene} But look! You find {panel.clues.size} traces, and put them in your notebook."
+  }
+}
+
+pub fn trace(clue: Clue) -> Text {
+  match clue.plot {
+    :love_match if clue.left_on is none => "Two teacups, stone cold."
+    :love_match => "Two teacups, still warm."
+    :bad_match => "A chair, dragged out for a private word."
+    :snooping => "A drawer, thoroughly rummaged."
+    :swapping => "That’s {clue.room.decoy}, where {clue.room.treasure} should be."
+  }
+}
+
+expect names([:dolly]) == "Dolly"
+expect names([:bertie, :dolly, :ezra]) == "Bertie, Dolly and Ezra"

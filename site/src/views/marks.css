@@ -1,0 +1,33 @@
+.ring {
+  position: absolute;
+  width: 19%;
+  height: 24%;
+  border: 3px solid var(--red);
+  border-radius: 52% 48% 55% 45% / 46% 56% 44% 54%;
+  box-shadow: 0 0 0 1.5px white, inset 0 0 0 1.5px white;
+  font-size: 4cqw;
+}
+
+.ring > div { position: absolute; inset: auto 0 88%; display: flex; flex-wrap: wrap; justify-content: center }
+
+.love_match { left: 0.6%; top: 42% }
+.bad_match { left: 1%; top: 70%; height: 29% }
+.snooping { right: 1%; top: 57% }
+.swapping { right: 0.6%; top: 29% }
+.bad_match > div { inset: auto 0 0 }
+.snooping > div, .swapping > div { inset: 86% 0 auto }
+
+.clue-number {
+  display: inline-grid;
+  place-items: center;
+  flex: none;
+  width: 1.4em;
+  height: 1.4em;
+  border-radius: 50%;
+  background: var(--red);
+  box-shadow: 0 0 0 1px white;
+  color: white;
+  font: 700 1em / 1 var(--font-lettering);
+}
+
+:global(.live) .ring { animation: pop 0.35s 0.8s backwards }

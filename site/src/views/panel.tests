@@ -1,0 +1,45 @@
+import test_tabs { css }
+import ../player { watching_turn }
+
+with test_tabs
+
+test "a trace can't be seen until its room is watched" {
+  tab = watching_turn(0)
+  expect tab.texts(css(".narrator p"))
+    == ["Augusta, Cosmo, Dolly and Ezra behave perfectly. You find no new traces."]
+  expect tab.count(css(".moved-chair")) == 0
+  tab.click("Turn the page")
+  expect tab.count(css(".moved-chair")) == 0
+  tab.click("Watch the Drawing Room")
+  expect tab.count(css(".drawing_room .moved-chair")) == 1
+  expect tab.texts(css(".drawing_room .ring.bad_match")) == ["1"]
+  expect tab.has_text(css(".narrator p"), "But look! A chair, dragged out for a private word.")
+}
+
+test "each of several traces is drawn and numbered" {
+  tab = watching_turn(6)
+  expect tab.count(css(".library .teacups")) == 2 and tab.count(css(".library .steam")) == 0
+  expect tab.texts(css(".library .love_match .clue-number")) == ["4", "5"]
+  expect tab.count(css(".library .decoy")) == 1
+  expect tab.texts(css(".library .swapping .clue-number")) == ["6"]
+  expect tab.has_text(css(".narrator p"), "You find 3 traces")
+
+  // The gallery's drawer was found earlier. The music room's is being searched just now, unseen.
+  expect tab.count(css(".gallery .open-drawer")) == 1 and tab.count(css(".open-drawer")) == 1
+}
+
+test "fresh teacups steam" {
+  tab = watching_turn(1)
+  tab.click("Turn the page")
+  tab.click("Watch the Library")
+  expect tab.count(css(".library .steam")) == 2
+  expect tab.has_text(css(".narrator p"), "Two teacups, still warm.")
+}
+
+test "eyes mark the last three rooms that were watched" {
+  tab = watching_turn(3)
+  tab.click("Turn the page")
+  rooms = ["library", "drawing_room", "music_room", "conservatory", "gallery"]
+  expect rooms.map(room => tab.count(css(".{room} .favor svg"))) == [0, 1, 2, 3, 0]
+  expect tab.attribute(css(".conservatory .favor"), "aria-label") == "Watched 1 turn ago"
+}
