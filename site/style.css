@@ -32,6 +32,7 @@ button:not(.plain, .ghost, [role="tab"]) {
 .ink .fine { stroke-width: 1.3 }
 .ink .faint { stroke-width: 1.2; stroke-opacity: 0.25 }
 .ink text { fill: var(--ink); stroke: none; font-family: var(--font-lettering); font-weight: 700; text-anchor: middle }
+.emblem { border-radius: 50%; background: #c9dcd6 }
 
 .comic-page { display: grid; grid-template-columns: repeat(3, minmax(0, 1fr)); gap: 10px }
 
@@ -50,6 +51,7 @@ button:not(.plain, .ghost, [role="tab"]) {
 .from_right { --doorway: 340px }
 
 .live .steam { animation: steam 1.8s ease-out infinite }
+.still * { animation: none !important; transition: none !important }
 
 @keyframes steam { to { translate: 0 -6px; opacity: 0.2 } }
 @keyframes walk-in { from { transform: translateX(var(--doorway)) } }

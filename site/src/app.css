@@ -5,4 +5,7 @@ header { display: flex; flex-wrap: wrap; align-items: center; gap: 4px 12px; mar
 h1 { margin: 0 auto 0 0; font-size: clamp(1.5rem, 4.5vw, 2.4rem); font-style: italic; font-weight: 700 }
 h1 em { color: var(--red); text-shadow: 2px 2px var(--caption) }
 
+.desk { display: grid; grid-template-columns: minmax(0, 1fr); gap: 16px }
+
+@media (width >= 1100px) { .desk { grid-template-columns: minmax(0, 1fr) 330px } }
 @media (width < 640px) { main { padding-inline: 10px } }

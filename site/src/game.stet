@@ -1,13 +1,22 @@
 // The state of the game.
-import ./rules/house { Room }
+import ./rules/house { Room, Turn }
 import ./rules/session { Session }
 
 var played = Session(1)
 
+// An earlier page that the player has turned back to.
+var bookmark: Turn? = none
+
 pub live evening = @played.evening()
 pub live phase = @played.phase
 pub live turn = @played.turn()
+pub live shown_turn: Turn = min(@bookmark else @turn, @turn)
+pub live is_looking_back = @shown_turn < @turn
 
 pub fn watch(room: Room) { @played.watch(room) }
 
 pub fn turn_page() { @played.turn_page() }
+
+pub fn show_page(wanted: Turn) {
+  @bookmark = if wanted < @turn { wanted } else { none }
+}

@@ -1,6 +1,7 @@
 .balloon {
   position: absolute;
-  bottom: 67%;
+  z-index: 1;
+  bottom: 68%;
   left: var(--speaker);
   translate: -50%;
   width: max-content;

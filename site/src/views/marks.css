@@ -13,7 +13,7 @@
 .love_match { left: 0.6%; top: 42% }
 .bad_match { left: 1%; top: 70%; height: 29% }
 .snooping { right: 1%; top: 57% }
-.swapping { right: 0.6%; top: 29% }
+.swapping { right: 0.6%; top: 31%; height: 22% }
 .bad_match > div { inset: auto 0 0 }
 .snooping > div, .swapping > div { inset: 86% 0 auto }
 

@@ -1,4 +1,5 @@
-.stage { display: grid; gap: 10px; outline: none }
+.stage { display: flex; flex-direction: column; gap: 10px; outline: none }
+.sheet { margin: 0; padding: 0 }
 
 .watch { position: absolute; inset: 0; width: 100%; height: 100%; background: none; cursor: pointer; outline: none }
 .watch:is(:hover, :focus-visible) { background: none; box-shadow: inset 0 0 0 4px var(--caption) }

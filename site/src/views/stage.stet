@@ -1,5 +1,7 @@
 // The page of the comic that's being played.
+import widgets/tabs
 import ./panel { Frame }
+import ./timeline { Timeline }
 import ../game
 import ../rules/comic
 import ../rules/house { Room, clock_time }
@@ -7,15 +9,22 @@ import ../script/narration
 
 pub view Stage() {
   <section class="stage" aria-label="The house" tabindex="-1">
-    <div class="comic-page live" class.watching={game.phase != :choosing}>
-      for room in Room.all { <LivePanel room={room}/> }
-    </div>
+    <Timeline/>
+    <tabs.Panel id="pages" class="sheet">
+      <div
+        class="comic-page live"
+        class.watching={game.shown_turn < game.evening.scenes.size}
+        class.still={game.is_looking_back}
+      >
+        for room in Room.all { <LivePanel room={room}/> }
+      </div>
+    </tabs.Panel>
     <Narrator/>
   </section>
 }
 
 view LivePanel(room: Room) {
-  live shown = comic.as_seen(game.evening, game.turn, room)
+  live shown = comic.as_seen(game.evening, game.shown_turn, room)
 
   <Frame panel={@shown}>
     if @shown.light == :open {
@@ -28,15 +37,17 @@ view LivePanel(room: Room) {
 
 view Narrator() {
   <div class="narrator">
-    <strong class="time">{clock_time(game.turn)}</strong>
+    <strong class="time">{clock_time(game.shown_turn)}</strong>
     <p role="status">
-      if game.evening.scenes.get(game.turn) is some(scene) {
-        {narration.report(comic.as_seen(game.evening, game.turn, scene.watched))}
+      if game.evening.scenes.get(game.shown_turn) is some(scene) {
+        {narration.report(comic.as_seen(game.evening, game.shown_turn, scene.watched))}
       } else {
-        {narration.prompt(game.evening.party, game.turn)}
+        {narration.prompt(game.evening.party, game.shown_turn)}
       }
     </p>
-    if game.phase == :watching {
+    if game.is_looking_back {
+      <button on.click={game.show_page(game.turn)}>"Back to {clock_time(game.turn)}"</button>
+    } else if game.phase == :watching {
       <button class="primary" autofocus on.click={game.turn_page()}>"Turn the page"</button>
     }
   </div>

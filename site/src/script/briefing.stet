@@ -1,0 +1,21 @@
+// What the chaperone is told about each plot.
+import ../rules/party { Party }
+import ../rules/plots { Plot }
+
+pub table duty(plot: Plot) -> Str {
+  :love_match => "Shelter the good match"
+  :bad_match  => "Block the bad match"
+  :snooping   => "Thwart the snoop"
+  :swapping   => "Foil the magpie"
+}
+
+pub fn habit(party: Party, plot: Plot) -> Text {
+  heir = party.guest(:heir).first_name
+  match plot {
+    :love_match => "Two sweethearts court when alone together. They need {plot.goal} meetings."
+    :bad_match =>
+      "A fortune hunter woos {heir} in any room they share, and wins in {plot.goal} tries."
+    :snooping => "Searches each room once, when alone in it. {plot.goal} rooms make a scandal."
+    :swapping => "Swaps a room’s treasure, when there’s company for cover. {plot.goal} make a haul."
+  }
+}

@@ -1,0 +1,38 @@
+.notebook {
+  padding: 0 12px 12px;
+  border: 3px solid var(--ink);
+  background: var(--card-paper);
+  font-size: 0.9rem;
+  line-height: 1.25;
+}
+
+h2 {
+  margin: 0 -12px 8px;
+  padding: 5px 12px;
+  background: var(--ink);
+  color: var(--card-paper);
+  font: 700 0.78rem var(--font-lettering);
+  letter-spacing: 0.1em;
+  text-transform: uppercase;
+}
+
+h3 { margin: 0; font-size: 1rem; font-weight: 700; line-height: 1.2 }
+p { margin: 0 }
+ul { display: grid; gap: 10px; margin: 0 0 10px; padding: 0; list-style: none }
+
+.duty { display: grid; grid-template-columns: 44px 1fr auto; gap: 1px 8px; align-items: center }
+.duty :global(.emblem) { grid-row: span 2 }
+.duty p { grid-column: span 2 }
+
+.pips { display: flex; gap: 2px }
+.pips i { width: 10px; height: 10px; border: 1.5px solid var(--ink); border-radius: 50% }
+.traced { background: var(--red) }
+.love_match .traced { background: var(--green) }
+
+.entry { display: flex; gap: 8px; animation: appear 0.4s 0.8s backwards }
+.hint, .deduction { color: #5d5157 }
+.hint { font-style: italic }
+.love-note { margin-top: 4px; padding: 4px 8px; rotate: -1deg; background: #fcdfe4; font-style: italic }
+
+/* Beside the comic, the notebook takes the comic's height and scrolls. */
+@media (width >= 1100px) { .notebook { contain: size; overflow-y: auto; scrollbar-width: thin } }

@@ -1,0 +1,69 @@
+// The chaperone's notebook has the four duties, and every trace that's been found.
+import ./marks { ClueNumber }
+import ../art/emblems { Emblem }
+import ../rules/clues { Clue }
+import ../rules/evening { Evening }
+import ../rules/house { clock_time }
+import ../rules/party { Party }
+import ../rules/plots { Plot }
+import ../script/briefing
+import ../script/narration
+
+pub view Notebook(evening: Evening) {
+  live found = clues.found(evening)
+
+  <aside class="notebook" aria-label="Notebook" tabindex="0">
+    <h2>"Before midnight"</h2>
+    <ul>
+      for plot in Plot.all {
+        <Duty party={evening.party} plot={plot} found={@found.count(clue => clue.plot == plot)}/>
+      }
+    </ul>
+    <h2>"Traces found"</h2>
+    if @found.is_empty() {
+      <p class="hint">
+        "None yet. Each secret step leaves one behind: teacups, a moved chair, an open drawer, or something odd where a treasure was. Watch that room later to find it."
+      </p>
+    }
+    <ul>
+      for clue in @found.reversed() {
+        <Entry party={evening.party} clue={clue} has_note={clues.love_note(@found) == clue}/>
+      }
+    </ul>
+  </aside>
+}
+
+view Duty(party: Party, plot: Plot, found: Int) {
+  <li class="duty {plot.name}">
+    <Emblem plot={plot}/>
+    <h3>{briefing.duty(plot)}</h3>
+    <span
+      class="pips"
+      role="img"
+      aria-label="{found} of {plot.goal} steps traced"
+      data-tip="You’ve traced {found} of {plot.goal} steps. There may have been more."
+    >
+      for step in 0..plot.goal { <i class.traced={step < found}></i> }
+    </span>
+    <p>{briefing.habit(party, plot)}</p>
+  </li>
+}
+
+view Entry(party: Party, clue: Clue, has_note: Bool) {
+  <li class="entry">
+    <ClueNumber number={clue.number}/>
+    <div>
+      <p><b>{narration.trace(clue)}</b></p>
+      <p class="deduction">
+        if clue.left_on is some(turn) {
+          "Left {clue.room.place} at {clock_time(turn)}. Present: {narration.names(clue.suspects)}."
+        } else {
+          "Found {clue.room.place} at {clock_time(clue.found_on)}, too late to date."
+        }
+      </p>
+      if has_note {
+        <p class="love-note">"With it, a love note: “Meet me {party.nook.place}.”"</p>
+      }
+    </div>
+  </li>
+}
