@@ -1,6 +1,8 @@
 // The state of the game.
 import ./rules/house { Room, Turn }
+import ./rules/party { Guest }
 import ./rules/session { Session }
+import ./rules/suspicions { Suspicion }
 
 var played = Session(1)
 
@@ -20,3 +22,7 @@ pub fn turn_page() { @played.turn_page() }
 pub fn show_page(wanted: Turn) {
   @bookmark = if wanted < @turn { wanted } else { none }
 }
+
+pub fn suspicion(guest: Guest) -> Suspicion { @played.suspicions.about(@evening.party, guest) }
+
+pub fn suspect(guest: Guest, choice: Suspicion) { @played.suspect(guest, choice) }

@@ -1,7 +1,8 @@
 // What the player has done so far. The evening is replayed from this, so nothing else is stored.
 import ./evening { Evening }
 import ./house { Room, turn_count }
-import ./party { Party, PartyNumber }
+import ./party { Guest, Party, PartyNumber }
+import ./suspicions { Suspicion, Suspicions }
 
 pub type Phase = choosing | watching | midnight
 
@@ -9,6 +10,7 @@ pub type Session {
   pub readonly number: PartyNumber,
   pub readonly watches: List<Room> = [],
   pub readonly phase: Phase = :choosing,
+  pub readonly suspicions: Suspicions = Suspicions {},
 }
   claim match @phase {
     :choosing => @watches.size < turn_count
@@ -38,4 +40,9 @@ pub fn Session.watch(edit self, room: Room) {
 pub fn Session.turn_page(edit self) {
   if @phase != :watching { return }
   @phase = if @watches.size == turn_count { :midnight } else { :choosing }
+}
+
+// Suspicions can't be changed once the truth is out.
+pub fn Session.suspect(edit self, guest: Guest, suspicion: Suspicion) {
+  if @phase != :midnight { @suspicions.by_guest[Int(guest)] = suspicion }
 }

@@ -53,3 +53,5 @@
 }
 
 :is(.nook, .favor) :global(svg) { width: 1.1em; height: 1.1em }
+
+.name-tag :global(.token) { position: absolute; bottom: 105%; left: 50%; translate: -50% }

@@ -1,6 +1,7 @@
 // One framed panel: its picture, with the lettering laid over it as HTML.
 import icons { Icon }
 import ./balloons { Balloons }
+import ./lineup { Badge }
 import ./marks { Marks }
 import ../art/picture { Picture }
 import ../art/staging { percent_across }
@@ -23,6 +24,7 @@ pub view Frame(panel: Panel, children: view()) {
         style.left="{percent_across(actor.x)}%"
       >
         {actor.guest.first_name}
+        <Badge suspicion={game.suspicion(actor.guest)}/>
       </span>
     }
     <Balloons party={game.evening.party} panel={panel}/>

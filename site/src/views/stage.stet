@@ -1,5 +1,6 @@
 // The page of the comic that's being played.
 import widgets/tabs
+import ./lineup { Lineup }
 import ./panel { Frame }
 import ./timeline { Timeline }
 import ../game
@@ -20,6 +21,7 @@ pub view Stage() {
       </div>
     </tabs.Panel>
     <Narrator/>
+    <Lineup/>
   </section>
 }
 
