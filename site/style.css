@@ -19,6 +19,7 @@
 html {
   background: radial-gradient(#2a202612 1px, transparent 1.3px) 0 0 / 7px 7px var(--paper);
   color: var(--ink);
+  print-color-adjust: exact;
 }
 
 button:not(.plain, .ghost, [role="tab"]) {
@@ -26,6 +27,11 @@ button:not(.plain, .ghost, [role="tab"]) {
   box-shadow: 2px 2px var(--ink);
   font: 700 0.9rem var(--font-lettering);
 }
+
+dialog { width: min(40rem, 100vw - 20px); max-width: none; border: 3px solid var(--ink); background: var(--paper); box-shadow: 6px 6px var(--ink) }
+dialog h2 { font-size: 1.7rem; font-style: italic; font-weight: 700 }
+dialog p { color: var(--ink) }
+.midnight { --lineup-columns: 3 }
 
 /* Every drawing is outlined with the same pen. */
 .ink { fill: none; stroke: var(--ink); stroke-width: 2; stroke-linecap: round; stroke-linejoin: round }

@@ -1,15 +1,20 @@
 import widgets/tooltips
 import ./game
 import ./views/notebook { Notebook }
+import ./views/reprint { Reprint }
 import ./views/stage { Stage }
 
 view Page() {
   <main class="light">
     <header><h1>"Wherever You " <em>"Aren’t"</em> " Looking"</h1></header>
-    <div class="desk">
-      <Stage/>
-      <Notebook evening={game.evening}/>
-    </div>
+    if game.phase == :midnight {
+      <Reprint evening={game.evening}/>
+    } else {
+      <div class="desk">
+        <Stage/>
+        <Notebook evening={game.evening}/>
+      </div>
+    }
     <tooltips.Tooltips/>
   </main>
 }

@@ -25,4 +25,9 @@ pub fn show_page(wanted: Turn) {
 
 pub fn suspicion(guest: Guest) -> Suspicion { @played.suspicions.about(@evening.party, guest) }
 
+// A guest wears the player's suspicion until midnight, and then the truth.
+pub fn badge(guest: Guest) -> Suspicion {
+  if @phase == :midnight { suspicions.truth(@evening.party.role(guest)) } else { suspicion(guest) }
+}
+
 pub fn suspect(guest: Guest, choice: Suspicion) { @played.suspect(guest, choice) }

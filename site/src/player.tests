@@ -15,6 +15,13 @@ pub fn watching_turn(last: Int) -> BrowserTab {
   tab
 }
 
+pub fn at_midnight() -> BrowserTab {
+  tab = watching_turn(11)
+  tab.click("Let midnight strike")
+  tab.click("Reveal everything")
+  tab
+}
+
 // The names in each of the six panels.
 pub fn whereabouts(tab: BrowserTab) -> List<Text> {
   Room.all.map(room => tab.texts(css(".live .{room.name} .name-tag")).join(" "))

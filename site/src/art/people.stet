@@ -8,6 +8,8 @@ pub table Pose | mood: Mood | left_hand: (Int, Int) | right_hand: (Int, Int) {
   innocent     | :angelic   | (-3, -60)             | (3, -60)
   smitten      | :blissful  | (0, -66)              | (31, -62)
   wooing       | :sly       | (-18, -50)            | (31, -70)
+  flattered    | :blissful  | (-3, -68)             | (5, -68)
+  plotting     | :sly       | (-2, -66)             | (6, -64)
   peering      | :sly       | (-18, -50)            | (30, -80)
   pocketing    | :sly       | (-20, -76)            | (36, -96)
 }
@@ -22,16 +24,12 @@ table cloth(guest: Guest) -> Literal {
 }
 
 pub view Person(guest: Guest, pose: Pose) {
+  if pose == :pocketing { <Sack/> }
   <Clothes guest={guest}/>
   <Arm guest={guest} side={-1} hand={pose.left_hand}/>
   <Arm guest={guest} side={1} hand={pose.right_hand}/>
   <g transform="translate(0 -106)"><Head guest={guest} mood={pose.mood}/></g>
-  if pose == :innocent {
-    <g class="halo">
-      <ellipse cy="-152" rx="17" ry="5" stroke-width="7"/>
-      <ellipse cy="-152" rx="17" ry="5" stroke="#ffdf4f" stroke-width="4"/>
-    </g>
-  }
+  <Prop pose={pose}/>
 }
 
 // The sleeve is a thick line, drawn over a thicker one that outlines it.
@@ -93,5 +91,38 @@ view Clothes(guest: Guest) {
       <path d="M-14-85l-3 44h34l-3-44zM-16-49h32" fill={@color}/>
       <path d="M14-87H-12q-10 4-20-2l3 8l-5 6q14 2 22-4q12 6 26 0z" fill="white"/>
     }
+  }
+}
+
+view Sack() {
+  <path d="M-20-78q-30 0-30 28q2 18 22 14q16-6 8-42l8-8l-12-2z" fill="#c9a36a"/>
+  <path class="fine" d="M-42-56h9v9h-9z" fill="#a8713f"/>
+}
+
+view Prop(pose: Pose) {
+  match pose {
+    :innocent => {
+      <g class="halo">
+        <ellipse cy="-152" rx="17" ry="5" stroke-width="7"/>
+        <ellipse cy="-152" rx="17" ry="5" stroke="#ffdf4f" stroke-width="4"/>
+      </g>
+    }
+    :smitten => <path class="heart" d="M28-134l-9-10a5 5 0 0 1 9-7a5 5 0 0 1 9 7z" fill="#ee4466"/>
+    :wooing => {
+      <g class="rose">
+        <path d="M31-68l5-22" stroke="#1f5a34" stroke-width="3"/>
+        <circle cx="37" cy="-94" r="7" fill="#e0364e"/>
+        <path class="fine" d="M34-94a3 3 0 1 1 3 3"/>
+        <circle cx="-24" cy="-148" r="10" fill="#ffdf4f"/>
+        <text x="-24" y="-143" font-size="15">"£"</text>
+      </g>
+    }
+    :peering => {
+      <g class="lens">
+        <path d="M28-76l8-16" stroke-width="5"/>
+        <circle cx="41" cy="-102" r="13" fill="#d9f1fa" fill-opacity="0.8" stroke-width="3.5"/>
+      </g>
+    }
+    :at_ease | :flattered | :plotting | :pocketing => {}
   }
 }

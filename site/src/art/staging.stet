@@ -1,7 +1,8 @@
 // Where each guest stands in a panel, and how.
 import ./people { Pose }
-import ../rules/comic { Figure, Panel }
-import ../rules/party { Guest }
+import ../rules/comic { Figure, Light, Panel }
+import ../rules/party { Guest, Role }
+import ../rules/plots { plot_of }
 
 pub type Entrance = stayed | from_left | from_right
 
@@ -9,19 +10,23 @@ pub data Actor { key guest: Guest, x: Int, faces_left: Bool, pose: Pose, entranc
 
 // This is halfway between the tea table and the cabinet.
 const center = 204
+const beside_cabinet = 292
 
 // The actors, from left to right.
 pub fn actors(panel: Panel) -> List<Actor> {
-  count = panel.figures.size
+  figures = panel.figures.sorted_by(figure => standing_order(panel, figure))
+  count = figures.size
   half_gap = if count <= 3 { 39 } else if count == 4 { 33 } else { 28 }
   List.filled_by(count, slot => {
-    figure = panel.figures[slot]
+    figure = figures[slot]
     x = center + (2 * slot - count + 1) * half_gap
+    role = active_role(panel, figure)
+    is_at_cabinet = role == :snoop or role == :magpie
     Actor {
       guest: figure.guest,
-      x,
-      faces_left: x > center,
-      pose: if panel.light == :watched { :innocent } else { :at_ease },
+      x: if is_at_cabinet { max(x, beside_cabinet) } else { x },
+      faces_left: if role is none { x > center } else { role == :beloved or role == :heir },
+      pose: pose(panel.light, figure.role, role is not none),
       entrance: entrance(panel, figure),
     }
   })
@@ -35,3 +40,26 @@ fn entrance(panel: Panel, figure: Figure) -> Entrance {
 
 // Converts the picture's units, for lettering that's laid over it.
 pub fn percent_across(x: Int) -> F64 { F64(x) / 4.0 }
+
+// A figure's role, if it's taking a secret step in this panel.
+fn active_role(panel: Panel, figure: Figure) -> Role? {
+  role = try figure.role
+  if panel.secrets.any(secret => secret.plot == plot_of(role)) { role } else { none }
+}
+
+// Bystanders keep to the left. The order of roles then puts couples side by side, and whoever is
+// after the cabinet next to it.
+fn standing_order(panel: Panel, figure: Figure) -> Int {
+  active_role(panel, figure).map(role => Int(role)) else -1
+}
+
+table pose(light: Light, role: Role?, is_active: Bool) -> Pose {
+  :watched | _                                | _                   => :innocent
+  _        | some(:admirer) or some(:beloved) | true                => :smitten
+  _        | some(:hunter)                    | true                => :wooing
+  _        | some(:heir)                      | true                => :flattered
+  _        | some(:snoop)                     | true                => :peering
+  _        | some(:magpie)                    | true                => :pocketing
+  _        | some(:hunter) or some(:snoop) or some(:magpie) | false => :plotting
+  _        | _                                | _                   => :at_ease
+}

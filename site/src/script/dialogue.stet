@@ -1,18 +1,42 @@
-// Who speaks in a panel, and what they say.
+// Who speaks in a panel, and what they say. There's room for two balloons.
+import ./secrets
 import ./small_talk
 import ../rules/comic { Panel }
 import ../rules/party { Guest, Party }
 
 pub data Line { key speaker: Guest, words: Text }
 
-// There's room for two balloons, so the two guests in the middle do the talking.
 pub fn lines(party: Party, panel: Panel) -> List<Line> {
-  if panel.light != :watched or panel.figures.is_empty() { return [] }
+  if panel.figures.is_empty() { return [] }
 
   cue = party.number + panel.turn
+  match panel.light {
+    :open | :hidden => []
+    :watched => polite_lines(panel, cue)
+    :revealed => candid_lines(party, panel, cue)
+  }
+}
+
+// The two guests in the middle do the talking.
+fn polite_lines(panel: Panel, cue: Size) -> List<Line> {
   middle = (panel.figures.size - 1) / 2
   speaker = panel.figures[middle].guest
   opening = Line { speaker, words: small_talk.remark(speaker, cue) }
   listener = panel.figures.get(middle + 1)?.guest else return [opening]
   [opening, Line { speaker: listener, words: small_talk.reply(listener, cue) }]
+}
+
+fn candid_lines(party: Party, panel: Panel, cue: Size) -> List<Line> {
+  if panel.secrets.first() is some(secret) {
+    return secrets.speeches(secret)
+      .map(((role, words)) => Line { speaker: party.guest(role), words })
+  }
+
+  sweethearts = panel.figures.filter(figure => party.role(figure.guest).is_sweetheart())
+  if sweethearts.size == 2 and panel.figures.size > 2 {
+    return [Line { speaker: sweethearts[cue % 2].guest, words: "If only we were alone…" }]
+  }
+
+  speaker = panel.figures[panel.figures.size / 2].guest
+  [Line { speaker, words: secrets.aside(party.role(speaker), cue) }]
 }

@@ -5,7 +5,7 @@
   left: var(--speaker);
   translate: -50%;
   width: max-content;
-  max-width: 64%;
+  max-width: min(64%, 2 * (99% - var(--speaker)), 2 * (var(--speaker) - 1%));
   margin: 0;
   padding: 0.4em 0.65em;
   border: 2px solid var(--ink);

@@ -24,7 +24,7 @@ pub view Frame(panel: Panel, children: view()) {
         style.left="{percent_across(actor.x)}%"
       >
         {actor.guest.first_name}
-        <Badge suspicion={game.suspicion(actor.guest)}/>
+        <Badge suspicion={game.badge(actor.guest)}/>
       </span>
     }
     <Balloons party={game.evening.party} panel={panel}/>

@@ -36,11 +36,11 @@
   background: var(--caption);
 }
 
-.narrator p { flex: 1; margin: 0; line-height: 1.3 }
+.narrator > p { flex: 1; margin: 0; line-height: 1.3 }
 .time { font-size: 1.7rem; font-style: italic }
 
 @media (width < 640px) {
   .narrator { flex-wrap: wrap; font-size: 0.95rem }
-  .narrator button { width: 100% }
+  .narrator > :global(button) { width: 100% }
   .time { font-size: 1.3rem }
 }

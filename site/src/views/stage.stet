@@ -1,6 +1,7 @@
 // The page of the comic that's being played.
 import widgets/tabs
 import ./lineup { Lineup }
+import ./midnight { Midnight }
 import ./panel { Frame }
 import ./timeline { Timeline }
 import ../game
@@ -49,6 +50,8 @@ view Narrator() {
     </p>
     if game.is_looking_back {
       <button on.click={game.show_page(game.turn)}>"Back to {clock_time(game.turn)}"</button>
+    } else if game.evening.is_over() {
+      <Midnight/>
     } else if game.phase == :watching {
       <button class="primary" autofocus on.click={game.turn_page()}>"Turn the page"</button>
     }

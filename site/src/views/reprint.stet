@@ -1,0 +1,54 @@
+// The final comic, with every hidden panel revealed.
+import ./marks { ClueNumber }
+import ./panel { Frame }
+import ../rules/comic { Panel }
+import ../rules/evening { Evening }
+import ../rules/house { Room, clock_time }
+import ../rules/party { Party }
+import ../script/secrets
+
+pub view Reprint(evening: Evening) {
+  for turn in 0..evening.scenes.size {
+    <section class="reprint page-{turn + 1}">
+      <h3>{clock_time(turn)}<small>"Page {turn + 1}"</small></h3>
+      <div class="comic-page">
+        for room in Room.all {
+          <PrintedPanel party={evening.party} panel={comic.reprinted(evening, turn, room)}/>
+        }
+      </div>
+    </section>
+  }
+}
+
+view PrintedPanel(party: Party, panel: Panel) {
+  <figure
+    class.eventful={panel.light == :watched or not panel.secrets.is_empty()}
+    class.deserted={panel.light == :revealed and panel.figures.is_empty()}
+  >
+    <Frame panel={panel}>
+      if panel.light == :watched { <span class="stamp">"You were here"</span> }
+    </Frame>
+    <figcaption>
+      for secret in panel.secrets {
+        <p
+          class="secret {secret.plot.name}"
+          id={if secret.clue is some(number) { "trace-{number}" }}
+        >
+          <span class="deed">{secrets.caption(party, panel.room, secret)}</span>
+          if secret.clue is some(number) {
+            <ClueNumber number={number}/>
+          } else {
+            <small>"Trace not found"</small>
+          }
+        </p>
+      }
+      for plot in panel.foiled { <p class="foiled">{secrets.interruption(party, plot)}</p> }
+      if not panel.clues.is_empty() {
+        <p class="sources">
+          "See what left"
+          for clue in panel.clues { <a href="#trace-{clue.number}">"trace {clue.number}"</a> }
+        </p>
+      }
+    </figcaption>
+  </figure>
+}

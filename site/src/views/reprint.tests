@@ -1,0 +1,55 @@
+import test_tabs { css }
+import ../player { at_midnight, watching_turn }
+
+with test_tabs
+
+test "nothing is revealed until the player is ready" {
+  tab = watching_turn(11)
+  tab.click("Let midnight strike")
+  tab.click("Let me think")
+  expect tab.count(css(".reprint, dialog")) == 0
+  tab.click("Let midnight strike")
+  tab.click("Reveal everything")
+  expect tab.count(css(".reprint")) == 12
+  expect tab.count(css("[data-light=revealed]")) == 60 and tab.count(css(".stamp")) == 12
+}
+
+test "every secret step is printed, in order" {
+  expect at_midnight().texts(css(".deed")) == [
+    "Bertie pulls up a chair and flatters Farida.",
+    "Augusta and Dolly reach for the same sugar lump.",
+    "Augusta and Dolly discover that they hate the same opera.",
+    "Cosmo goes through the drawers.",
+    "Bertie recites a borrowed sonnet to Farida.",
+    "Ezra swaps the antique globe for a cabbage.",
+    "Cosmo goes through the drawers.",
+    "Augusta and Dolly read each other’s tea leaves.",
+    "Augusta and Dolly put down their cups and waltz.",
+    "Cosmo goes through the drawers.",
+    "Bertie tells a tragic tale to Farida.",
+    "Augusta and Dolly confess everything over a fresh pot.",
+    "Ezra swaps the gold clock for a wedge of cheese.",
+  ]
+}
+
+test "each of the nine traces is on one event, and links to it from where it was found" {
+  tab = at_midnight()
+  expect tab.texts(css(".secret .clue-number")) == ["1", "4", "5", "2", "3", "6", "7", "8", "9"]
+  expect tab.count(css(".secret small")) == 4
+  expect tab.texts(css(".page-7 .sources a")) == ["trace 4", "trace 5", "trace 6"]
+  expect tab.attribute("trace 6", "href") == "#trace-6"
+  expect tab.texts(css(".page-5 #trace-6 .deed")) == ["Ezra swaps the antique globe for a cabbage."]
+}
+
+test "the revealed panels draw what happened in them" {
+  tab = at_midnight()
+  expect tab.count(css(".page-9 .library .heart")) == 2
+  expect tab.count(css(".page-9 .library .teacups")) == 1
+  expect tab.count(css(".page-9 .conservatory .lens")) == 1
+  expect tab.count(css(".page-9 .conservatory .token.snoop")) == 1
+  expect tab.count(css(".page-9 .gallery .rose")) == 1
+  expect tab.texts(css(".page-9 .gallery .balloon"))
+    == ["Bertie: Money means nothing to me.", "Farida: You poor, noble thing."]
+  expect tab.texts(css(".page-3 .foiled"))
+    == ["You stopped Bertie from wooing Farida.", "You stopped Ezra from making a swap."]
+}
