@@ -13,6 +13,7 @@ pub live evening = @played.evening()
 pub live phase = @played.phase
 pub live turn = @played.turn()
 pub live shown_turn: Turn = min(@bookmark else @turn, @turn)
+pub live right_guesses = @played.suspicions.right_count(@evening.party)
 pub live is_looking_back = @shown_turn < @turn
 
 pub fn watch(room: Room) { @played.watch(room) }

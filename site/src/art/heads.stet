@@ -2,7 +2,7 @@
 // the right.
 import ../rules/party { Guest }
 
-pub type Mood = pleasant | angelic | blissful | sly
+pub type Mood = pleasant | angelic | blissful | sly | glum
 
 pub table skin(guest: Guest) -> Literal {
   :augusta => "#f6dcc8"
@@ -31,6 +31,7 @@ view Face(mood: Mood) {
   <path class="fine" d="M1 3q4 4-1 5"/>
   match mood {
     :pleasant => <path d="M-5 13q5 4 10 0"/>
+    :glum => <path d="M-5 16q5-5 10 0M-13-4l8-3M13-4l-8-3"/>
     :angelic => <circle class="fine" cy="14" r="2.4" fill="#8c3b3b"/>
     :blissful => {
       <path d="M-15 8h3M12 8h3" stroke="#ee6f7d" stroke-width="6" opacity="0.7"/>
@@ -42,7 +43,7 @@ view Face(mood: Mood) {
 
 view Eye(mood: Mood) {
   match mood {
-    :pleasant => <ellipse rx="1.4" ry="2.4" fill="#2a2026"/>
+    :pleasant | :glum => <ellipse rx="1.4" ry="2.4" fill="#2a2026"/>
     :angelic => {
       <ellipse class="fine" rx="5" ry="6" fill="white"/>
       <circle cx="1" cy="-3" r="1.4" fill="#2a2026"/>
