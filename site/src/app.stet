@@ -1,20 +1,29 @@
+import widgets/dialog
+import widgets/toasts
 import widgets/tooltips
 import ./game
+import ./invitations
 import ./views/ending { Ending }
 import ./views/notebook { Notebook }
 import ./views/stage { Stage }
 
 view Page() {
   <main class="light">
-    <header><h1>"Wherever You " <em>"Aren’t"</em> " Looking"</h1></header>
+    <header>
+      <h1>"Wherever You " <em>"Aren’t"</em> " Looking"</h1>
+      <span class="issue">"Party No. {game.evening.party.number}"</span>
+      <button on.click={invitations.go_to_another()}>"New party"</button>
+    </header>
     if game.phase == :midnight {
       <Ending evening={game.evening}/>
     } else {
-      <div class="desk">
+      <div class="desk" key={game.evening.party.number}>
         <Stage/>
         <Notebook evening={game.evening}/>
       </div>
     }
+    <dialog.ConfirmDialog/>
+    <toasts.ToastList/>
     <tooltips.Tooltips/>
   </main>
 }

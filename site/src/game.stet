@@ -1,34 +1,41 @@
-// The state of the game.
+// The state of the game. It's kept in the browser, and is the same in every tab.
+import storage
 import ./rules/house { Room, Turn }
-import ./rules/party { Guest }
+import ./rules/party { Guest, PartyNumber }
 import ./rules/session { Session }
 import ./rules/suspicions { Suspicion }
 
-var played = Session(1)
+live saved = storage.slot("session", Session(1), on.outside_change: @bookmark = none)
 
 // An earlier page that the player has turned back to.
 var bookmark: Turn? = none
 
-pub live evening = @played.evening()
-pub live phase = @played.phase
-pub live turn = @played.turn()
+pub live evening = @saved.value.evening()
+pub live phase = @saved.value.phase
+pub live turn = @saved.value.turn()
+pub live is_under_way = @phase != :midnight and not @evening.scenes.is_empty()
 pub live shown_turn: Turn = min(@bookmark else @turn, @turn)
-pub live right_guesses = @played.suspicions.right_count(@evening.party)
 pub live is_looking_back = @shown_turn < @turn
+pub live right_guesses = @saved.value.suspicions.right_count(@evening.party)
 
-pub fn watch(room: Room) { @played.watch(room) }
+pub fn start(number: PartyNumber) {
+  @saved.set(Session(number))
+  @bookmark = none
+}
 
-pub fn turn_page() { @played.turn_page() }
+pub fn watch(room: Room) { @saved.change(it => it.watch(room)) }
+
+pub fn turn_page() { @saved.change(it => it.turn_page()) }
 
 pub fn show_page(wanted: Turn) {
   @bookmark = if wanted < @turn { wanted } else { none }
 }
 
-pub fn suspicion(guest: Guest) -> Suspicion { @played.suspicions.about(@evening.party, guest) }
+pub fn suspect(guest: Guest, choice: Suspicion) { @saved.change(it => it.suspect(guest, choice)) }
+
+pub fn suspicion(guest: Guest) -> Suspicion { @saved.value.suspicions.about(@evening.party, guest) }
 
 // A guest wears the player's suspicion until midnight, and then the truth.
 pub fn badge(guest: Guest) -> Suspicion {
   if @phase == :midnight { suspicions.truth(@evening.party.role(guest)) } else { suspicion(guest) }
 }
-
-pub fn suspect(guest: Guest, choice: Suspicion) { @played.suspect(guest, choice) }

@@ -1,4 +1,5 @@
 // The house and its clock.
+import json { Json }
 
 // The rooms are in reading order. Each has one treasure, and a decoy that it can be swapped for.
 pub table Room | title: Str     | place: Str            | treasure: Str         | decoy: Str {
@@ -9,6 +10,8 @@ pub table Room | title: Str     | place: Str            | treasure: Str         
   gallery      | "Gallery"      | "in the gallery"      | "the Ming vase"       | "a rubber boot"
   terrace      | "Terrace"      | "on the terrace"      | "the brass telescope" | "a baguette"
 }
+
+pub Room is Json
 
 pub const turn_count = 12
 

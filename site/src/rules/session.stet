@@ -1,10 +1,12 @@
 // What the player has done so far. The evening is replayed from this, so nothing else is stored.
+import json { Json }
 import ./evening { Evening }
 import ./house { Room, turn_count }
 import ./party { Guest, Party, PartyNumber }
 import ./suspicions { Suspicion, Suspicions }
 
 pub type Phase = choosing | watching | midnight
+pub Phase is Json
 
 pub type Session {
   pub readonly number: PartyNumber,
@@ -17,6 +19,8 @@ pub type Session {
     :watching => 1 <= @watches.size <= turn_count
     :midnight => @watches.size == turn_count
   }
+
+pub Session is Json
 
 pub fn Session.new(number: PartyNumber) -> Session { Session { number } }
 

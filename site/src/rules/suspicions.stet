@@ -1,4 +1,5 @@
 // What the player thinks that each guest is up to.
+import json { Json }
 import ./party { Guest, Party, Role }
 
 pub table Suspicion | label: Str {
@@ -10,6 +11,8 @@ pub table Suspicion | label: Str {
   heir              | "Has a fortune"
 }
 
+pub Suspicion is Json
+
 pub table truth(role: Role) -> Suspicion {
   :admirer or :beloved => :sweetheart
   :hunter              => :hunter
@@ -19,6 +22,7 @@ pub table truth(role: Role) -> Suspicion {
 }
 
 pub data Suspicions { by_guest: [Suspicion; 6] = [:undecided; 6] }
+pub Suspicions is Json
 
 // The heir is known from the start.
 pub fn Suspicions.about(self, party: Party, guest: Guest) -> Suspicion {

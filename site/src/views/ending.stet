@@ -4,6 +4,7 @@ import ./lineup { Badge }
 import ./reprint { Reprint }
 import ../art/heads { Mood, Portrait }
 import ../game
+import ../invitations
 import ../rules/evening { Evening }
 import ../rules/party { Guest, Role }
 import ../rules/plots { Plot }
@@ -29,6 +30,11 @@ pub view Ending(evening: Evening) {
       for plot in Plot.all { <Outcome evening={evening} plot={plot}/> }
     </div>
     <div class="actions">
+      <button class="primary" on.click={invitations.go_to_another()}>
+        "Chaperone another party"
+      </button>
+      <button on.click={game.start(evening.party.number)}>"Try this one again"</button>
+      <button on.click={invitations.copy_invitation()}>"Invite a friend"</button>
       <button on.click={Window.print()}>"Print the comic"</button>
     </div>
   </section>

@@ -1,0 +1,53 @@
+// Going on to another party, and sharing one by a link.
+import browser
+import router
+import widgets/dialog
+import widgets/toasts
+import ./game
+import ./rules/party { PartyNumber, party_count }
+
+fn go_to(number: PartyNumber) {
+  if game.is_under_way {
+    detail = "The evening that you’re playing will be lost."
+    if not await dialog.confirm(
+      "Leave for another party?",
+      detail,
+      accept: "Leave",
+      decline: "Stay",
+    ) {
+      return
+    }
+  }
+
+  game.start(number)
+}
+
+pub action go_to_another() {
+  skip if running
+
+  // This skips ahead by less than a whole lap, so it never lands on the same party.
+  await go_to((game.evening.party.number + Random.below(party_count - 1)) % party_count + 1)
+}
+
+// The number is taken out of the address, so that a reload doesn't accept the invitation again.
+task accept_invitation {
+  asked = router.query("party") else return
+  router.replace("/")
+  number = PartyNumber.of(asked.to_int() else 0) else {
+    toasts.show("There’s no such party. They’re numbered from 1 to {party_count}.", kind: :warning)
+    return
+  }
+
+  if number != game.evening.party.number { await go_to(number) }
+}
+
+pub action copy_invitation() {
+  skip if running
+
+  link = "{window.origin}/?party={game.evening.party.number}"
+  if await Clipboard.write(link) {
+    toasts.show("Link copied. Your friend gets the same party, with no spoilers.")
+  } else {
+    toasts.show("Send your friend this link: {link}", duration: 0s)
+  }
+}
