@@ -9,5 +9,5 @@ h1 em { color: var(--red); text-shadow: 2px 2px var(--caption) }
 .desk { display: grid; grid-template-columns: minmax(0, 1fr); gap: 16px }
 
 @media (width >= 1100px) { .desk { grid-template-columns: minmax(0, 1fr) 330px } }
-@media print { header button { display: none } }
+@media print { header :global(button) { display: none } }
 @media (width < 640px) { main { padding-inline: 10px } }

@@ -3,15 +3,18 @@ import widgets/toasts
 import widgets/tooltips
 import ./game
 import ./invitations
+import ./keys
 import ./views/ending { Ending }
+import ./views/help { Help }
 import ./views/notebook { Notebook }
 import ./views/stage { Stage }
 
 view Page() {
-  <main class="light">
+  <main class="light" on.keydown={keys.press(event)}>
     <header>
       <h1>"Wherever You " <em>"Aren’t"</em> " Looking"</h1>
       <span class="issue">"Party No. {game.evening.party.number}"</span>
+      <Help/>
       <button on.click={invitations.go_to_another()}>"New party"</button>
     </header>
     if game.phase == :midnight {

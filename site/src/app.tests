@@ -1,0 +1,38 @@
+import test_tabs { css }
+import ./player { at_midnight, open_party, watching_turn }
+
+with test_tabs
+
+test "a whole evening can be played by keys, and extra presses do nothing" {
+  tab = open_party()
+  for turn in 0..12 {
+    for key in ["{turn % 6 + 1}", "6", "n", "n"] { tab.press(key) }
+  }
+
+  expect tab.count(css(".entry")) == 9
+  expect tab.is_focused("Let midnight strike")
+}
+
+test "keys don't play behind the help, or while an earlier page is showing" {
+  tab = watching_turn(0)
+  tab.click("Turn the page")
+  tab.click("How to play")
+  tab.press("3")
+  tab.click("Back to the party")
+  tab.click("8:00")
+  tab.press("3")
+  tab.click("Back to 8:20")
+  expect tab.count(css(".watch")) == 6
+}
+
+test "the game and its ending fit a phone" {
+  set_time_limit(120s)
+  tab = if each(false, true) { at_midnight() } else { watching_turn(6) }
+  tab.resize(360, 740)
+  expect not tab.overflows_horizontally(css("html"))
+}
+
+test "clicking at random breaks nothing" {
+  set_time_limit(120s)
+  watching_turn(each(0, 10)).run_random_steps(60)
+}

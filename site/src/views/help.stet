@@ -1,0 +1,35 @@
+// The rules, for whoever wants them all at once.
+import widgets/dialog
+import widgets/shortcuts
+import ../keys
+
+pub view Help() {
+  var is_open = false
+
+  <button on.click={@is_open = true}>"How to play"</button>
+  if @is_open {
+    <dialog.Dialog aria-label="Hints for Chaperones" on.close={@is_open = false}>
+      <h2 tabindex="-1" autofocus>"Hints for Chaperones"</h2>
+      <p>
+        <b>"Watch one room on each of twelve turns. "</b>
+        "Nothing secret happens there. In the other five, each plot that has what it needs takes a step. Your notebook says what they need, and each plot that ends your way earns a star."
+      </p>
+      <p>
+        <b>"Read the traces. "</b>
+        "Every step leaves one, which you find when you next watch that room. If that’s within two turns, you learn when it was left and who was there."
+      </p>
+      <p>
+        <b>"Mind where you’ve looked. "</b>
+        "Only a sweetheart will be in the room that you’ve just watched, and the others stay wary of it for two turns more."
+      </p>
+      <p>
+        <b>"Know when to look away. "</b>
+        "The sweethearts keep returning to one nook, and a love note will tell you which. Watch it to clear out the others, then watch any other room, and leave them to it."
+      </p>
+      <shortcuts.Sheet class="keys wide-only" commands={keys.commands}/>
+      <footer>
+        <button class="primary" on.click={@is_open = false}>"Back to the party"</button>
+      </footer>
+    </dialog.Dialog>
+  }
+}
