@@ -28,6 +28,9 @@ button:not(.plain, .ghost, [role="tab"]) {
   font: 700 0.9rem var(--font-lettering);
 }
 
+button:not(.plain, .ghost, .primary, [role="tab"]) { background: var(--card-paper) }
+button:not(.plain, .ghost, .primary, [role="tab"]):hover { background: white }
+
 dialog { width: min(40rem, 100vw - 20px); max-width: none; border: 3px solid var(--ink); background: var(--paper); box-shadow: 6px 6px var(--ink) }
 dialog h2 { font-size: 1.7rem; font-style: italic; font-weight: 700 }
 dialog p { color: var(--ink) }

@@ -15,7 +15,9 @@ pub fn habit(party: Party, plot: Plot) -> Text {
     :love_match => "Two sweethearts court when alone together. They need {plot.goal} meetings."
     :bad_match =>
       "A fortune hunter woos {heir} in any room they share, and wins in {plot.goal} tries."
-    :snooping => "Searches each room once, when alone in it. {plot.goal} rooms make a scandal."
-    :swapping => "Swaps a room’s treasure, when there’s company for cover. {plot.goal} make a haul."
+    :snooping =>
+      "Searches a room when alone in it, and gets a scandal from {plot.goal} different rooms."
+    :swapping =>
+      "Swaps a room’s treasure for junk, under cover of company, and wants {plot.goal} of them."
   }
 }

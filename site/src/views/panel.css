@@ -54,4 +54,23 @@
 
 :is(.nook, .favor) :global(svg) { width: 1.1em; height: 1.1em }
 
-.name-tag :global(.token) { position: absolute; bottom: 105%; left: 50%; translate: -50% }
+.name-tag :global(.token) { position: absolute; bottom: 105%; left: 50%; translate: -50%; font-size: max(1em, 9px) }
+
+.meanwhile {
+  position: absolute;
+  top: 21%;
+  left: 51%;
+  translate: -50%;
+  rotate: -3deg;
+  padding: 0.2em 0.6em;
+  background: #f1efec;
+  color: #5f5a5c;
+  font: italic 700 5.4cqw var(--font-heading);
+  animation: appear 0.6s 0.5s backwards;
+}
+
+/* In a small panel, the names take turns to be high and low, so that they can stay legible. */
+@container (width < 220px) {
+  .name-tag, .name-tag.crowded { font-size: max(4.8cqw, 7px) }
+  .name-tag:nth-child(even of .name-tag) { bottom: 10% }
+}

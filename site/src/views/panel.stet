@@ -28,6 +28,9 @@ pub view Frame(panel: Panel, children: view()) {
       </span>
     }
     <Balloons party={game.evening.party} panel={panel}/>
+    if panel.light == :hidden and not panel.figures.is_empty() {
+      <span class="meanwhile">"Meanwhile…"</span>
+    }
     <Marks clues={panel.clues}/>
     children()
   </div>

@@ -34,8 +34,9 @@ figure:has(:target) :global(.frame) { box-shadow: 0 0 0 5px var(--red) }
 }
 
 @media screen and (width < 640px) {
-  .comic-page { grid-auto-flow: dense }
-  .eventful { grid-column: 1 / -1 }
+  .comic-page { grid-template-columns: repeat(3, minmax(0, 1fr)) }
+  figure { grid-column: 1 / -1 }
+  .deserted { grid-column: auto; order: 1 }
 }
 
 @media print { figcaption { font-size: 0.7rem } }

@@ -21,10 +21,7 @@ pub view Reprint(evening: Evening) {
 }
 
 view PrintedPanel(party: Party, panel: Panel) {
-  <figure
-    class.eventful={panel.light == :watched or not panel.secrets.is_empty()}
-    class.deserted={panel.light == :revealed and panel.figures.is_empty()}
-  >
+  <figure class.deserted={panel.light == :revealed and panel.figures.is_empty()}>
     <Frame panel={panel}>
       if panel.light == :watched { <span class="stamp">"You were here"</span> }
     </Frame>
