@@ -10,7 +10,7 @@ import ./views/notebook { Notebook }
 import ./views/stage { Stage }
 
 view Page() {
-  <main class="light" on.keydown={keys.press(event)}>
+  <main id="top" class="light" on.keydown={keys.press(event)}>
     <header>
       <h1>"Wherever You " <em>"Aren’t"</em> " Looking"</h1>
       <span class="issue">"Party No. {game.evening.party.number}"</span>

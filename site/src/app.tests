@@ -25,6 +25,21 @@ test "keys don't play behind the help, or while an earlier page is showing" {
   expect tab.count(css(".watch")) == 6
 }
 
+test "keys still work just after a suspicion is noted" {
+  tab = open_party()
+  tab.type("Suspect Ezra", "Snoop")
+  tab.press("3")
+  expect tab.attribute(css(".music_room"), "data-light") == "watched"
+}
+
+test "a new evening begins at the top of a phone's screen" {
+  set_time_limit(120s)
+  tab = at_midnight()
+  tab.resize(360, 740)
+  tab.click("Try this one again")
+  expect tab.bounding_box(css("h1")).y >= 0.0
+}
+
 test "the game and its ending fit a phone" {
   set_time_limit(120s)
   tab = if each(false, true) { at_midnight() } else { watching_turn(6) }

@@ -21,6 +21,7 @@ pub live right_guesses = @saved.value.suspicions.right_count(@evening.party)
 pub fn start(number: PartyNumber) {
   @saved.set(Session(number))
   @bookmark = none
+  Window.scroll_to("top")
 }
 
 pub fn watch(room: Room) { @saved.change(it => it.watch(room)) }

@@ -12,13 +12,15 @@ fn watch_command(room: Room) -> Command<Move> {
   Command { id: :watch(room), label: "Watch the {room.title}", keys: "{Int(room) + 1}" }
 }
 
-var listener = shortcuts.Listener()
-
 // A key only does what a button on the screen would, so none of them skips the guesses at midnight.
 pub fn press(event: KeyEvent) {
   if game.is_looking_back or game.evening.is_over() { return }
-  move = @listener.press(event, @commands) else return
-  match move {
+
+  // A `shortcuts.Listener` would ignore every key while a suspicion's menu still had the focus.
+  pressed = shortcuts.keys_of(event) else return
+  command = @commands.first_where(it => it.keys == pressed) else return
+  event.prevent_default()
+  match command.id {
     :watch(room) => game.watch(room)
     :turn_page => game.turn_page()
   }
