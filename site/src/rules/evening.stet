@@ -49,6 +49,17 @@ pub fn Evening.watches(self) -> List<Room> { @scenes.map(scene => scene.watched)
 
 // Where the guests have gone for the turn that's waiting to be played.
 pub fn Evening.places(self) -> Places {
+  // Only the sweethearts enter the room that was just watched, and both do if it's their nook.
+  claim if @scenes.last() is some(latest) {
+    every role: Role {
+      if role.is_sweetheart() {
+        latest.watched != @party.nook or result.room_of(role) == @party.nook
+      } else {
+        result.room_of(role) != latest.watched
+      }
+    }
+  }
+
   Situation { party: @party, turn: @turn(), watches: @watches(), events: @events }.places()
 }
 
@@ -59,6 +70,11 @@ pub fn Evening.watch(edit self, room: Room) {
   } else {
     @scenes == old @scenes + [Scene { places: (old self).places(), watched: room }]
   }
+
+  // The record only grows, by this turn's steps.
+  claim (old self).is_over()
+    or @events
+      == old @events + secret_steps((old self).turn(), (old self).places(), room, old @events)
 
   // Nothing that has happened in the room is overlooked, and nothing that was found is forgotten.
   claim (old self).is_over() or every id in 0..@events.size {

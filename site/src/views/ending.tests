@@ -1,4 +1,4 @@
-import test_tabs { css }
+import test_tabs { css, open_tab }
 import ../player { at_midnight, open_party, watching_turn }
 
 with test_tabs
@@ -41,4 +41,15 @@ test "clearing the nook and looking away gets the sweethearts engaged, as the na
   tab.click("Reveal everything")
   expect tab.is_visible("Augusta and Dolly are engaged! You saw nothing, beautifully.")
   expect tab.count(css(".secret.love_match")) == 6
+}
+
+test "a chaperone who stays out on the terrace loses to the hunter and the magpie" {
+  tab = open_tab("/?party=73")
+  for key in "2n3n5n6n6n6n6n6n6n6n6n6".chars { tab.press("{key}") }
+  tab.click("Let midnight strike")
+  tab.click("Reveal everything")
+  expect tab.count(css(".earned")) == 1 and tab.is_visible("You Meant Well")
+  expect tab.count(css(".secret.bad_match")) == 5 and tab.count(css(".secret.swapping")) == 4
+  expect tab.is_visible("Dolly is to marry Cosmo, who is already pricing the furniture.")
+  expect tab.is_visible("Farida clanks off into the night, leaving you the groceries.")
 }

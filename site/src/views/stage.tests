@@ -23,6 +23,12 @@ test "the watched guests turn angelic, and the other five rooms fade" {
   expect tab.count(css(".watch")) == 6 and tab.count(css("[data-light=hidden]")) == 0
 }
 
+test "the narrator counts the looks that are left" {
+  tab = watching_turn(8)
+  tab.click("Turn the page")
+  expect tab.has_text(css(".narrator p"), "You have 3 looks left.")
+}
+
 test "a double click spends one turn" {
   tab = open_party()
   tab.double_click("Watch the Terrace")
