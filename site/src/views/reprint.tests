@@ -47,6 +47,8 @@ test "the revealed panels draw what happened in them" {
   expect tab.count(css(".page-9 .library .teacups")) == 1
   expect tab.count(css(".page-9 .conservatory .lens")) == 1
   expect tab.count(css(".page-9 .conservatory .token.snoop")) == 1
+  expect tab.count(css(".page-8 .conservatory .open-drawer")) == 0
+  expect tab.count(css(".page-9 .conservatory .open-drawer")) == 1
   expect tab.count(css(".page-9 .gallery .rose")) == 1
   expect tab.texts(css(".page-9 .gallery .balloon"))
     == ["Bertie: Money means nothing to me.", "Farida: You poor, noble thing."]
