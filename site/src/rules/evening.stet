@@ -45,10 +45,27 @@ pub fn Evening.turn(self) -> Turn { @scenes.size }
 
 pub fn Evening.is_over(self) -> Bool { @scenes.size == turn_count }
 
-pub fn Evening.watches(self) -> List<Room> { @scenes.map(scene => scene.watched) }
+pub fn Evening.watches(self) -> List<Room> {
+  claim result.size == @scenes.size
+  claim every turn, scene in @scenes { result[turn] == scene.watched }
+
+  @scenes.map(scene => scene.watched)
+}
 
 // Where the guests have gone for the turn that's waiting to be played.
 pub fn Evening.places(self) -> Places {
+  // Each goes to the room that scores best, given the looks and the steps so far.
+  spec so_far = Situation {
+    party: @party,
+    turn: @scenes.size,
+    watches: @watches(),
+    events: @events,
+  }
+
+  claim every role: Role {
+    so_far.is_best(role, result.room_of(role), result.room_of(:heir))
+  }
+
   // Only the sweethearts enter the room that was just watched, and both do if it's their nook.
   claim if @scenes.last() is some(latest) {
     every role: Role {

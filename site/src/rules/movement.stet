@@ -1,7 +1,7 @@
 // Guests choose where to go from their aims and the rooms that the chaperone has lately favored.
 import ./house { Room, Turn }
 import ./party { Party, Role }
-import ./plots { Event, Places, has_happened_in, is_complete, plot_of }
+import ./plots { Event, Places, Plot, has_happened_in, is_complete, plot_of }
 
 pub type Favor = Int where 0 <= it <= 3
 
@@ -29,6 +29,8 @@ fn Situation.is_lying_low(self, role: Role) -> Bool {
 }
 
 fn Situation.serves_aim(self, role: Role, room: Room, heirs_room: Room?) -> Bool {
+  claim result == @is_aim(role, room, heirs_room)
+
   plot = plot_of(role)
   is_at_leisure = @is_lying_low(role) or is_complete(@events, plot)
   is_untouched = not has_happened_in(@events, plot, room)
@@ -45,6 +47,8 @@ fn Situation.serves_aim(self, role: Role, room: Room, heirs_room: Room?) -> Bool
 // Sweethearts have nothing to be ashamed of, and they know that the others keep out of a favored
 // room. So favor draws them to their nook, while it drives everyone else away.
 fn Situation.appeal(self, role: Role, room: Room, heirs_room: Room?) -> Int {
+  claim result == @score(role, room, heirs_room)
+
   aim = if @serves_aim(role, room, heirs_room) { aim_weight } else { 0 }
   wish = aim + @party.whim(@turn, role, room)
   if not role.is_sweetheart() { return wish - wariness * favor(@watches, room) }
@@ -56,14 +60,67 @@ fn Situation.choose(self, role: Role, heirs_room: Room?) -> Room {
     @appeal(role, room, heirs_room) <= @appeal(role, result, heirs_room)
   }
 
+  claim @is_best(role, result, heirs_room)
   claim role.is_sweetheart() or @watches.last() != result
   claim if role.is_sweetheart() and @watches.last() == @party.nook { result == @party.nook }
 
   Room.all.max_by(room => @appeal(role, room, heirs_room)) else panic("the house has rooms")
 }
 
+// The next three functions are the rule as README.md gives it. They share no weights or helpers
+// with the code above, so that a slip there can't change them too.
+spec fn Situation.is_aim(self, role: Role, room: Room, heirs_room: Room?) -> Bool {
+  (plot, goal) = match role {
+    :admirer | :beloved => (Plot.love_match, 6)
+    :hunter | :heir => (Plot.bad_match, 5)
+    :snoop => (Plot.snooping, 4)
+    :magpie => (Plot.swapping, 4)
+  }
+
+  is_resting = @events.any(event => event.plot == plot and event.turn + 1 == @turn)
+    or @events.count(event => event.plot == plot) >= goal
+  match role {
+    :snoop | :magpie if is_resting => room == @party.nook
+    _ if is_resting => false
+    :admirer | :beloved => room == @party.nook
+    :hunter => heirs_room == room
+    :heir => false
+    :snoop | :magpie => not @events.any(event => event.plot == plot and event.room == room)
+  }
+}
+
+spec fn Situation.score(self, role: Role, room: Room, heirs_room: Room?) -> Int {
+  eyes = match @watches[..] {
+    [.., latest] if latest == room => 3
+    [.., earlier, _] if earlier == room => 2
+    [.., earliest, _, _] if earliest == room => 1
+    else => 0
+  }
+
+  for_each_eye = match role {
+    :admirer | :beloved => if room == @party.nook { 2 } else { 0 }
+    else => -4
+  }
+
+  for_aim = if @is_aim(role, room, heirs_room) { 6 } else { 0 }
+  for_aim + for_each_eye * eyes + @party.whim(@turn, role, room)
+}
+
+// No room scores more than the chosen one, and a tie goes to the first in reading order.
+pub spec fn Situation.is_best(self, role: Role, chosen: Room, heirs_room: Room?) -> Bool {
+  every room: Room {
+    if Int(room) < Int(chosen) {
+      @score(role, room, heirs_room) < @score(role, chosen, heirs_room)
+    } else {
+      @score(role, room, heirs_room) <= @score(role, chosen, heirs_room)
+    }
+  }
+}
+
 // Where everyone goes. The heir chooses first, so that the hunter can follow.
 pub fn Situation.places(self) -> Places {
+  claim every role: Role { @is_best(role, result.room_of(role), result.room_of(:heir)) }
+
   // Only a sweetheart will enter the room that was just watched.
   claim every role: Role {
     role.is_sweetheart() or @watches.last() != result.room_of(role)

@@ -1,4 +1,5 @@
 import ./party { PartyNumber }
+import ./tour
 
 fn places_after(number: PartyNumber, watches: [Room], events: [Event] = []) -> Places {
   Situation { party: Party(number), turn: 8, watches, events }.places()
@@ -42,4 +43,18 @@ test "the more lately a room was watched, the less often a schemer goes there" {
 
   expect visits[0] == 0
   expect visits[1] < visits[2] < visits[3]
+}
+
+test "the README's example is scored as it says" {
+  played = tour.after_turns(3)
+  at_nine = Situation {
+    party: played.party,
+    turn: 3,
+    watches: played.watches(),
+    events: played.events,
+  }
+
+  expect Room.all.map(room => Int(played.party.whim(3, :snoop, room))) == [1, 0, 3, 2, 0, 0]
+  expect Room.all.map(room => at_nine.appeal(:snoop, room, none)) == [3, -8, -9, 2, 0, 0]
+  expect played.places().room_of(:snoop) == :library
 }
