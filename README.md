@@ -51,14 +51,14 @@ So an aim beats any whim, and three eyes beat the two together. For example, at 
 | Score | **3** | −8 | −9 | 2 | 0 | 0 |
 
 ## The rules, and what's proved
-**No secret step happens in the watched room.** It's proved that no recorded event is in the room that was watched on its turn, and that everyone who takes part in an event is in its room. It's also proved that a plot that's ready in any other room does advance. What makes a plot ready, as in the table above, is only tested.
+**No secret step happens in the watched room.** It's proved that no recorded event is in the room that was watched on its turn, and that everyone who takes part in an event is in its room. It's also proved that in any other room, a plot takes one step just when the table of plots says so.
 
 **Guests choose where to go from their aims and the rooms you have lately favored.** It's proved that each goes to the very room that the scores above pick, whatever the whims are. It's also proved that only a sweetheart enters the room that you've just watched, and that both do if it's their nook. Which whims, roles and nook a party's number gives is only tested.
 
 **Every trace you find corresponds to one recorded event in the final comic.** It's proved that each trace comes from an earlier event in the room where it's found, that no event leaves two, and that watching a room finds all that are there. It's proved that a panel of the final comic lists just the events of its own turn and room, once each, and that a trace's number is on its event and no other.
 
 Those proofs are about the data that the page is drawn from. These are only tested:
-- The words, drawings, counts and links on the page, and the dates and suspects in the notebook.
+- The words, drawings, counts and links on the page.
 - The score, the keys, saving, invitations, and fitting a phone.
 - That all 500 parties can be won with four stars by someone who knows the secrets, and that watching at random or just following the heir seldom does that.
 

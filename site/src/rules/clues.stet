@@ -20,6 +20,12 @@ pub data Clue {
 
 // The guests come in alphabetical order, since the order of their roles would give them away.
 pub fn guests_in(party: Party, places: Places, room: Room) -> List<Guest> {
+  claim every guest: Guest {
+    result.has(guest) == (places.room_of(party.role(guest)) == room)
+  }
+
+  claim every later in 1..result.size { Int(result[later - 1]) < Int(result[later]) }
+
   Guest.all.filter(guest => places.room_of(party.role(guest)) == room)
 }
 
@@ -44,6 +50,18 @@ pub fn found(evening: Evening) -> List<Clue> {
     result[index].number == index + 1
       and result[index].plot == evening.events[trace.event].plot
       and result[index].room == evening.events[trace.event].room
+  }
+
+  // A trace tells when it was left and who was there, just if it's found within two turns.
+  claim every index, trace in evening.traces {
+    event = evening.events[trace.event]
+    present = guests_in(evening.party, evening.scenes[event.turn].places, event.room)
+    result[index].found_on == trace.found_on
+      and if trace.found_on <= event.turn + 2 {
+        result[index].left_on == event.turn and result[index].suspects == present
+      } else {
+        result[index].left_on is none and result[index].suspects.is_empty()
+      }
   }
 
   List.filled_by(evening.traces.size, index => clue(evening, index))

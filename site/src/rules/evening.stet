@@ -121,6 +121,9 @@ fn secret_steps(turn: Turn, places: Places, watched: Room, events: [Event]) -> L
       == (plots.is_ready(plot, places, events) and places.room_of(plot.lead) != watched)
   }
 
+  // No plot takes two steps in a turn.
+  claim every plot: Plot { result.count(event => event.plot == plot) <= 1 }
+
   Plot.all.filter_map(plot => secret_step(plot, turn, places, watched, events))
 }
 

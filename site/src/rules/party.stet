@@ -34,6 +34,9 @@ pub fn Party.new(number: PartyNumber) -> Party {
 pub fn Party.guest(self, role: Role) -> Guest { @cast[Int(role)] }
 
 pub fn Party.role(self, guest: Guest) -> Role {
+  claim @guest(result) == guest
+  claim never panics
+
   Role.all.first_where(role => @guest(role) == guest) else panic("every guest is dealt a role")
 }
 

@@ -36,8 +36,27 @@ pub fn has_happened_in(events: [Event], plot: Plot, room: Room) -> Bool {
   events.any(event => event.plot == plot and event.room == room)
 }
 
+// The table of plots in README.md. It says who is in the room, where the code counts heads.
+spec fn has_what_it_needs(plot: Plot, places: Places, events: [Event]) -> Bool {
+  [admirer, beloved, hunter, heir, snoop, magpie] = places.rooms
+  taken = events.count(event => event.plot == plot)
+  match plot {
+    :love_match =>
+      taken < 6 and admirer == beloved and not [hunter, heir, snoop, magpie].has(admirer)
+    :bad_match => taken < 5 and hunter == heir
+    :snooping => taken < 4
+      and not [admirer, beloved, hunter, heir, magpie].has(snoop)
+      and not events.any(event => event.plot == plot and event.room == snoop)
+    :swapping => taken < 4
+      and [admirer, beloved, hunter, heir, snoop].has(magpie)
+      and not events.any(event => event.plot == plot and event.room == magpie)
+  }
+}
+
 // Whether the plot will take a step this turn, unless the chaperone is watching.
 pub fn is_ready(plot: Plot, places: Places, events: [Event]) -> Bool {
+  claim result == has_what_it_needs(plot, places, events)
+
   if is_complete(events, plot) { return false }
 
   room = places.room_of(plot.lead)
