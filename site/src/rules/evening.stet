@@ -37,6 +37,20 @@ pub type Evening {
   claim every later in 0..@traces.size {
     every earlier in 0..later { @traces[earlier].event != @traces[later].event }
   }
+  // Nothing rewrites the past, including a method that's added later.
+  claim every method { (old self).leads_to(self) }
+
+// The later record has all of this one, and adds nothing to the turns that this one has played.
+pub spec fn Evening.leads_to(self, later: Evening) -> Bool {
+  later.party == @party
+    and @scenes.is_prefix_of(later.scenes)
+    and @events.is_prefix_of(later.events)
+    and @traces.is_prefix_of(later.traces)
+    and every id in @events.size..later.events.size { later.events[id].turn >= @scenes.size }
+    and every index in @traces.size..later.traces.size {
+      later.traces[index].found_on >= @scenes.size
+    }
+}
 
 pub fn Evening.new(party: Party) -> Evening { Evening { party } }
 
@@ -127,8 +141,53 @@ fn secret_steps(turn: Turn, places: Places, watched: Room, events: [Event]) -> L
   Plot.all.filter_map(plot => secret_step(plot, turn, places, watched, events))
 }
 
+// A claim can't call `watch`, which edits. The result is optional so that a proof needn't show that
+// the call returns.
+fn after_look(evening: Evening, room: Room) -> Evening? {
+  var next = evening
+  next.watch(room)
+  next
+}
+
+spec fn look_by_look(party: Party, watches: [Room]) -> Evening? {
+  latest = watches.last() else return Evening(party)
+  after_look(try look_by_look(party, watches[..watches.size - 1]), latest)
+}
+
 pub fn replay(party: Party, watches: [Room]) -> Evening {
+  // The evening has just these looks, in order, up to midnight.
+  claim result.party == party
+  claim result.watches() == watches[..min(watches.size, 12)]
+  claim look_by_look(party, watches) == result
+
   var evening = Evening(party)
-  for room in watches { evening.watch(room) }
+  for turn, room in watches {
+    invariant look_by_look(party, watches[..turn]) == evening
+
+    evening.watch(room)
+  }
+
   evening
+}
+
+// The page replays the whole evening after each look, and gets the same past again.
+pub proof fn replay_keeps_the_past(party: Party, watches: [Room], more: [Room]) {
+  require watches.is_prefix_of(more)
+
+  claim if replay(party, watches) returns earlier and replay(party, more) returns later {
+    earlier.leads_to(later)
+  }
+
+  looks_keep_the_past(party, watches, more)
+}
+
+proof fn looks_keep_the_past(party: Party, watches: [Room], more: [Room]) {
+  require watches.is_prefix_of(more)
+
+  claim if look_by_look(party, watches) is some(earlier)
+      and look_by_look(party, more) is some(later) {
+    earlier.leads_to(later)
+  }
+
+  if watches.size < more.size { looks_keep_the_past(party, watches, more[..more.size - 1]) }
 }

@@ -25,6 +25,8 @@ pub type Party { pub readonly number: PartyNumber, pub readonly nook: Room, cast
   claim every guest: Guest { @cast.has(guest) }
 
 pub fn Party.new(number: PartyNumber) -> Party {
+  claim result.number == number
+
   var dice = random.new(number)
   var cast: [Guest; 6] = [:augusta, :bertie, :cosmo, :dolly, :ezra, :farida]
   dice.shuffle(edit cast)

@@ -19,12 +19,28 @@ pub type Session {
     :watching => 1 <= @watches.size <= turn_count
     :midnight => @watches.size == turn_count
   }
+  // Only `watch` adds a look, and nothing takes one back or changes the party.
+  claim every method except [watch] { @watches == old @watches }
+  claim every method { @number == old @number }
 
 pub Session is Json
 
-pub fn Session.new(number: PartyNumber) -> Session { Session { number } }
+pub proof fn save_reads_back(session: Session) {
+  claim json.try_decode<Session>(json.encode(session)) == session
+}
 
-pub fn Session.evening(self) -> Evening { evening.replay(Party(@number), @watches) }
+pub fn Session.new(number: PartyNumber) -> Session {
+  claim result.number == number and result.watches.is_empty()
+
+  Session { number }
+}
+
+pub fn Session.evening(self) -> Evening {
+  // It's the player's party, with just the player's looks, in order.
+  claim result.party.number == @number and result.watches() == @watches
+
+  evening.replay(Party(@number), @watches)
+}
 
 // The latest page of the comic that the player has reached.
 pub fn Session.turn(self) -> house.Turn {

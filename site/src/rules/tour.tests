@@ -5,7 +5,7 @@
 import ./clues
 import ./evening { Evening }
 import ./house { Room }
-import ./party { Party }
+import ./party { Guest, Party }
 
 pub fn after_turns(turns: Size) -> Evening {
   evening.replay(Party(1), List.filled_by(turns, turn => Room.all[turn % 6]))
@@ -38,4 +38,22 @@ test "the guests of party 1 go where they always have" {
     "ACD |    |    |    |BEF |    ",
     "AD  |CE  |    |    |    |BF  ",
   ]
+}
+
+// No claim says which cast, nook and whims a number gives, and saves of the other parties rely on
+// those too.
+test "the other parties go as they always have" {
+  watches = after_turns(12).watches()
+  var checksum = 0
+  for number in 1..=500 {
+    played = evening.replay(Party(number), watches)
+    for scene in played.scenes {
+      for guest in Guest.all {
+        room = scene.places.room_of(played.party.role(guest))
+        checksum = (checksum * 7 + Int(room)) % 1_000_000_007
+      }
+    }
+  }
+
+  expect checksum == 392_805_634
 }
