@@ -67,6 +67,11 @@ pub fn found(evening: Evening) -> List<Clue> {
   List.filled_by(evening.traces.size, index => clue(evening, index))
 }
 
+// The notebook as it stood on one turn.
+pub fn found_by(evening: Evening, turn: Turn) -> List<Clue> {
+  found(evening).filter(clue => clue.found_on <= turn)
+}
+
 // The first trace of the sweethearts or of the snoop comes with a love note, which names the nook.
 pub fn love_note(clues: [Clue]) -> Clue? {
   clues.first_where(clue => clue.plot == :love_match or clue.plot == :snooping)

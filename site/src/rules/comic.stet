@@ -41,16 +41,60 @@ fn figures(evening: Evening, turn: Turn, places: Places, room: Room) -> List<Fig
   })
 }
 
+spec fn has_found(evening: Evening, by_turn: Turn, plot: Plot, room: Room) -> Bool {
+  any trace in evening.traces {
+    event = evening.events[trace.event]
+    trace.found_on <= by_turn and event.plot == plot and event.room == room
+  }
+}
+
 // A panel as the chaperone saw it. The turn may be the one that's waiting to be played.
 pub fn as_seen(evening: Evening, turn: Turn, room: Room) -> Panel {
   require turn <= evening.scenes.size
   claim result.secrets.is_empty() and result.foiled.is_empty()
   claim every figure in result.figures { figure.role is none }
   claim result.light == :watched or result.clues.is_empty()
+  claim result.turn == turn and result.room == room
+
+  // Once a room is watched, the other five are hidden.
+  claim result.light == match evening.scenes.get(turn) {
+    none => Light.open
+    some(played) if played.watched == room => Light.watched
+    else => Light.hidden
+  }
+
+  // The figures are the guests who are in the room, and each comes from where they last were.
+  spec places = evening.scenes.get(turn)?.places else evening.places()
+  spec present = clues.guests_in(evening.party, places, room)
+  claim result.figures.size == present.size
+  claim every slot, figure in result.figures {
+    figure.guest == present[slot]
+      and if turn == 0 {
+        figure.came_from is none
+      } else {
+        figure.came_from
+          == evening.scenes[turn - 1].places.room_of(evening.party.role(figure.guest))
+      }
+  }
+
+  // A trace is ringed in the panel where it was found, and in no other.
+  claim every index, trace in evening.traces {
+    result.clues.any(clue => clue.number == index + 1)
+      == (trace.found_on == turn and result.light == :watched)
+  }
+
+  // A decoy, an open drawer and the nook show from the page on which they're found, and no sooner.
+  claim result.has_decoy == has_found(evening, turn, :swapping, room)
+  claim result.is_searched == has_found(evening, turn, :snooping, room)
+  claim result.is_known_nook
+    == (room == evening.party.nook and any anywhere: Room {
+      has_found(evening, turn, :love_match, anywhere)
+        or has_found(evening, turn, :snooping, anywhere)
+    })
 
   scene = evening.scenes.get(turn)
   is_watched = scene?.watched == room
-  notebook = clues.found(evening).filter(clue => clue.found_on <= turn)
+  notebook = clues.found_by(evening, turn)
   known = notebook.filter(clue => clue.room == room)
   Panel {
     turn,

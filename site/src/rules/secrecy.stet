@@ -1,0 +1,109 @@
+// Proofs that a page of the comic shows only what the player knew by then.
+import ./clues
+import ./comic { as_seen }
+import ./evening { Evening }
+import ./house { Room, Turn }
+import ./party { Guest, Party }
+import ./plots { Places }
+import ./session { Session }
+
+spec fn whereabouts(evening: Evening, turn: Int, guest: Guest) -> Room {
+  places = evening.scenes.get(turn)?.places else evening.places()
+  places.room_of(evening.party.role(guest))
+}
+
+// Up to this page, the player has looked in the same rooms, seen the same guests come and go, and
+// made the same notes. The roles, the secret steps and a nook that no note names may all differ.
+spec fn look_alike(one: Evening, other: Evening, turn: Turn) -> Bool {
+  notes = clues.found_by(one, turn)
+  notes == clues.found_by(other, turn)
+    and (clues.love_note(notes) is none or one.party.nook == other.party.nook)
+    and every page in 0..=turn {
+      one.scenes.get(page)?.watched == other.scenes.get(page)?.watched and every guest: Guest {
+        whereabouts(one, page, guest) == whereabouts(other, page, guest)
+      }
+    }
+}
+
+proof fn same_company(
+  party: Party,
+  places: Places,
+  other_party: Party,
+  other_places: Places,
+  room: Room,
+) {
+  require every guest: Guest {
+    places.room_of(party.role(guest)) == other_places.room_of(other_party.role(guest))
+  }
+
+  claim clues.guests_in(party, places, room) == clues.guests_in(other_party, other_places, room)
+}
+
+// No part of a panel can tell such evenings apart, including a field that's added later.
+pub proof fn panel_keeps_the_secrets(one: Evening, other: Evening, turn: Turn, room: Room) {
+  require turn <= one.scenes.size and turn <= other.scenes.size
+  require look_alike(one, other, turn)
+
+  claim as_seen(one, turn, room) == as_seen(other, turn, room)
+
+  prove one.watches()[..turn] == other.watches()[..turn]
+  prove every guest: Guest {
+    whereabouts(one, turn, guest) == whereabouts(other, turn, guest)
+  }
+
+  prove every guest: Guest {
+    turn == 0 or whereabouts(one, turn - 1, guest) == whereabouts(other, turn - 1, guest)
+  }
+
+  same_company(
+    one.party,
+    one.scenes.get(turn)?.places else one.places(),
+    other.party,
+    other.scenes.get(turn)?.places else other.places(),
+    room,
+  )
+  spec panel = as_seen(one, turn, room)
+  spec twin = as_seen(other, turn, room)
+  prove identical(clues.found_by(one, turn), clues.found_by(other, turn))
+  prove panel.light == twin.light
+  prove panel.favor == twin.favor
+  prove panel.is_known_nook == twin.is_known_nook
+  prove panel.is_searched == twin.is_searched
+  prove panel.has_decoy == twin.has_decoy
+  prove panel.clues == twin.clues
+  prove panel.figures.size == twin.figures.size
+  prove every slot in 0..panel.figures.size { panel.figures[slot] == twin.figures[slot] }
+  prove panel.figures == twin.figures
+}
+
+proof fn notes_stay(earlier: Evening, later: Evening, turn: Turn) {
+  require earlier.leads_to(later) and turn < earlier.scenes.size
+
+  claim clues.found_by(earlier, turn) == clues.found_by(later, turn)
+
+  spec before = clues.found(earlier)
+  spec after = clues.found(later)
+  prove every index in 0..before.size { before[index] == after[index] }
+  prove after == before + after[before.size..]
+  prove after[before.size..].filter(clue => clue.found_on <= turn).is_empty()
+}
+
+proof fn played_page_stays(earlier: Evening, later: Evening, turn: Turn, room: Room) {
+  require earlier.leads_to(later) and turn < earlier.scenes.size
+
+  claim as_seen(earlier, turn, room) == as_seen(later, turn, room)
+
+  notes_stay(earlier, later, turn)
+  panel_keeps_the_secrets(earlier, later, turn, room)
+}
+
+// A later look leaves every page that has been played as it was, though the page replays it all.
+pub proof fn earlier_pages_stay(earlier: Session, later: Session, turn: Turn, room: Room) {
+  require earlier.number == later.number and earlier.watches.is_prefix_of(later.watches)
+  require turn < earlier.watches.size
+
+  claim as_seen(earlier.evening(), turn, room) == as_seen(later.evening(), turn, room)
+
+  evening.replay_keeps_the_past(Party(earlier.number), earlier.watches, later.watches)
+  played_page_stays(earlier.evening(), later.evening(), turn, room)
+}
