@@ -14,6 +14,15 @@ const beside_cabinet = 292
 
 // The actors, from left to right.
 pub fn actors(panel: Panel) -> List<Actor> {
+  claim result.size == panel.figures.size
+
+  // Watched guests look innocent, and elsewhere no pose hints at a role that isn't given.
+  claim if panel.light == :watched {
+    every actor in result { actor.pose == :innocent }
+  } else if panel.figures.all(figure => figure.role is none) {
+    every actor in result { actor.pose == :at_ease }
+  }
+
   figures = panel.figures.sorted_by(figure => standing_order(panel, figure))
   count = figures.size
   half_gap = if count <= 3 { 39 } else if count == 4 { 33 } else { 28 }

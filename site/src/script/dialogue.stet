@@ -7,6 +7,17 @@ import ../rules/party { Guest, Party }
 pub data Line { key speaker: Guest, words: Text }
 
 pub fn lines(party: Party, panel: Panel) -> List<Line> {
+  // Nothing is overheard in a room that isn't watched, until the reprint.
+  claim if panel.light is :open | :hidden { result.is_empty() }
+
+  // Watched guests do talk, and it's all their own small talk.
+  claim if panel.light == :watched {
+    result.is_empty() == panel.figures.is_empty() and every line in result {
+      small_talk.is_small_talk(line.speaker, line.words)
+        and panel.figures.any(figure => figure.guest == line.speaker)
+    }
+  }
+
   if panel.figures.is_empty() { return [] }
 
   cue = party.number + panel.turn
@@ -14,6 +25,17 @@ pub fn lines(party: Party, panel: Panel) -> List<Line> {
     :open | :hidden => []
     :watched => polite_lines(panel, cue)
     :revealed => candid_lines(party, panel, cue)
+  }
+}
+
+// Until the reprint, who speaks and which line they pick depend on no role, step or nook.
+pub proof fn talk_keeps_the_secrets(party: Party, panel: Panel, other_party: Party, twin: Panel) {
+  require panel.light != :revealed and twin.light == panel.light
+  require other_party.number == party.number and twin.turn == panel.turn
+  require twin.figures.map(figure => figure.guest) == panel.figures.map(figure => figure.guest)
+
+  claim if lines(party, panel) returns said and lines(other_party, twin) returns other_said {
+    said == other_said
   }
 }
 

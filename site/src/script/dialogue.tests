@@ -1,7 +1,9 @@
 import ../art/staging
+import ../rules/comic { Secret }
 import ../rules/evening
 import ../rules/house { Room, turn_count }
-import ../rules/party { PartyNumber }
+import ../rules/party { PartyNumber, Role }
+import ../rules/plots { Plot }
 
 // Balloons are laid out on the assumption that two speakers stand next to each other.
 test "in any final comic, the speakers are in their panel, side by side" (
@@ -19,5 +21,25 @@ test "in any final comic, the speakers are in their panel, side by side" (
       expect slots.size == spoken.size <= 2
       if slots.size == 2 { expect slots[1] == slots[0] + 1 }
     }
+  }
+}
+
+// The claim on `lines` would still hold if a private line were pasted in among the small talk.
+test "nothing that's said in private counts as small talk" {
+  var private = List<Text>()
+  for role in Role.all {
+    for cue in 0..turn_count { private.push(secrets.aside(role, cue)) }
+  }
+
+  for plot in Plot.all {
+    for step in 0..plot.goal {
+      for (_, words) in secrets.speeches(Secret { event: 0, plot, step, clue: none }) {
+        private.push(words)
+      }
+    }
+  }
+
+  for guest in Guest.all {
+    expect private.filter(words => small_talk.is_small_talk(guest, words)) == []
   }
 }

@@ -98,6 +98,10 @@ const replies: List<List<Text>> = [
   ["Roger that.", "Can’t argue there.", "Steady as she goes.", "Loud and clear."],
 ]
 
+pub fn is_small_talk(guest: Guest, words: Str) -> Bool {
+  remarks[Int(guest)].has(words) or replies[Int(guest)].has(words)
+}
+
 pub fn remark(guest: Guest, cue: Size) -> Text { pick(remarks[Int(guest)], cue) }
 
 pub fn reply(guest: Guest, cue: Size) -> Text { pick(replies[Int(guest)], cue) }
