@@ -1,0 +1,144 @@
+// Plays whole evenings, and reads back the verdict and every panel of the final comic.
+import test_tabs { BrowserTab, css, open_tab }
+import ./onlooker { Drawn, Finding, findings, names_in, roles_in }
+import ./rules/evening { Evening }
+import ./rules/house { Room }
+import ./rules/party { Party }
+import ./rules/plots { Event, Plot }
+import ./script/secrets
+
+with test_tabs
+
+test "every trace links to its own event, from the panel where it was found" {
+  set_time_limit(120s)
+  played = onlooker.sample_evening(each(0..onlooker.sample_count))
+  tab = at_the_end_of(played)
+  found = findings(played, 12)
+  expect tab.count(css(".reprint a")) == found.size
+  for finding in found {
+    event = finding.event
+    tab.click(css("{panel_at(finding.found_on, event.room)} a", text: "trace {finding.number}"))
+    caption = "{panel_at(event.turn, event.room)} .secret.{event.plot.name}"
+    expect tab.texts(css("{caption}:target .clue-number")) == ["{finding.number}"]
+  }
+}
+
+test "the ending tells all that happened, and nothing else" {
+  set_time_limit(120s)
+  played = onlooker.sample_evening(each(0..onlooker.sample_count))
+  tab = at_the_end_of(played)
+  found = findings(played, 12)
+  expect_verdict(tab, played.events, found.size)
+  for turn in 0..12 {
+    for room in Room.all {
+      expect_picture(tab, played, turn, room, found)
+      expect_captions(tab, played, turn, room, found)
+    }
+
+    expect_interruptions(tab, played, turn)
+  }
+}
+
+fn at_the_end_of(played: Evening) -> BrowserTab {
+  tab = open_tab("/?party={played.party.number}")
+  for turn, room in played.watches() {
+    if turn > 0 { tab.click("Turn the page") }
+    tab.click("Watch the {room.title}")
+  }
+
+  tab.click("Let midnight strike")
+  tab.click("Reveal everything")
+  tab
+}
+
+fn panel_at(turn: Int, room: Room) -> Text { ".page-{turn + 1} figure:nth-child({Int(room) + 1})" }
+
+fn expect_verdict(tab: BrowserTab, events: [Event], traced: Int) {
+  counts = Plot.all.map(plot => events.count(event => event.plot == plot))
+  [meetings, wooings, searches, swaps] = counts[..] else panic("there are four plots")
+  expect tab.texts(css(".steps")) == [
+    "{meetings} of 6 steps taken",
+    "{wooings} of 5 steps taken",
+    "{searches} of 4 steps taken",
+    "{swaps} of 4 steps taken",
+  ]
+
+  went_well = [meetings == 6, wooings < 5, searches < 4, swaps < 4]
+  expect tab.texts(css(".grade")).map(grade => grade == "Done") == went_well
+  expect tab.count(css(".earned")) == went_well.count(it => it)
+  expect tab.has_text(css(".tally"), "traced {traced} of {events.size} secret step")
+}
+
+fn expect_picture(tab: BrowserTab, played: Evening, turn: Int, room: Room, found: [Finding]) {
+  panel = panel_at(turn, room)
+  is_watched = played.scenes[turn].watched == room
+  light = if is_watched { "watched" } else { "revealed" }
+  expect tab.attribute(css("{panel} .frame.{room.name}"), "data-light") == light
+
+  names = names_in(played, turn, room)
+  expect tab.texts(css("{panel} .name-tag")).sorted() == names
+  if is_watched {
+    onlooker.expect_small_talk(tab.texts(css("{panel} .balloon")), names)
+  }
+
+  // Teacups and chairs are drawn when they're left and when they're found. Drawers and decoys stay.
+  so_far = played.events.filter(event => event.room == room and event.turn <= turn)
+  steps = so_far.filter(event => event.turn == turn).map(event => event.plot)
+  just_found = found.filter(it => it.found_on == turn and it.event.room == room)
+  signs = steps + just_found.map(it => it.event.plot)
+  is_tea_hot =
+    steps.has(:love_match) or just_found.any(it => it.event.plot == :love_match and it.is_fresh())
+  drawn = Drawn {
+    teacups: signs.count(plot => plot == :love_match),
+    steaming_cups: 2 * Int(is_tea_hot),
+    moved_chairs: Int(signs.has(:bad_match)),
+    open_drawers: so_far.count(event => event.plot == :snooping),
+    decoys: so_far.count(event => event.plot == :swapping),
+    nook_marks: Int(room == played.party.nook),
+    halos: if is_watched { names.size } else { 0 },
+    badges: roles_in(played, turn, room),
+    hearts: 2 * Int(steps.has(:love_match)),
+    roses: Int(steps.has(:bad_match)),
+    lenses: Int(steps.has(:snooping)),
+  }
+
+  onlooker.expect_drawn(tab, panel, drawn)
+}
+
+fn expect_captions(tab: BrowserTab, played: Evening, turn: Int, room: Room, found: [Finding]) {
+  panel = panel_at(turn, room)
+  steps = played.events.filter(event => event.room == room and event.turn == turn)
+  expect tab.count(css("{panel} .secret")) == steps.size
+  for step in steps {
+    caption = "{panel} .secret.{step.plot.name}"
+    deed = tab.texts(css("{caption} .deed")).join("")
+    expect tells_of(deed, played.party, step)
+    label =
+      found.first_where(it => it.event == step).map(it => "{it.number}") else "Trace not found"
+    expect tab.texts(css(caption)) == ["{deed} {label}"]
+  }
+}
+
+fn expect_interruptions(tab: BrowserTab, played: Evening, turn: Int) {
+  scene = played.scenes[turn]
+  earlier = played.events.filter(event => event.turn < turn)
+  stopped = Plot.all.filter(plot => {
+    plots.is_ready(plot, scene.places, earlier)
+      and roles_in(played, turn, scene.watched).has(plot.lead)
+  })
+
+  expect tab.texts(css(".page-{turn + 1} .foiled"))
+    == stopped.map(plot => secrets.interruption(played.party, plot))
+}
+
+fn tells_of(deed: Str, party: Party, step: Event) -> Bool {
+  match step.plot {
+    :love_match =>
+      deed.starts_with("{party.guest(:admirer).first_name} and {party.guest(:beloved).first_name} ")
+    :bad_match => deed.starts_with("{party.guest(:hunter).first_name} ")
+      and deed.ends_with(" {party.guest(:heir).first_name}.")
+    :snooping => deed == "{party.guest(:snoop).first_name} goes through the drawers."
+    :swapping =>
+      deed == "{party.guest(:magpie).first_name} swaps {step.room.treasure} for {step.room.decoy}."
+  }
+}
