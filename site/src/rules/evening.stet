@@ -120,6 +120,11 @@ pub fn Evening.watch(edit self, room: Room) {
   steps = secret_steps(turn, places, room, @events)
   @scenes.push(Scene { places, watched: room })
   for id, event in @events {
+    // The proof is much slower without this.
+    invariant every done in 0..id {
+      @events[done].room != room or @traces.any(trace => trace.event == done)
+    }
+
     if event.room == room and not @traces.any(trace => trace.event == id) {
       @traces.push(Trace { event: id, found_on: turn })
     }
