@@ -3,7 +3,7 @@
 Chaperone a house party in a living comic. Six rooms are six panels, and on each of twelve turns you watch one. The guests there freeze into small talk. In the five gray panels they court, snoop and swap the heirlooms for groceries. At midnight the comic is reprinted with every panel revealed.
 
     stet run --watch    # serves it at http://127.0.0.1:8080, and needs Node 22.15 or later
-    stet test
+    stet test           # with --scripts, also runs site/test, which needs Python 3.10 or later
     stet prove
     stet release        # writes site/dist, to be served at the top of a site
 
@@ -51,26 +51,40 @@ So an aim beats any whim, and three eyes beat the two together. For example, at 
 | Score | **3** | −8 | −9 | 2 | 0 | 0 |
 
 ## The rules, and what's proved
-**No secret step happens in the watched room.** It's proved that no recorded event is in the room that was watched on its turn, and that everyone who takes part in an event is in its room. It's also proved that in any other room, a plot takes one step just when the table of plots says so.
+The proofs cover every party and every choice of looks. They stop at the data that the page is drawn from, so all that's on the screen is only tested.
+
+**No secret step happens in the watched room.** It's proved that no recorded event is in the room that was watched on its turn, and that everyone who takes part in an event is in its room. It's also proved that in any other room, a plot takes one step just when the table of plots says so, until it has them all.
 
 **Guests choose where to go from their aims and the rooms you have lately favored.** It's proved that each goes to the very room that the scores above pick, whatever the whims are. It's also proved that only a sweetheart enters the room that you've just watched, and that both do if it's their nook. Which whims, roles and nook a party's number gives is only tested.
 
-**Every trace you find corresponds to one recorded event in the final comic.** It's proved that each trace comes from an earlier event in the room where it's found, that no event leaves two, and that watching a room finds all that are there. It's proved that a panel of the final comic lists just the events of its own turn and room, once each, and that a trace's number is on its event and no other.
+**Every trace you find corresponds to one recorded event in the final comic.** It's proved that each trace comes from an earlier event in the room where it's found, that no event leaves two, and that watching a room finds all that are there. It's proved that a trace tells its time and who was there just if it's found within two turns. It's proved that a panel of the final comic lists just the events of its own turn and room, once each, and that a trace's number is on its event and no other. The link from a trace to its event is only tested.
 
-Those proofs are about the data that the page is drawn from. These are only tested:
-- The words, drawings, counts and links on the page.
-- The score, the keys, saving, invitations, and fitting a phone.
-- That all 500 parties can be won with four stars by someone who knows the secrets, and that watching at random or just following the heir seldom does that.
+**Before midnight, the page gives away no step, role or nook that you haven't found.** You may know who the heir is, where everyone goes, and what's in your notebook. It's proved that if two evenings have had the same looks, comings and goings, and notes, then their panels hold the same, whatever their secrets. It's also proved that a panel has a decoy, an open drawer or the nook's mark from the page on which that's found, and no sooner. The views can still read the whole evening, so it's only tested that they give nothing away, and that goes for the narrator and the badges too. The secrets aren't kept from someone who reads the page's memory.
 
-The layout on paper is neither proved nor tested.
+**Watched guests make only small talk.** It's proved that if anyone is in the watched room, someone there speaks, that each line is from the speaker's own small talk, and that everyone there looks innocent. Until the reprint, it's proved that nobody speaks anywhere else, and that no pose or choice of words depends on a role. It's only tested that the small talk includes none of the private lines.
+
+**The five unwatched panels fade to gray.** It's proved that after a look, just those five are marked as hidden. Their color is only tested. Badges and the nook's heart keep theirs.
+
+**A save replays your own evening, and a later look leaves the earlier pages as they were.** It's proved that a save's JSON reads back the same, and that its evening has your party's number and just your looks, in order. It's proved that turning a page or noting a suspicion changes no look, and that once a page has been played, no later look changes any of its panels before the reprint. The notebook is always up to date, even beside an earlier page. It's only tested that a click or a key makes the right look, and that the browser keeps the save.
+
+### How the page is tested
+- **Twelve whole evenings** are played by clicks, and compared with a plain model. Five are extreme, and the rest are random, from fixed seeds. Every panel and the notebook are read before each look, after it, and again after a reload. Then the verdict and all 72 reprinted panels are read, and every trace's link is followed.
+- **Spoilers** are sought at 71 parties. Wherever the player knows the same about a part of the page, its markup has to be the same. That leaves out pages that are being reread, and the words of small talk.
+- **The gray** is read from screenshots of each page of two evenings, one of them at a phone's width.
+- **Examples** cover the narrator's words, the words of the secret steps, the marking of guesses, the keys, two tabs, invitations and fitting a phone. Whether each plot went your way is proved, and counting the stars is tested.
+- **Bots** show that all 500 parties can be won with four stars by someone who knows the secrets, and that watching at random or just following the heir seldom does that.
+
+A save is checked as it's read, and one that makes no sense gives a fresh party. It isn't proved that the page never panics. The layout on paper and the animations are neither proved nor tested.
 
 ## The code
 | In site/src | |
 |-|-|
-| rules/ | The game, with no vars or views. Begin at evening.stet. tour.tests sets out the evening that most tests use. |
+| rules/ | The game, with no vars or views. Begin at evening.stet. secrecy.stet has only proofs. tour.tests sets out the evening that the examples use. |
 | script/ | What the guests and the narrator say |
 | art/ | The SVG drawings |
 | views/ | The panels, the notebook and the ending |
 | game.stet | The state. Only the player's choices are saved, so a change to the rules changes saved evenings too. |
+| onlooker.tests | The twelve evenings and the model, for before_midnight.tests and after_midnight.tests |
+| ../test/ | The tests of spoilers and of the gray. They drive Chromium from Python, since a page test can't read pixels or whole markup. |
 
 The page uses Stet's look, icons, dialog, tabs, toasts, tooltips and shortcuts. It leaves out extra/data_table, since it has no table, and the shortcuts' `Listener`, which ignores plain keys while a `<select>` has the focus.
