@@ -46,6 +46,14 @@ test "a link opens its party, and following it again loses nothing" {
   expect tab.is_visible("Party No. 77")
 }
 
+test "a friend's link asks before it replaces the final comic" {
+  reading = at_midnight()
+  invited = open_tab("/?party=78")
+  expect reading.count(css(".reprint")) == 12
+  invited.click("Leave")
+  expect invited.is_visible("Party No. 78")
+}
+
 test "a link to no party says so" {
   tab = open_tab("/?party={each("0", "501", "tea")}")
   expect tab.is_visible("Party No. 1")
