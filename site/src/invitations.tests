@@ -1,5 +1,5 @@
-import test_tabs { css, open_tab }
-import ./player { at_midnight, watching_turn, whereabouts }
+import test_tabs { BrowserTab, css, open_tab }
+import ./player { at_midnight, open_party, watching_turn, whereabouts }
 
 with test_tabs
 
@@ -20,6 +20,52 @@ test "an evening that's under way is only abandoned on purpose" {
   }
 
   expect tab.texts(css(".time")) == ["8:40"]
+}
+
+type Progress = suspected | looked | turned_page | looked_last | finished
+
+fn played_until(progress: Progress) -> BrowserTab {
+  tab = match progress {
+    :suspected => open_party()
+    :looked | :turned_page => watching_turn(0)
+    :looked_last => watching_turn(11)
+    :finished => at_midnight()
+  }
+
+  if progress == :suspected { tab.type("Suspect Ezra", "Snoop") }
+  if progress == :turned_page { tab.click("Turn the page") }
+  tab
+}
+
+test "whatever the player has done, no link changes the save unless they agree" {
+  set_time_limit(120s)
+  tab = played_until(Progress.all[each(0..Progress.all.size)])
+  save = tab.stored(:local, "session")
+  expect save is not none
+  for party in ["78", "1", "501", ""] {
+    tab.visit("/?party={party}")
+    expect tab.stored(:local, "session") == save
+    expect tab.is_visible("Stay") == (party == "78")
+    if party == "78" { tab.click("Stay") }
+  }
+}
+
+test "whatever the player has done before midnight, a new party waits until they agree" {
+  set_time_limit(120s)
+  tab = played_until(
+    each(Progress.suspected, Progress.looked, Progress.turned_page, Progress.looked_last)
+  )
+  save = tab.stored(:local, "session")
+  tab.click("New party")
+  expect tab.stored(:local, "session") == save
+  tab.click("Leave")
+  expect not tab.is_visible("Party No. 1")
+}
+
+test "the ending's buttons go straight on to another party" {
+  tab = at_midnight()
+  tab.click(each("New party", "Chaperone another party"))
+  expect not tab.is_visible("Party No. 1") and tab.count(css(".watch")) == 6
 }
 
 test "a party can be tried again" {
