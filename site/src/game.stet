@@ -13,7 +13,7 @@ var bookmark: Turn? = none
 pub live evening = @saved.value.evening()
 pub live phase = @saved.value.phase
 pub live turn = @saved.value.turn()
-pub live is_under_way = @phase != :midnight and not @evening.scenes.is_empty()
+pub live has_begun = @saved.value != Session(@saved.value.number)
 pub live shown_turn: Turn = min(@bookmark else @turn, @turn)
 pub live is_looking_back = @shown_turn < @turn
 pub live right_guesses = @saved.value.suspicions.right_count(@evening.party)

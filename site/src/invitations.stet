@@ -7,8 +7,8 @@ import ./game
 import ./rules/party { PartyNumber, party_count }
 
 fn go_to(number: PartyNumber) {
-  if game.is_under_way {
-    detail = "The evening that you’re playing will be lost."
+  if game.has_begun {
+    detail = "Your evening at Party No. {game.evening.party.number} will be lost."
     if not await dialog.confirm(
       "Leave for another party?",
       detail,
@@ -26,7 +26,10 @@ pub action go_to_another() {
   skip if running
 
   // This skips ahead by less than a whole lap, so it never lands on the same party.
-  await go_to((game.evening.party.number + Random.below(party_count - 1)) % party_count + 1)
+  number = (game.evening.party.number + Random.below(party_count - 1)) % party_count + 1
+
+  // Someone who asks for another party from the ending has finished with this one.
+  if game.phase == :midnight { game.start(number) } else { await go_to(number) }
 }
 
 // The number is taken out of the address, so that a reload doesn't accept the invitation again.
