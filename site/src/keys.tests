@@ -1,5 +1,6 @@
-import test_tabs { css }
-import ./player { watching_turn }
+import test_tabs { css, wait }
+import ./player { open_party, watching_turn }
+import ./rules/suspicions { Suspicion }
 
 with test_tabs
 
@@ -8,4 +9,31 @@ test "typing snoop in a suspicion's menu doesn't turn the page" {
   tab.focus("Suspect Ezra")
   for letter in "snoop".chars { tab.press("{letter}") }
   expect (tab.texts(css(".time")), tab.value("Suspect Ezra")) == (["8:00"], "snoop")
+}
+
+test "any suspicion can be typed in full, before a look or after it, and makes no move" {
+  set_time_limit(120s)
+  choices = Suspicion.all.filter(choice => choice != :heir)
+  choice = choices[each(0..choices.size)]
+  tab = if each(false, true) { watching_turn(0) } else { open_party() }
+  narration = tab.texts(css(".narrator"))
+  tab.focus("Suspect Ezra")
+  for letter in choice.label.lower_ascii().chars {
+    tab.press(if letter == ' ' { "space" } else { "{letter}" })
+  }
+
+  expect tab.value("Suspect Ezra") == choice.name
+  expect tab.texts(css(".narrator")) == narration
+}
+
+test "in a menu, a number works straight after a word, and N works after a pause" {
+  set_time_limit(120s)
+  tab = open_party()
+  tab.press_in("Suspect Ezra", "m")
+  tab.press("3")
+  expect tab.attribute(css(".music_room"), "data-light") == "watched"
+  tab.press_in("Suspect Dolly", "s")
+  wait(1.5s)
+  tab.press("n")
+  expect tab.texts(css(".time")) == ["8:20"]
 }
