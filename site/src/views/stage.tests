@@ -45,3 +45,12 @@ test "only the watched guests make small talk" {
   tab.click("Watch the Drawing Room")
   expect tab.texts(css(".balloon")) == ["Bertie: I once nearly read a book."]
 }
+
+test "on a phone that's scrolled down, the watched room doesn't leave the screen" {
+  set_time_limit(120s)
+  tab = open_party()
+  tab.resize(390, 664)
+  tab.scroll_by(css(".music_room"), 0.0, 330.0)
+  tab.click("Watch the Terrace")
+  expect tab.bounding_box(css(".terrace")).y >= 0.0
+}
