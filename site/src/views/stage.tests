@@ -54,3 +54,23 @@ test "on a phone that's scrolled down, the watched room doesn't leave the screen
   tab.click("Watch the Terrace")
   expect tab.bounding_box(css(".terrace")).y >= 0.0
 }
+
+test "each look shows the whole watched panel, above the narrator, wherever the page was scrolled" {
+  set_time_limit(120s)
+  (width, height) = each((320, 568), (390, 664), (667, 375), (844, 390), (1366, 600))
+  tab = open_party()
+  tab.set_reduced_motion(true)
+  tab.resize(width, height)
+  for turn in 0..12 {
+    room = Room.all[turn % 6]
+    tab.press("n")
+    tab.focus(if turn % 4 < 2 { "Notebook" } else { "How to play" })
+    if turn % 2 == 0 { tab.press("{Int(room) + 1}") } else { tab.click("Watch the {room.title}") }
+    panel = tab.bounding_box(css(".{room.name}[data-light=watched]"))
+    narrator = tab.bounding_box(css(".narrator"))
+
+    // A browser scrolls by whole pixels.
+    expect panel.y > -1.0 and panel.y + panel.height <= narrator.y
+    expect narrator.y + narrator.height <= F64(height)
+  }
+}
