@@ -24,7 +24,10 @@ pub fn start(number: PartyNumber) {
   Window.scroll_to("top")
 }
 
-pub fn watch(room: Room) { @saved.change(it => it.watch(room)) }
+pub fn watch(room: Room) {
+  @saved.change(it => it.watch(room))
+  Window.scroll_into_view("watched")
+}
 
 pub fn turn_page() { @saved.change(it => it.turn_page()) }
 

@@ -8,12 +8,13 @@ import ../art/staging { percent_across }
 import ../game
 import ../rules/comic { Panel }
 
-pub view Frame(panel: Panel, children: view()) {
+pub view Frame(panel: Panel, children: view(), ...div) {
   <div
     class="frame {panel.room.name}"
     data-light={panel.light.name}
     role="group"
     aria-label={panel.room.title}
+    ...
   >
     <Picture panel={panel}/>
     <RoomName panel={panel}/>

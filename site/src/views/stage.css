@@ -39,7 +39,11 @@
 .narrator > p { flex: 1; margin: 0; line-height: 1.3 }
 .time { font-size: 1.7rem; font-style: italic }
 
+/* This keeps a panel that's scrolled to clear of the narrator. */
+.sheet :global(.frame) { scroll-margin: 8px 0 7rem }
+
 @media (width < 640px) {
+  .sheet :global(.frame) { scroll-margin-bottom: 10rem }
   .narrator { flex-wrap: wrap; font-size: 0.95rem }
   .narrator > :global(button) { width: 100% }
   .time { font-size: 1.3rem }

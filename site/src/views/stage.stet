@@ -29,7 +29,7 @@ pub view Stage() {
 view LivePanel(room: Room) {
   live shown = comic.as_seen(game.evening, game.shown_turn, room)
 
-  <Frame panel={@shown}>
+  <Frame panel={@shown} id={if @shown.light == :watched { "watched" }}>
     if @shown.light == :open {
       <button class="plain watch" aria-label="Watch the {room.title}" on.click={game.watch(room)}>
         <span>"Watch this room"</span>
