@@ -1,4 +1,4 @@
-import test_tabs { css }
+import test_tabs { css, open_tab }
 import ../player { at_midnight, watching_turn }
 
 with test_tabs
@@ -54,4 +54,16 @@ test "the revealed panels draw what happened in them" {
     == ["Bertie: Money means nothing to me.", "Farida: You poor, noble thing."]
   expect tab.texts(css(".page-3 .foiled"))
     == ["You stopped Bertie from wooing Farida.", "You stopped Ezra from making a swap."]
+}
+
+test "the heir's answer fits its panel when all six guests are in the room" {
+  set_time_limit(120s)
+  tab = open_tab("/?party=56")
+  for key in "4n2n4n1n2n2n5n4n2n3n2n6".chars { tab.press("{key}") }
+  tab.click("Let midnight strike")
+  tab.click("Reveal everything")
+  expect tab.count(css(".page-7 .conservatory .name-tag")) == 6
+  panel = tab.bounding_box(css(".page-7 .conservatory"))
+  answer = css(".page-7 .conservatory .rightward")
+  expect tab.bounding_box(answer).y >= panel.y and not tab.overflows_horizontally(answer)
 }
