@@ -31,6 +31,13 @@ async function turnPage() {
   await appears(".watch")
 }
 
+async function reveal() {
+  all(".narrator button")[0].click()
+  const button = await appears(".midnight .primary")
+  button.click()
+  await appears(".reprint")
+}
+
 async function reread(turn) {
   all("[role=tab]")[turn].click()
   await appears(`[aria-selected=true]:nth-child(${turn + 1} of [role=tab])`)

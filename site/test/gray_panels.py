@@ -34,13 +34,6 @@ FINISH_FADING = """() => {
   }
 }"""
 
-REVEAL = """async () => {
-  all(".narrator button")[0].click()
-  const reveal = await appears(".midnight .primary")
-  reveal.click()
-  await appears(".reprint")
-}"""
-
 
 def expect_colors(page, moment, watched=None, panels=".frame"):
     page.call(FINISH_FADING)
@@ -68,7 +61,7 @@ with open_page() as page:
         page.call("reread", 2)
         expect_colors(page, f"Rereading page 3 at {width}px", watched=2)
         page.call("reread", 11)
-        page.call(REVEAL)
+        page.call("reveal")
         page.resize(width, 2400)
         page.call("() => all('.page-9')[0].scrollIntoView({ behavior: 'instant' })")
         expect_colors(page, f"In the reprint at {width}px", panels=".page-9 .frame")
