@@ -25,10 +25,9 @@ pub fn actors(panel: Panel) -> List<Actor> {
 
   figures = panel.figures.sorted_by(figure => standing_order(panel, figure))
   count = figures.size
-  half_gap = if count <= 3 { 39 } else if count == 4 { 33 } else { 28 }
   List.filled_by(count, slot => {
     figure = figures[slot]
-    x = center + (2 * slot - count + 1) * half_gap
+    x = center + (2 * slot - count + 1) * half_gap(count)
     role = active_role(panel, figure)
     is_at_cabinet = role == :snoop or role == :magpie
     Actor {
@@ -39,6 +38,14 @@ pub fn actors(panel: Panel) -> List<Actor> {
       entrance: entrance(panel, figure),
     }
   })
+}
+
+// A crowd stands closer together, so that those at its ends have room for a balloon.
+table half_gap(guest_count: Size) -> Int {
+  0..=3 => 39
+  4     => 33
+  5     => 28
+  else  => 24
 }
 
 fn entrance(panel: Panel, figure: Figure) -> Entrance {

@@ -28,10 +28,10 @@
   transform: translate(-50%, -42%) scaleY(1.5) rotate(45deg);
 }
 
-.leftward { left: calc(var(--speaker) + 6.5%); translate: -100%; max-width: calc(var(--speaker) + 5%) }
-.leftward::after { left: calc(100% - 6cqw) }
-.rightward { left: calc(var(--speaker) - 6.5%); translate: 0; max-width: calc(105% - var(--speaker)) }
-.rightward::after { left: 6cqw }
+.leftward { left: calc(var(--speaker) + 5.75%); translate: -100%; max-width: calc(var(--speaker) + 4.5%) }
+.leftward::after { left: calc(100% - 5.25cqw) }
+.rightward { left: calc(var(--speaker) - 5.75%); translate: 0; max-width: calc(104.5% - var(--speaker)) }
+.rightward::after { left: 5.25cqw }
 
 :global(.live) .balloon { animation: pop 0.25s 0.1s backwards }
 :global(.live) .rightward { animation-delay: 0.5s }

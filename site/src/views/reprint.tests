@@ -66,4 +66,6 @@ test "the heir's answer fits its panel when all six guests are in the room" {
   panel = tab.bounding_box(css(".page-7 .conservatory"))
   answer = css(".page-7 .conservatory .rightward")
   expect tab.bounding_box(answer).y >= panel.y and not tab.overflows_horizontally(answer)
+  question = tab.bounding_box(css(".page-7 .conservatory .leftward"))
+  expect not question.overlaps(tab.bounding_box(answer))
 }
