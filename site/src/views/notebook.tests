@@ -1,4 +1,4 @@
-import test_tabs { css }
+import test_tabs { css, role, wait }
 import ../player { open_party, watching_turn }
 
 with test_tabs
@@ -35,4 +35,13 @@ test "the nook is marked once the love note has been found" {
   tab.click("Watch the Gallery")
   expect tab.texts(css(".love-note")) == ["With it, a love note: “Meet me in the library.”"]
   expect tab.count(css(".library .nook")) == 1 and tab.count(css(".nook")) == 1
+}
+
+test "the keyboard can find out what a duty's dots mean" {
+  set_time_limit(120s)
+  tab = watching_turn(1)
+  tab.press_in("Notebook", "tab")
+  tab.press("tab")
+  wait(1s)
+  expect tab.texts(role(:tooltip)) == ["You’ve traced 1 of 5 steps. There may have been more."]
 }
