@@ -1,5 +1,5 @@
 import test_tabs { css, wait }
-import ./player { open_party, watching_turn }
+import ./player { at_midnight, open_party, watching_turn }
 import ./rules/suspicions { Suspicion }
 
 with test_tabs
@@ -36,4 +36,25 @@ test "in a menu, a number works straight after a word, and N works after a pause
   wait(1.5s)
   tab.press("n")
   expect tab.texts(css(".time")) == ["8:20"]
+}
+
+test "Tab reaches all that a mouse can press or rest on" {
+  set_time_limit(120s)
+  tab = match each(0..3) {
+    0 => open_party()
+    1 => watching_turn(6)
+    else => at_midnight()
+  }
+
+  // The arrow keys reach the other pages' tabs.
+  for_mouse = ":is(button, a, select, [data-tip], [title]):not([aria-selected=false])"
+  tab.press_in("How to play", "tab")
+  var reached = 1
+  for _ in 0..40 {
+    if tab.is_focused("How to play") { break }
+    reached += tab.count(css("{for_mouse}:focus"))
+    tab.press("tab")
+  }
+
+  expect tab.is_focused("How to play") and reached == tab.count(css(for_mouse))
 }
