@@ -40,6 +40,7 @@ view Duty(party: Party, plot: Plot, found: Int) {
     <span
       class="pips"
       role="img"
+      tabindex="0"
       aria-label="{found} of {plot.goal} steps traced"
       data-tip="You’ve traced {found} of {plot.goal} steps. There may have been more."
     >
