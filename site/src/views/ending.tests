@@ -53,3 +53,11 @@ test "a chaperone who stays out on the terrace loses to the hunter and the magpi
   expect tab.is_visible("Dolly is to marry Cosmo, who is already pricing the furniture.")
   expect tab.is_visible("Farida clanks off into the night, leaving you the groceries.")
 }
+
+test "the verdict fits a sheet of letter paper on its side" {
+  set_time_limit(120s)
+  tab = at_midnight()
+  tab.set_printing(true)
+  tab.resize(979, 739)
+  expect tab.bounding_box(css(".verdict")).height <= 739.0
+}
