@@ -39,6 +39,26 @@ test "the ending tells all that happened, and nothing else" {
   }
 }
 
+test "the verdict and each page of the comic fit a sheet of paper, either way up" {
+  set_time_limit(120s)
+
+  // This evening has the most captions.
+  tab = at_the_end_of(onlooker.sample_evening(0))
+  tab.set_printing(true)
+  expect tab.texts(css("button")) == []
+
+  // These are letter and A4, inside Chromium's margins.
+  for (width, height) in [(739, 979), (979, 739), (717, 1045), (1045, 717)] {
+    tab.resize(width, height)
+    expect not tab.overflows_horizontally(css("html"))
+
+    // The verdict shares the first sheet with the title.
+    verdict = tab.bounding_box(css(".verdict"))
+    expect verdict.y + verdict.height - tab.bounding_box(css("main")).y <= F64(height)
+    for page in tab.bounding_boxes(css(".reprint")) { expect page.height <= F64(height) }
+  }
+}
+
 fn at_the_end_of(played: Evening) -> BrowserTab {
   tab = open_tab("/?party={played.party.number}")
   for turn, room in played.watches() {
