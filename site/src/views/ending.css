@@ -43,3 +43,4 @@ h3 { display: flex; justify-content: space-between; gap: 6px; margin: 0; padding
 @media (width < 1100px) { .outcomes { grid-template-columns: repeat(2, minmax(0, 1fr)) } }
 @media (width < 560px) { .outcomes { grid-template-columns: minmax(0, 1fr) } }
 @media print { .actions { display: none } }
+@media print and (width >= 900px) { .outcomes { grid-template-columns: repeat(4, minmax(0, 1fr)) } }
