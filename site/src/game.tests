@@ -31,6 +31,7 @@ test "a save that makes no sense gives a fresh party" {
       `{"number":900}`,
       `{"number":2,"watches":[],"phase":"watching"}`,
       `{"number":2,"watches":["library"],"phase":"midnight"}`,
+      `{"number":2,"suspicions":{"by_guest":["heir","heir","heir","heir","heir","heir"]}}`,
     ),
   )
   tab.reload()
