@@ -26,6 +26,8 @@ pub Suspicions is Json
 
 // The heir is known from the start.
 pub fn Suspicions.about(self, party: Party, guest: Guest) -> Suspicion {
+  claim (result == :heir) == (party.role(guest) == :heir)
+
   if party.role(guest) == :heir { :heir } else { @by_guest[Int(guest)] }
 }
 
