@@ -12,7 +12,7 @@ pub type Session {
   pub readonly number: PartyNumber,
   pub readonly watches: List<Room> = [],
   pub readonly phase: Phase = :choosing,
-  pub readonly suspicions: Suspicions = Suspicions {},
+  pub readonly suspicions: Suspicions = Suspicions(),
 }
   claim match @phase {
     :choosing => @watches.size < turn_count
@@ -64,5 +64,5 @@ pub fn Session.turn_page(edit self) {
 
 // Suspicions can't be changed once the truth is out.
 pub fn Session.suspect(edit self, guest: Guest, suspicion: Suspicion) {
-  if @phase != :midnight { @suspicions.by_guest[Int(guest)] = suspicion }
+  if @phase != :midnight { @suspicions.note(guest, suspicion) }
 }

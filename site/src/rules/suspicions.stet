@@ -21,8 +21,19 @@ pub table truth(role: Role) -> Suspicion {
   :magpie              => :magpie
 }
 
-pub data Suspicions { by_guest: [Suspicion; 6] = [:undecided; 6] }
+pub type Suspicions { by_guest: [Suspicion; 6] = [:undecided; 6] }
+  // A fortune is a fact, and never a guess.
+  claim not @by_guest.has(:heir)
+
 pub Suspicions is Json
+
+pub fn Suspicions.new() -> Suspicions { Suspicions {} }
+
+pub fn Suspicions.note(edit self, guest: Guest, suspicion: Suspicion) {
+  require suspicion != :heir
+
+  @by_guest[Int(guest)] = suspicion
+}
 
 // The heir is known from the start.
 pub fn Suspicions.about(self, party: Party, guest: Guest) -> Suspicion {
