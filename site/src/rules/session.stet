@@ -22,6 +22,9 @@ pub type Session {
   // Only `watch` adds a look, and nothing takes one back or changes the party.
   claim every method except [watch] { @watches == old @watches }
   claim every method { @number == old @number }
+  // Only `suspect` changes a suspicion, and none changes once the truth is out.
+  claim every method except [suspect] { @suspicions == old @suspicions }
+  claim every method { old @phase != :midnight or identical(self, old self) }
 
 pub Session is Json
 
@@ -50,7 +53,7 @@ pub fn Session.turn(self) -> house.Turn {
 pub fn Session.watch(edit self, room: Room) {
   // A second click can't spend a second turn.
   claim @watches == if old @phase == :choosing { old @watches + [room] } else { old @watches }
-  claim @phase != :choosing
+  claim @phase == if old @phase == :choosing { Phase.watching } else { old @phase }
 
   if @phase != :choosing { return }
   @watches.push(room)
@@ -58,11 +61,25 @@ pub fn Session.watch(edit self, room: Room) {
 }
 
 pub fn Session.turn_page(edit self) {
+  // The player is never stuck on a page, and only leaves one by a look.
+  claim if old @phase == :watching { @phase != :watching } else { @phase == old @phase }
+
   if @phase != :watching { return }
   @phase = if @watches.size == turn_count { :midnight } else { :choosing }
 }
 
-// Suspicions can't be changed once the truth is out.
 pub fn Session.suspect(edit self, guest: Guest, suspicion: Suspicion) {
+  // It's noted against this guest, and no other.
+  claim @phase == :midnight or every party: Party {
+    every other: Guest {
+      @suspicions.about(party, other)
+        == if other == guest and party.role(other) != :heir {
+          suspicion
+        } else {
+          (old @suspicions).about(party, other)
+        }
+    }
+  }
+
   if @phase != :midnight { @suspicions.note(guest, suspicion) }
 }
