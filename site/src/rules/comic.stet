@@ -120,6 +120,7 @@ fn secrets(evening: Evening, turn: Turn, room: Room) -> List<Secret> {
     secret.event < evening.events.size
       and evening.events[secret.event] == Event { turn, room, plot: secret.plot }
       and secret.clue == clue_number(evening, secret.event)
+      and secret.step == evening.events[..secret.event].count(event => event.plot == secret.plot)
   }
 
   var printed = List<Secret>()
@@ -146,12 +147,30 @@ fn foiled(evening: Evening, turn: Turn) -> List<Plot> {
   })
 }
 
+spec fn was_left(evening: Evening, by_turn: Turn, plot: Plot, room: Room) -> Bool {
+  any event in evening.events {
+    event.turn <= by_turn and event.plot == plot and event.room == room
+  }
+}
+
 // A panel of the final comic.
 pub fn reprinted(evening: Evening, turn: Turn, room: Room) -> Panel {
   require turn < evening.scenes.size
   claim result.light == if evening.scenes[turn].watched == room { :watched } else { :revealed }
   claim result.light == :revealed or result.secrets.is_empty()
   claim result.secrets == secrets(evening, turn, room)
+
+  // It has the guests and traces that the chaperone saw, and now each guest has their true role.
+  spec seen = as_seen(evening, turn, room)
+  claim result.turn == turn and result.room == room and result.clues == seen.clues
+  claim result.figures.size == seen.figures.size
+  claim every slot, figure in result.figures {
+    figure.guest == seen.figures[slot].guest and figure.role == evening.party.role(figure.guest)
+  }
+
+  // A decoy and an open drawer show from the page on which they're left, found or not.
+  claim result.has_decoy == was_left(evening, turn, :swapping, room)
+  claim result.is_searched == was_left(evening, turn, :snooping, room)
 
   var panel = as_seen(evening, turn, room)
   for edit figure in panel.figures { figure.role = evening.party.role(figure.guest) }
