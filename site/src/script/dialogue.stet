@@ -28,10 +28,11 @@ pub fn lines(party: Party, panel: Panel) -> List<Line> {
   }
 }
 
-// Until the reprint, who speaks and which line they pick depend on no role, step or nook.
+// Until the reprint, who speaks and which line they pick depend on no role, step or nook. A party's
+// number deals its secrets, so this compares parties with different numbers too.
 pub proof fn talk_keeps_the_secrets(party: Party, panel: Panel, other_party: Party, twin: Panel) {
   require panel.light != :revealed and twin.light == panel.light
-  require other_party.number == party.number and twin.turn == panel.turn
+  require other_party.number + twin.turn == party.number + panel.turn
   require twin.figures.map(figure => figure.guest) == panel.figures.map(figure => figure.guest)
 
   claim if lines(party, panel) returns said and lines(other_party, twin) returns other_said {
