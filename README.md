@@ -9,8 +9,14 @@ Chaperone a house party in a living comic. Six rooms are six panels, and on each
 
 It's HTML and SVG, written in Stet. Stet's pages are experimental, and this one has only been tried in Chromium.
 
+## Questions for the owner
+- **Should the ending ask before it starts another evening?** Only one evening is kept, so its "Try this one again", "Chaperone another party" and "New party" erase the final comic at one press. They could ask first, or finished comics could be kept.
+- **Should teacups and moved chairs stay in the final comic until they're found?** They're drawn only on the page where they're left and the one where they're found, while drawers and decoys stay.
+- **Is "swap belongings" meant to be between guests?** Here one guest swaps the house's treasures for junk.
+- **Should the fortune hunter be harder to spot?** The hunter always begins in the heir's room, and at 276 of the 500 parties nobody else is there.
+
 ## Playing
-Click a panel to watch it, and then turn the page. The keys 1 to 6 and N do the same. You're told who has a fortune, and have to work out the rest from where people go and what they leave behind. Each plot that ends your way earns a star.
+Click a panel to watch it, and then turn the page. The keys 1 to 6 and N do the same, except for an N in a word that you're typing in a menu. The watched panel is scrolled into view. You're told who has a fortune, and have to work out the rest from where people go and what they leave behind. Each plot that ends your way earns a star.
 
 | Plot | Takes a step when unwatched, if | Leaves | You want |
 |-|-|-|-|
@@ -22,7 +28,7 @@ Click a panel to watch it, and then turn the page. The keys 1 to 6 and N do the 
 - A trace that's found within two turns tells you when it was left and who was there. The first trace of the sweethearts or the snoop also names the sweethearts' nook.
 - To block a plot, watch it. To shelter the good match, watch the nook and then look away.
 - The tabs turn back to earlier pages. Your suspicions are marked at the end, and earn no stars.
-- There are 500 parties, and `/?party=73` opens one. The same choices always give the same evening. One evening is saved in the browser, and all its tabs share it.
+- There are 500 parties, and `/?party=73` opens one. The same choices always give the same evening. One evening is saved in the browser, and all its tabs share it. Once you've made a look or noted a suspicion, you're asked before another party replaces it, unless you press a button on the ending.
 
 ## Where guests go
 Before each look, every guest scores the six rooms and goes to the best. A tie goes to the first in reading order. The heir chooses first, and nobody knows where you're about to look. A score is the sum of three things.
@@ -57,7 +63,7 @@ The proofs cover every party and every choice of looks. They stop at the data th
 
 **Guests choose where to go from their aims and the rooms you have lately favored.** It's proved that each goes to the very room that the scores above pick, whatever the whims are. It's also proved that only a sweetheart enters the room that you've just watched, and that both do if it's their nook. Which whims, roles and nook a party's number gives is only tested.
 
-**Every trace you find corresponds to one recorded event in the final comic.** It's proved that each trace comes from an earlier event in the room where it's found, that no event leaves two, and that watching a room finds all that are there. It's proved that a trace tells its time and who was there just if it's found within two turns. It's proved that a panel of the final comic lists just the events of its own turn and room, once each, and that a trace's number is on its event and no other. The link from a trace to its event is only tested.
+**Every trace you find corresponds to one recorded event in the final comic.** It's proved that each trace comes from an earlier event in the room where it's found, that no event leaves two, and that watching a room finds all that are there. It's proved that a trace tells its time and who was there just if it's found within two turns. It's proved that a panel of the final comic lists just the events of its own turn and room, once each, and that a trace's number is on its event and no other. It's proved that such a panel has the guests you saw there, in their true roles, and a decoy or an open drawer from the page on which that was left. The link from a trace to its event is only tested.
 
 **Before midnight, the page gives away no step, role or nook that you haven't found.** You may know who the heir is, where everyone goes, and what's in your notebook. It's proved that if two evenings have had the same looks, comings and goings, and notes, then their panels hold the same, whatever their secrets. It's also proved that a panel has a decoy, an open drawer or the nook's mark from the page on which that's found, and no sooner. The views can still read the whole evening, so it's only tested that they give nothing away, and that goes for the narrator and the badges too. The secrets aren't kept from someone who reads the page's memory.
 
@@ -65,16 +71,20 @@ The proofs cover every party and every choice of looks. They stop at the data th
 
 **The five unwatched panels fade to gray.** It's proved that after a look, just those five are marked as hidden. Their color is only tested. Badges and the nook's heart keep theirs.
 
-**A save replays your own evening, and a later look leaves the earlier pages as they were.** It's proved that a save's JSON reads back the same, and that its evening has your party's number and just your looks, in order. It's proved that turning a page or noting a suspicion changes no look, and that once a page has been played, no later look changes any of its panels before the reprint. The notebook is always up to date, even beside an earlier page. It's only tested that a click or a key makes the right look, and that the browser keeps the save.
+**A save replays your own evening, and a later look leaves the earlier pages as they were.** It's proved that a save's JSON reads back the same, and that its evening has your party's number and just your looks, in order. It's proved that turning a page or noting a suspicion changes no look, that a watched page can always be turned, that a suspicion changes only when you note another for that guest before midnight, and that once a page has been played, no later look changes any of its panels before the reprint. The notebook is always up to date, even beside an earlier page. It's only tested that a click or a key makes the right look, and that the browser keeps the save.
 
 ### How the page is tested
 - **Twelve whole evenings** are played by clicks, and compared with a plain model. Five are extreme, and the rest are random, from fixed seeds. Every panel and the notebook are read before each look, after it, and again after a reload. Then the verdict and all 72 reprinted panels are read, and every trace's link is followed.
 - **Spoilers** are sought at 71 parties. Wherever the player knows the same about a part of the page, its markup has to be the same. That leaves out pages that are being reread, and the words of small talk.
 - **The gray** is read from screenshots of each page of two evenings, one of them at a phone's width.
+- **Balloons** are measured at three widths, with each line of 27 final comics in each place where a line of its kind is said.
+- **The watched panel** has to be in full view after every look of an evening, at five sizes of window.
+- **The keyboard** has to reach every control and tooltip outside the dialogs, and type every suspicion.
+- **Paper** is tried with one long evening. Its verdict and each of its pages have to fit letter and A4, either way up.
 - **Examples** cover the narrator's words, the words of the secret steps, the marking of guesses, the keys, two tabs, invitations and fitting a phone. Whether each plot went your way is proved, and counting the stars is tested.
 - **Bots** show that all 500 parties can be won with four stars by someone who knows the secrets, and that watching at random or just following the heir seldom does that.
 
-A save is checked as it's read, and one that makes no sense gives a fresh party. It isn't proved that the page never panics. The layout on paper and the animations are neither proved nor tested.
+A save is checked as it's read, and one that makes no sense gives a fresh party. It isn't proved that the page never panics. The animations are neither proved nor tested.
 
 ## The code
 | In site/src | |
@@ -85,6 +95,6 @@ A save is checked as it's read, and one that makes no sense gives a fresh party.
 | views/ | The panels, the notebook and the ending |
 | game.stet | The state. Only the player's choices are saved, so a change to the rules changes saved evenings too. |
 | onlooker.tests | The twelve evenings and the model, for before_midnight.tests and after_midnight.tests |
-| ../test/ | The tests of spoilers and of the gray. They drive Chromium from Python, since a page test can't read pixels or whole markup. |
+| ../test/ | The tests of spoilers, the gray and the balloons. They drive Chromium from Python, since a page test can't read pixels, or read and change whole markup. |
 
 The page uses Stet's look, icons, dialog, tabs, toasts, tooltips and shortcuts. It leaves out extra/data_table, since it has no table, and the shortcuts' `Listener`, which ignores plain keys while a `<select>` has the focus.

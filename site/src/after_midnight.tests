@@ -42,7 +42,7 @@ test "the ending tells all that happened, and nothing else" {
 test "the verdict and each page of the comic fit a sheet of paper, either way up" {
   set_time_limit(120s)
 
-  // This evening has the most captions.
+  // Every step is taken in this evening, so it has many captions.
   tab = at_the_end_of(onlooker.sample_evening(0))
   tab.set_printing(true)
   expect tab.texts(css("button")) == []
