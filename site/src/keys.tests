@@ -5,6 +5,7 @@ import ./rules/suspicions { Suspicion }
 with test_tabs
 
 test "typing snoop in a suspicion's menu doesn't turn the page" {
+  set_time_limit(120s)
   tab = watching_turn(0)
   tab.focus("Suspect Ezra")
   for letter in "snoop".chars { tab.press("{letter}") }

@@ -39,7 +39,7 @@
 .narrator > p { flex: 1; margin: 0; line-height: 1.3 }
 .time { font-size: 1.7rem; font-style: italic }
 
-/* This keeps a panel that's scrolled to clear of the narrator. */
+/* Scrolling to a panel leaves room below it for the narrator. */
 .sheet :global(.frame) { scroll-margin: 8px 0 7rem }
 
 @media (width < 640px) {
