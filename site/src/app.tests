@@ -37,6 +37,7 @@ test "a new evening begins at the top of a phone's screen" {
   tab = at_midnight()
   tab.resize(360, 740)
   tab.click("Try this one again")
+  tab.click("Start again")
   expect tab.bounding_box(css("h1")).y >= 0.0
 }
 

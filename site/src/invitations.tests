@@ -62,15 +62,43 @@ test "whatever the player has done before midnight, a new party waits until they
   expect not tab.is_visible("Party No. 1")
 }
 
-test "the ending's buttons go straight on to another party" {
+fn finished_with_a_guess() -> BrowserTab {
+  tab = watching_turn(11)
+  tab.type("Suspect Cosmo", "Snoop")
+  tab.click("Let midnight strike")
+  tab.click("Reveal everything")
+  tab
+}
+
+test "the ending's buttons ask first, and staying keeps the comic and the guesses" {
+  set_time_limit(120s)
+  tab = finished_with_a_guess()
+  for button in ["Try this one again", "Chaperone another party", "New party"] {
+    for is_by_escape in [false, true] {
+      tab.click(button)
+      expect tab.is_visible("Your comic of Party No. 1 will be lost.")
+      if is_by_escape { tab.press("escape") } else { tab.click("Stay") }
+      expect tab.count(css("dialog")) == 0
+      expect tab.count(css(".reprint")) == 12 and tab.is_visible("You knew it!")
+      tab.reload()
+      expect tab.count(css(".reprint")) == 12 and tab.is_visible("You knew it!")
+    }
+  }
+}
+
+test "leaving the ending opens a different party" {
   tab = at_midnight()
   tab.click(each("New party", "Chaperone another party"))
+  tab.click("Leave")
   expect not tab.is_visible("Party No. 1") and tab.count(css(".watch")) == 6
 }
 
 test "a party can be tried again" {
-  tab = at_midnight()
+  tab = finished_with_a_guess()
   tab.click("Try this one again")
+  tab.click("Start again")
+  expect tab.is_visible("Party No. 1") and tab.texts(css(".time")) == ["8:00"]
+  expect tab.count(css(".map .seen")) == 0 and tab.value("Suspect Cosmo") == "undecided"
   expect whereabouts(tab) == ["Augusta Cosmo Dolly Ezra", "Bertie Farida", "", "", "", ""]
   expect tab.count(css(".frame .token")) == 1
 }
