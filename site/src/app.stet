@@ -9,6 +9,9 @@ import ./views/help { Help }
 import ./views/notebook { Notebook }
 import ./views/stage { Stage }
 
+// Nothing that the player has done is replaced until they've been asked, and have agreed.
+claim before game.start(_) { not game.has_begun or dialog.confirm returned true }
+
 view Page() {
   <main id="top" class="light" on.keydown={keys.press(event)}>
     <header>

@@ -50,16 +50,27 @@ test "whatever the player has done, no link changes the save unless they agree" 
   }
 }
 
-test "whatever the player has done before midnight, a new party waits until they agree" {
+test "whatever the player has done, a new party waits until they agree" {
   set_time_limit(120s)
-  tab = played_until(
-    each(Progress.suspected, Progress.looked, Progress.turned_page, Progress.looked_last)
-  )
+  tab = played_until(Progress.all[each(0..Progress.all.size)])
   save = tab.stored(:local, "session")
   tab.click("New party")
   expect tab.stored(:local, "session") == save
   tab.click("Leave")
   expect not tab.is_visible("Party No. 1")
+}
+
+test "no button on the ending changes the save at one press" {
+  set_time_limit(120s)
+  tab = at_midnight()
+  save = tab.stored(:local, "session")
+  buttons = tab.texts(css("button"))
+  expect save is not none and not buttons.is_empty()
+  for button in buttons {
+    tab.click(button)
+    expect (button, tab.stored(:local, "session")) == (button, save)
+    tab.reload()
+  }
 }
 
 fn finished_with_a_guess() -> BrowserTab {
