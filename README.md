@@ -10,7 +10,6 @@ Chaperone a house party in a living comic. Six rooms are six panels, and on each
 It's HTML and SVG, written in Stet. Stet's pages are experimental, and this one has only been tried in Chromium.
 
 ## Questions for the owner
-- **Should the ending ask before it starts another evening?** Only one evening is kept, so its "Try this one again", "Chaperone another party" and "New party" erase the final comic at one press. They could ask first, or finished comics could be kept.
 - **Should teacups and moved chairs stay in the final comic until they're found?** They're drawn only on the page where they're left and the one where they're found, while drawers and decoys stay.
 - **Is "swap belongings" meant to be between guests?** Here one guest swaps the house's treasures for junk.
 - **Should the fortune hunter be harder to spot?** The hunter always begins in the heir's room, and at 276 of the 500 parties nobody else is there.
@@ -28,7 +27,7 @@ Click a panel to watch it, and then turn the page. The keys 1 to 6 and N do the 
 - A trace that's found within two turns tells you when it was left and who was there. The first trace of the sweethearts or the snoop also names the sweethearts' nook.
 - To block a plot, watch it. To shelter the good match, watch the nook and then look away.
 - The tabs turn back to earlier pages. Your suspicions are marked at the end, and earn no stars.
-- There are 500 parties, and `/?party=73` opens one. The same choices always give the same evening. One evening is saved in the browser, and all its tabs share it. Once you've made a look or noted a suspicion, you're asked before another party replaces it, unless you press a button on the ending.
+- There are 500 parties, and `/?party=73` opens one. The same choices always give the same evening. One evening is saved in the browser, and all its tabs share it. Once you've made a look or noted a suspicion, you're asked before another party or another try replaces it, and that goes for its final comic too.
 
 ## Where guests go
 Before each look, every guest scores the six rooms and goes to the best. A tie goes to the first in reading order. The heir chooses first, and nobody knows where you're about to look. A score is the sum of three things.

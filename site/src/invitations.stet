@@ -7,19 +7,27 @@ import ./game
 import ./rules/party { PartyNumber, party_count }
 
 fn go_to(number: PartyNumber) {
-  if game.has_begun {
-    detail = "Your evening at Party No. {game.evening.party.number} will be lost."
-    if not await dialog.confirm(
-      "Leave for another party?",
-      detail,
-      accept: "Leave",
-      decline: "Stay",
-    ) {
-      return
-    }
+  if game.has_begun and not await agrees_to_go_to(number) { return }
+  game.start(number)
+}
+
+fn agrees_to_go_to(number: PartyNumber) -> Bool {
+  current = game.evening.party.number
+  (question, accept) = if number == current {
+    ("Start this party again?", "Start again")
+  } else {
+    ("Leave for another party?", "Leave")
   }
 
-  game.start(number)
+  loss = if game.phase == :midnight { "Your comic of" } else { "Your evening at" }
+  detail = "{loss} Party No. {current} will be lost."
+  await dialog.confirm(question, detail, accept: accept, decline: "Stay")
+}
+
+pub action try_again() {
+  skip if running
+
+  await go_to(game.evening.party.number)
 }
 
 pub action go_to_another() {
@@ -27,9 +35,7 @@ pub action go_to_another() {
 
   // This skips ahead by less than a whole lap, so it never lands on the same party.
   number = (game.evening.party.number + Random.below(party_count - 1)) % party_count + 1
-
-  // Someone who asks for another party from the ending has finished with this one.
-  if game.phase == :midnight { game.start(number) } else { await go_to(number) }
+  await go_to(number)
 }
 
 // The number is taken out of the address, so that a reload doesn't accept the invitation again.

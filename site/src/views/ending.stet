@@ -33,7 +33,7 @@ pub view Ending(evening: Evening) {
       <button class="primary" on.click={invitations.go_to_another()}>
         "Chaperone another party"
       </button>
-      <button on.click={game.start(evening.party.number)}>"Try this one again"</button>
+      <button on.click={invitations.try_again()}>"Try this one again"</button>
       <button on.click={invitations.copy_invitation()}>"Invite a friend"</button>
       <button on.click={Window.print()}>"Print the comic"</button>
     </div>
