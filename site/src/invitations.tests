@@ -139,6 +139,19 @@ test "a friend's link asks before it replaces the final comic" {
   expect invited.is_visible("Party No. 78")
 }
 
+test "agreeing to lose one party doesn't lose another that a second tab has begun since" {
+  asking = watching_turn(0)
+  asking.click("New party")
+  other = open_tab("/?party=78")
+  other.click("Leave")
+  other.click("Watch the Gallery")
+  asking.click("Leave")
+  expect other.is_visible("Party No. 78") and other.is_visible("Turn the page")
+  expect asking.is_visible("Your evening at Party No. 78 will be lost.")
+  asking.click("Leave")
+  expect not other.is_visible("Party No. 78")
+}
+
 test "a link to no party says so" {
   tab = open_tab("/?party={each("0", "501", "tea")}")
   expect tab.is_visible("Party No. 1")
