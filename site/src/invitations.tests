@@ -152,6 +152,22 @@ test "agreeing to lose one party doesn't lose another that a second tab has begu
   expect not other.is_visible("Party No. 78")
 }
 
+test "whatever a second tab does while the question is open, it's asked again" {
+  set_time_limit(120s)
+  asking = watching_turn(0)
+  other = open_party()
+  if each(false, true) { asking.visit("/?party=78") } else { asking.click("New party") }
+  for move in ["Turn the page", "Watch the Gallery", "Suspect Ezra"] {
+    if move == "Suspect Ezra" { other.type(move, "Snoop") } else { other.click(move) }
+    save = other.stored(:local, "session")
+    asking.click("Leave")
+    expect other.stored(:local, "session") == save
+  }
+
+  asking.click("Leave")
+  expect not other.is_visible("Party No. 1")
+}
+
 test "a link to no party says so" {
   tab = open_tab("/?party={each("0", "501", "tea")}")
   expect tab.is_visible("Party No. 1")
