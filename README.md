@@ -27,7 +27,7 @@ Click a panel to watch it, and then turn the page. The keys 1 to 6 and N do the 
 - A trace that's found within two turns tells you when it was left and who was there. The first trace of the sweethearts or the snoop also names the sweethearts' nook.
 - To block a plot, watch it. To shelter the good match, watch the nook and then look away.
 - The tabs turn back to earlier pages. Your suspicions are marked at the end, and earn no stars.
-- There are 500 parties, and `/?party=73` opens one. The same choices always give the same evening. One evening is saved in the browser, and all its tabs share it. Once you've made a look or noted a suspicion, you're asked before another party or another try replaces it, and that goes for its final comic too.
+- There are 500 parties, and `/?party=73` opens one. The same choices always give the same evening. One evening is saved in the browser, and all its tabs share it. Once you've made a look or noted a suspicion, you're asked before another party or another try replaces it, and that goes for its final comic too. If another tab plays on while the question is open, you're asked again.
 
 ## Where guests go
 Before each look, every guest scores the six rooms and goes to the best. A tie goes to the first in reading order. The heir chooses first, and nobody knows where you're about to look. A score is the sum of three things.

@@ -10,6 +10,7 @@ live saved = storage.slot("session", Session(1), on.outside_change: @bookmark = 
 // An earlier page that the player has turned back to.
 var bookmark: Turn? = none
 
+pub live choices = @saved.value
 pub live evening = @saved.value.evening()
 pub live phase = @saved.value.phase
 pub live turn = @saved.value.turn()

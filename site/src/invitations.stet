@@ -7,7 +7,14 @@ import ./game
 import ./rules/party { PartyNumber, party_count }
 
 fn go_to(number: PartyNumber) {
-  if game.has_begun and not await agrees_to_go_to(number) { return }
+  while game.has_begun {
+    asked_about = game.choices
+    if not await agrees_to_go_to(number) { return }
+
+    // The answer doesn't cover what another tab has played while the question was open.
+    if game.choices == asked_about { break }
+  }
+
   game.start(number)
 }
 
