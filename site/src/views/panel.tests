@@ -1,4 +1,5 @@
 import test_tabs { css }
+import ../onlooker { times }
 import ../player { watching_turn }
 
 with test_tabs
@@ -34,6 +35,19 @@ test "fresh teacups steam" {
   tab.click("Watch the Library")
   expect tab.count(css(".library .steam")) == 2
   expect tab.has_text(css(".narrator p"), "Two teacups, still warm.")
+}
+
+test "before midnight, teacups and a moved chair show only on the page where they're found" {
+  set_time_limit(120s)
+  tab = watching_turn(11)
+  for turn, time in times {
+    tab.click(time)
+    (pairs, chairs) = (2 * Int(turn + 1 == 7), Int(turn + 1 is 2 | 6 | 11))
+    for panels in [".frame", "[data-light=watched]"] {
+      expect tab.count(css("{panels} .teacups")) == pairs
+      expect tab.count(css("{panels} .moved-chair")) == chairs
+    }
+  }
 }
 
 test "eyes mark the last three rooms that were watched" {

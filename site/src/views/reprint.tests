@@ -1,4 +1,4 @@
-import test_tabs { css, open_tab }
+import test_tabs { BrowserTab, css, open_tab }
 import ../player { at_midnight, watching_turn }
 
 with test_tabs
@@ -44,7 +44,7 @@ test "each of the nine traces is on one event, and links to it from where it was
 test "the revealed panels draw what happened in them" {
   tab = at_midnight()
   expect tab.count(css(".page-9 .library .heart")) == 2
-  expect tab.count(css(".page-9 .library .teacups")) == 1
+  expect tab.count(css(".page-9 .library .teacups")) == 2
   expect tab.count(css(".page-9 .conservatory .lens")) == 1
   expect tab.count(css(".page-9 .conservatory .token.snoop")) == 1
   expect tab.count(css(".page-8 .conservatory .open-drawer")) == 0
@@ -54,6 +54,45 @@ test "the revealed panels draw what happened in them" {
     == ["Bertie: Money means nothing to me.", "Farida: You poor, noble thing."]
   expect tab.texts(css(".page-3 .foiled"))
     == ["You stopped Bertie from wooing Farida.", "You stopped Ezra from making a swap."]
+}
+
+fn count_by_page(tab: BrowserTab, thing: Str) -> List<Int> {
+  List.filled_by(12, turn => tab.count(css(".page-{turn + 1} {thing}")))
+}
+
+fn pages_with(tab: BrowserTab, thing: Str) -> List<Int> {
+  List.filled_by(12, turn => turn + 1).filter(page => tab.count(css(".page-{page} {thing}")) > 0)
+}
+
+test "teacups and moved chairs stay where they were left until they're found" {
+  set_time_limit(120s)
+  tab = at_midnight()
+  expect count_by_page(tab, ".library .teacups") == [0, 1, 2, 2, 2, 2, 2, 1, 2, 2, 2, 3]
+  expect pages_with(tab, ".library .steam") == [2, 3, 4, 5, 8, 9, 10, 11, 12]
+  expect tab.count(css(".teacups:last-child .steam")) == 18 and tab.count(css(".steam")) == 18
+  expect tab.count(css(".frame:not(.library) .teacups")) == 0
+  expect pages_with(tab, ".drawing_room .moved-chair") == [1, 2]
+  expect pages_with(tab, ".terrace .moved-chair") == [4, 5, 6]
+  expect pages_with(tab, ".gallery .moved-chair") == [9, 10, 11]
+  expect tab.count(css(".moved-chair")) == 8
+}
+
+test "traces that are never found stay to the end, and six pairs of cups fit their panel" {
+  set_time_limit(120s)
+  tab = open_tab("/?party=51")
+  for key in "6n4n5n3n1n4n4n3n2n1n3n3".chars { tab.press("{key}") }
+  tab.click("Let midnight strike")
+  tab.click("Reveal everything")
+  expect count_by_page(tab, ".terrace .teacups") == [0, 1, 2, 3, 3, 3, 4, 4, 5, 5, 6, 6]
+  expect pages_with(tab, ".terrace .moved-chair") == [5, 6, 7, 8, 9, 10, 11, 12]
+  expect pages_with(tab, ".drawing_room .moved-chair") == [3, 4, 5, 6, 7, 8, 9]
+  expect pages_with(tab, ".conservatory .moved-chair") == [1, 2]
+
+  panel = tab.bounding_box(css(".page-12 .terrace"))
+  for pair in tab.bounding_boxes(css(".page-12 .terrace .teacups")) {
+    expect pair.x >= panel.x and pair.x + pair.width <= panel.x + panel.width
+    expect pair.y >= panel.y and pair.y + pair.height <= panel.y + panel.height
+  }
 }
 
 test "the heir's answer fits its panel when all six guests are in the room" {
