@@ -101,17 +101,15 @@ fn expect_picture(tab: BrowserTab, played: Evening, turn: Int, room: Room, found
     onlooker.expect_small_talk(tab.texts(css("{panel} .balloon")), names)
   }
 
-  // Teacups and chairs are drawn when they're left and when they're found. Drawers and decoys stay.
+  // Teacups and chairs are cleared after the page where they're found. Drawers and decoys stay.
   so_far = played.events.filter(event => event.room == room and event.turn <= turn)
   steps = so_far.filter(event => event.turn == turn).map(event => event.plot)
-  just_found = found.filter(it => it.found_on == turn and it.event.room == room)
-  signs = steps + just_found.map(it => it.event.plot)
-  is_tea_hot =
-    steps.has(:love_match) or just_found.any(it => it.event.plot == :love_match and it.is_fresh())
+  lying = so_far.filter(event => not found.any(it => it.event == event and it.found_on < turn))
+  cups = lying.filter(event => event.plot == :love_match)
   drawn = Drawn {
-    teacups: signs.count(plot => plot == :love_match),
-    steaming_cups: 2 * Int(is_tea_hot),
-    moved_chairs: Int(signs.has(:bad_match)),
+    teacups: cups.size,
+    steaming_cups: if cups.last() is some(top) and turn - top.turn <= 2 { 2 } else { 0 },
+    moved_chairs: Int(lying.any(event => event.plot == :bad_match)),
     open_drawers: so_far.count(event => event.plot == :snooping),
     decoys: so_far.count(event => event.plot == :swapping),
     nook_marks: Int(room == played.party.nook),

@@ -26,6 +26,9 @@ pub data Panel {
   is_known_nook: Bool,
   is_searched: Bool,
   has_decoy: Bool,
+  pairs_of_cups: Int,
+  is_tea_hot: Bool,
+  is_chair_moved: Bool,
   clues: List<Clue> = [],
   secrets: List<Secret> = [],
   foiled: List<Plot> = [],
@@ -83,6 +86,12 @@ pub fn as_seen(evening: Evening, turn: Turn, room: Room) -> Panel {
       == (trace.found_on == turn and result.light == :watched)
   }
 
+  // Teacups and a moved chair show just where they're ringed, and only fresh tea steams.
+  claim result.pairs_of_cups == result.clues.count(clue => clue.plot == :love_match)
+  claim result.is_chair_moved == any clue in result.clues { clue.plot == :bad_match }
+  claim result.is_tea_hot
+    == any clue in result.clues { clue.plot == :love_match and clue.left_on is not none }
+
   // A decoy, an open drawer and the nook show from the page on which they're found, and no sooner.
   claim result.has_decoy == has_found(evening, turn, :swapping, room)
   claim result.is_searched == has_found(evening, turn, :snooping, room)
@@ -96,6 +105,7 @@ pub fn as_seen(evening: Evening, turn: Turn, room: Room) -> Panel {
   is_watched = scene?.watched == room
   notebook = clues.found_by(evening, turn)
   known = notebook.filter(clue => clue.room == room)
+  just_found = known.filter(clue => is_watched and clue.found_on == turn)
   Panel {
     turn,
     room,
@@ -105,7 +115,10 @@ pub fn as_seen(evening: Evening, turn: Turn, room: Room) -> Panel {
     is_known_nook: room == evening.party.nook and clues.love_note(notebook) is not none,
     is_searched: known.any(clue => clue.plot == :snooping),
     has_decoy: known.any(clue => clue.plot == :swapping),
-    clues: known.filter(clue => is_watched and clue.found_on == turn),
+    pairs_of_cups: just_found.count(clue => clue.plot == :love_match),
+    is_tea_hot: just_found.any(clue => clue.plot == :love_match and clue.left_on is not none),
+    is_chair_moved: just_found.any(clue => clue.plot == :bad_match),
+    clues: just_found,
   }
 }
 
@@ -153,6 +166,14 @@ spec fn was_left(evening: Evening, by_turn: Turn, plot: Plot, room: Room) -> Boo
   }
 }
 
+// A trace lies in its room from the page where it's left through the page where it's found, which
+// is the next on which that room is watched.
+spec fn is_lying(evening: Evening, event: Event, turn: Turn, room: Room) -> Bool {
+  event.room == room
+    and event.turn <= turn
+    and every page in event.turn..turn { evening.scenes.get(page)?.watched != room }
+}
+
 // A panel of the final comic.
 pub fn reprinted(evening: Evening, turn: Turn, room: Room) -> Panel {
   require turn < evening.scenes.size
@@ -172,6 +193,19 @@ pub fn reprinted(evening: Evening, turn: Turn, room: Room) -> Panel {
   claim result.has_decoy == was_left(evening, turn, :swapping, room)
   claim result.is_searched == was_left(evening, turn, :snooping, room)
 
+  // It has just the cups and the moved chair that are lying there. Tea steams for three pages.
+  claim result.pairs_of_cups == evening.events.count(
+    event => event.plot == :love_match and is_lying(evening, event, turn, room)
+  )
+
+  claim result.is_tea_hot == any event in evening.events {
+    event.plot == :love_match and is_lying(evening, event, turn, room) and turn <= event.turn + 2
+  }
+
+  claim result.is_chair_moved == any event in evening.events {
+    event.plot == :bad_match and is_lying(evening, event, turn, room)
+  }
+
   var panel = as_seen(evening, turn, room)
   for edit figure in panel.figures { figure.role = evening.party.role(figure.guest) }
   so_far = evening.events.filter(event => event.turn <= turn)
@@ -179,6 +213,12 @@ pub fn reprinted(evening: Evening, turn: Turn, room: Room) -> Panel {
   panel.is_searched = plots.has_happened_in(so_far, :snooping, room)
   panel.has_decoy = plots.has_happened_in(so_far, :swapping, room)
   panel.secrets = secrets(evening, turn, room)
+  if panel.secrets.any(secret => secret.plot == :love_match) {
+    panel.pairs_of_cups += 1
+    panel.is_tea_hot = true
+  }
+
+  if panel.secrets.any(secret => secret.plot == :bad_match) { panel.is_chair_moved = true }
   if panel.light == :watched {
     panel.foiled = foiled(evening, turn)
   } else {
