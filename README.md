@@ -10,7 +10,6 @@ Chaperone a house party in a living comic. Six rooms are six panels, and on each
 It's HTML and SVG, written in Stet. Stet's pages are experimental, and this one has only been tried in Chromium.
 
 ## Questions for the owner
-- **Should teacups and moved chairs stay in the final comic until they're found?** They're drawn only on the page where they're left and the one where they're found, while drawers and decoys stay.
 - **Is "swap belongings" meant to be between guests?** Here one guest swaps the house's treasures for junk.
 - **Should the fortune hunter be harder to spot?** The hunter always begins in the heir's room, and at 276 of the 500 parties nobody else is there.
 
@@ -27,6 +26,7 @@ Click a panel to watch it, and then turn the page. The keys 1 to 6 and N do the 
 - A trace that's found within two turns tells you when it was left and who was there. The first trace of the sweethearts or the snoop also names the sweethearts' nook.
 - To block a plot, watch it. To shelter the good match, watch the nook and then look away.
 - The tabs turn back to earlier pages. Your suspicions are marked at the end, and earn no stars.
+- In the final comic, teacups and a moved chair lie in their room from the page where they're left through the page where they're found, or else to the end. Each meeting adds a pair of cups, and the top pair steams on its own page and the next two.
 - There are 500 parties, and `/?party=73` opens one. The same choices always give the same evening. One evening is saved in the browser, and all its tabs share it. Once you've made a look or noted a suspicion, you're asked before another party or another try replaces it, and that goes for its final comic too. If another tab plays on while the question is open, you're asked again.
 
 ## Where guests go

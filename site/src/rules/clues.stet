@@ -2,10 +2,12 @@
 import ./evening { Evening }
 import ./house { Room, Turn }
 import ./party { Guest, Party }
-import ./plots { Places, Plot }
+import ./plots { Event, Places, Plot }
 
 // A trace that's older than this has gone cold, and can't be dated.
 const turns_until_cold = 2
+
+pub fn is_fresh(event: Event, turn: Turn) -> Bool { turn - event.turn <= turns_until_cold }
 
 // Clues are numbered from 1 as they're found. The suspects are whoever was in the room when the
 // trace was left, so a cold one has none.
@@ -32,15 +34,15 @@ pub fn guests_in(party: Party, places: Places, room: Room) -> List<Guest> {
 fn clue(evening: Evening, index: Size) -> Clue {
   trace = evening.traces[index]
   event = evening.events[trace.event]
-  is_fresh = trace.found_on - event.turn <= turns_until_cold
+  can_be_dated = is_fresh(event, trace.found_on)
   places = evening.scenes[event.turn].places
   Clue {
     number: index + 1,
     plot: event.plot,
     room: event.room,
     found_on: trace.found_on,
-    left_on: if is_fresh { event.turn } else { none },
-    suspects: if is_fresh { guests_in(evening.party, places, event.room) } else { [] },
+    left_on: if can_be_dated { event.turn } else { none },
+    suspects: if can_be_dated { guests_in(evening.party, places, event.room) } else { [] },
   }
 }
 

@@ -174,6 +174,12 @@ spec fn is_lying(evening: Evening, event: Event, turn: Turn, room: Room) -> Bool
     and every page in event.turn..turn { evening.scenes.get(page)?.watched != room }
 }
 
+// The room's steps since it was last watched, which cleared the earlier traces away.
+fn left_lying(evening: Evening, turn: Turn, room: Room) -> List<Event> {
+  since = evening.scenes[..turn].find_last_where(scene => scene.watched == room) else 0
+  evening.events.filter(event => event.room == room and since <= event.turn <= turn)
+}
+
 // A panel of the final comic.
 pub fn reprinted(evening: Evening, turn: Turn, room: Room) -> Panel {
   require turn < evening.scenes.size
@@ -212,13 +218,11 @@ pub fn reprinted(evening: Evening, turn: Turn, room: Room) -> Panel {
   panel.is_known_nook = room == evening.party.nook
   panel.is_searched = plots.has_happened_in(so_far, :snooping, room)
   panel.has_decoy = plots.has_happened_in(so_far, :swapping, room)
+  lying = left_lying(evening, turn, room)
+  panel.pairs_of_cups = lying.count(event => event.plot == :love_match)
+  panel.is_tea_hot = lying.any(event => event.plot == :love_match and clues.is_fresh(event, turn))
+  panel.is_chair_moved = lying.any(event => event.plot == :bad_match)
   panel.secrets = secrets(evening, turn, room)
-  if panel.secrets.any(secret => secret.plot == :love_match) {
-    panel.pairs_of_cups += 1
-    panel.is_tea_hot = true
-  }
-
-  if panel.secrets.any(secret => secret.plot == :bad_match) { panel.is_chair_moved = true }
   if panel.light == :watched {
     panel.foiled = foiled(evening, turn)
   } else {
