@@ -1,4 +1,4 @@
-import test_tabs { css }
+import test_tabs { css, open_tab }
 import ../onlooker { times }
 import ../player { watching_turn }
 
@@ -27,6 +27,20 @@ test "each of several traces is drawn and numbered" {
 
   // The gallery's drawer was found earlier. The music room's is being searched just now, unseen.
   expect tab.count(css(".gallery .open-drawer")) == 1 and tab.count(css(".open-drawer")) == 1
+}
+
+test "three numbers on a chair leave the names of six guests clear" {
+  set_time_limit(120s)
+  tab = open_tab("/?party=139")
+  tab.set_reduced_motion(true)
+  for key in "2n5n3n3n5n5n4n4n6".chars { tab.press("{key}") }
+  (names, numbers) = (css(".terrace .name-tag"), css(".terrace .clue-number"))
+  expect tab.count(names) == 6 and tab.texts(numbers).sorted() == ["3", "4", "5", "6"]
+  for width in [360, 660, 1280] {
+    tab.resize(width, 900)
+    tags = tab.bounding_boxes(names)
+    for number in tab.bounding_boxes(numbers) { expect not tags.any(tag => tag.overlaps(number)) }
+  }
 }
 
 test "fresh teacups steam" {
