@@ -18,10 +18,7 @@ CROWDS = [
 
 PLAY = """async keys => {
   document.body.style.display = "none"  // Drawing the page would take most of the time.
-  for (const [turn, key] of [...keys].entries()) {
-    if (turn > 0) await turnPage()
-    await watch(key - 1)
-  }
+  await play(keys)
   await reveal()
 
   return all(".balloon").map(balloon => {

@@ -31,6 +31,13 @@ async function turnPage() {
   await appears(".watch")
 }
 
+async function play(keys) {
+  for (const [turn, key] of [...keys].entries()) {
+    if (turn > 0) await turnPage()
+    await watch(key - 1)
+  }
+}
+
 async function reveal() {
   all(".narrator button")[0].click()
   const button = await appears(".midnight .primary")
@@ -42,6 +49,16 @@ async function reread(turn) {
   all("[role=tab]")[turn].click()
   await appears(`[aria-selected=true]:nth-child(${turn + 1} of [role=tab])`)
 }
+
+// The box around the first words of a label, without its padding or its badge.
+function letters(label) {
+  const range = document.createRange()
+  range.selectNode(label.firstChild)
+  return range.getBoundingClientRect()
+}
+
+const overlap = (one, other) =>
+  one.left < other.right && other.left < one.right && one.top < other.bottom && other.top < one.bottom
 """
 
 
@@ -87,6 +104,10 @@ class Page:
     def resize(self, width, height):
         size = {"width": width, "height": height, "deviceScaleFactor": 1, "mobile": False}
         self.send("Emulation.setDeviceMetricsOverride", **size)
+
+    def reduce_motion(self):
+        wish = {"name": "prefers-reduced-motion", "value": "reduce"}
+        self.send("Emulation.setEmulatedMedia", features=[wish])
 
     def open_party(self, number):
         self.send("Page.navigate", url=f"{self.origin}/?party={number}")
