@@ -38,6 +38,9 @@
 [data-light="open"] .name-tag { animation: appear 0.3s 0.7s backwards }
 [data-light="hidden"] :is(.room-name, .name-tag) { background: #e4e1dc; color: #555; border-color: #8d888a }
 
+/* The chair's ring passes behind the first name of a crowd. */
+[data-light="watched"] .name-tag { z-index: 1 }
+
 .nook { margin-left: 0.3em; color: var(--red) }
 .nook :global(svg) { fill: currentColor }
 
