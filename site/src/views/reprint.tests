@@ -108,3 +108,15 @@ test "the heir's answer fits its panel when all six guests are in the room" {
   question = tab.bounding_box(css(".page-7 .conservatory .leftward"))
   expect not question.overlaps(tab.bounding_box(answer))
 }
+
+test "Bertie's balloon leaves the library's name clear" {
+  set_time_limit(120s)
+  tab = at_midnight()
+  line = css(".page-7 .library .leftward")
+  expect tab.texts(line) == ["Bertie: I’m thinking of getting a second hat."]
+  for width in [360, 660, 1280] {
+    tab.resize(width, 900)
+    name = tab.bounding_box(css(".page-7 .library .room-name"))
+    expect not tab.bounding_box(line).overlaps(name) and not tab.overflows_horizontally(line)
+  }
+}
