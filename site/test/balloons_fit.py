@@ -1,5 +1,5 @@
 #!/usr/bin/env python3
-"""A line fits its balloon and its panel, wherever its speaker stands.
+"""A line fits its balloon and its panel, and covers no name or number, wherever its speaker stands.
 
 A long line seldom meets a crowded room. So this gathers the lines and the places of each kind of
 balloon from many final comics, and then tries each line in each place.
@@ -16,6 +16,11 @@ CROWDS = [
     (351, "165514636412"),  # The room is watched.
 ]
 
+# The lines are tried on the terrace, where this evening's last look finds six pairs of cups.
+MANY_TRACES = (51, "645314432136")
+
+ROOMS = ["Library", "Drawing Room", "Music Room", "Conservatory", "Gallery", "Terrace"]
+
 PLAY = """async keys => {
   document.body.style.display = "none"  // Drawing the page would take most of the time.
   await play(keys)
@@ -28,18 +33,36 @@ PLAY = """async keys => {
   })
 }"""
 
-MISFITS = """(classes, places, lines) => {
-  document.body.style.display = ""
-  const balloon = all(".balloon")[0], frame = balloon.closest(".frame")
+MISFITS = """(occasion, classes, places, lines, rooms) => {
+  const frame = all(".terrace:has(.ring.love_match)")[0], panel = frame.getBoundingClientRect()
+  const [balloon] = all(".balloon", frame), [roomName] = all(".room-name", frame)
+  const numbers = occasion == "watched" ? all(".clue-number", frame) : []
+  const toRead = [
+    ...rooms.map(room => ((roomName.firstChild.data = room), letters(roomName))),
+    ...all(".name-tag", frame).map(letters),
+    ...numbers.map(number => number.getBoundingClientRect()),
+  ]
+
   balloon.className = classes
   return places.flatMap(place => lines.flatMap(line => {
     balloon.style.cssText = place
     balloon.lastChild.textContent = line
-    const box = balloon.getBoundingClientRect(), panel = frame.getBoundingClientRect()
+    const box = balloon.getBoundingClientRect()
     const isInside = box.top >= panel.top && box.left >= panel.left && box.right <= panel.right
-    return isInside && balloon.scrollWidth <= balloon.clientWidth ? [] : [[line, place]]
+    const isClear = !toRead.some(other => overlap(box, other))
+    return isInside && isClear && balloon.scrollWidth <= balloon.clientWidth ? [] : [[line, place]]
   }))
 }"""
+
+
+def expect_fit(page, moment, kinds):
+    for width in [1280, 660, 360]:
+        page.resize(width, 900)
+        misfits = []
+        for kind in kinds:
+            misfits += page.call(MISFITS, *kind, sorted(places[kind]), sorted(lines[kind]), ROOMS)
+        assert not misfits, f"{moment} at {width}px, these don't fit: {misfits}"
+
 
 at_random = [(party, random.Random(party).choices("123456", k=12)) for party in range(1, 25)]
 places, lines = collections.defaultdict(set), collections.defaultdict(set)
@@ -52,9 +75,10 @@ with open_page() as page:
 
     # Small talk has three kinds, and each match has two. The snoop, the magpie and asides have one.
     assert len(places) == 10, list(places)
-    for width in [1280, 660, 360]:
-        page.resize(width, 900)
-        misfits = []
-        for kind in places:
-            misfits += page.call(MISFITS, kind[1], sorted(places[kind]), sorted(lines[kind]))
-        assert not misfits, f"At {width}px, these don't fit: {misfits}"
+    party, keys = MANY_TRACES
+    page.reduce_motion()
+    page.open_party(party)
+    page.call("play", keys)
+    expect_fit(page, "In play", [kind for kind in places if kind[0] == "watched"])
+    page.call("reveal")
+    expect_fit(page, "In the final comic", places)
