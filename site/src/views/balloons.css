@@ -1,9 +1,12 @@
+/* A balloon grows upward until it meets the strip that has the room's name, and then downward. */
 .balloon {
+  --foot: 24cqw;
+  --slide: -50%;
   position: absolute;
   z-index: 1;
-  bottom: 68%;
+  top: var(--foot);
   left: var(--speaker);
-  translate: -50%;
+  translate: var(--slide) max(-100%, var(--room-name-height) + 1px - var(--foot));
   width: max-content;
   max-width: min(64%, 2 * (99% - var(--speaker)), 2 * (var(--speaker) - 1%));
   margin: 0;
@@ -28,10 +31,13 @@
   transform: translate(-50%, -42%) scaleY(1.5) rotate(45deg);
 }
 
-.leftward { left: calc(var(--speaker) + 5.75%); translate: -100%; max-width: calc(var(--speaker) + 4.5%) }
+.leftward { left: calc(var(--speaker) + 5.75%); --slide: -100%; max-width: calc(var(--speaker) + 4.5%) }
 .leftward::after { left: calc(100% - 5.25cqw) }
-.rightward { left: calc(var(--speaker) - 5.75%); translate: 0; max-width: calc(104.5% - var(--speaker)) }
+.rightward { left: calc(var(--speaker) - 5.75%); --slide: 0%; max-width: calc(104.5% - var(--speaker)) }
 .rightward::after { left: 5.25cqw }
+
+/* In a small panel the outline takes more of the room, so the padding gives it back. */
+@container (width < 220px) { .balloon { padding-inline: 0.45em } }
 
 :global(.live) .balloon { animation: pop 0.25s 0.1s backwards }
 :global(.live) .rightward { animation-delay: 0.5s }

@@ -9,13 +9,13 @@
 }
 
 /* The numbers go three to a row, at any size. */
-.ring > div { position: absolute; inset: auto calc(50% - 2.2em) 88%; display: flex; flex-wrap: wrap; justify-content: center }
+.ring > div { position: absolute; inset: -0.7em calc(50% - 2.2em) auto; display: flex; flex-wrap: wrap; justify-content: center }
 
 .love_match { left: 0.6%; top: 42% }
 .bad_match { left: 1%; top: 70%; height: 29% }
 .snooping { right: 1%; top: 57% }
 .swapping { right: 0.6%; top: 31%; height: 22% }
-.bad_match > div { inset-block: -0.7em auto }
+.love_match > div { bottom: -3px; align-content: space-between }
 .snooping > div, .swapping > div { inset-block: 86% auto }
 .snooping > div { justify-content: end }
 

@@ -1,4 +1,6 @@
 .frame {
+  --room-name-size: max(9px, 3.8cqw);
+  --room-name-height: calc(1.6 * var(--room-name-size) + 2px);
   position: relative;
   container-type: inline-size;
   overflow: hidden;
@@ -14,11 +16,12 @@
 .room-name {
   position: absolute;
   inset: 0 auto auto 0;
+  height: var(--room-name-height);
   padding: 0.25em 0.6em;
   border: solid var(--ink);
   border-width: 0 2px 2px 0;
   background: var(--caption);
-  font-size: max(9px, 3.8cqw);
+  font-size: var(--room-name-size);
   letter-spacing: 0.05em;
   text-transform: uppercase;
 }
