@@ -93,6 +93,11 @@ test "traces that are never found stay to the end, and six pairs of cups fit the
     expect pair.x >= panel.x and pair.x + pair.width <= panel.x + panel.width
     expect pair.y >= panel.y and pair.y + pair.height <= panel.y + panel.height
   }
+
+  // The sixth pair is left under a balloon, which may only touch the tip of its steam.
+  balloon = tab.bounding_box(css(".page-11 .terrace .leftward"))
+  wisps = tab.bounding_boxes(css(".page-11 .terrace .steam"))
+  expect wisps.count(wisp => wisp.y + wisp.height / 4.0 >= balloon.y + balloon.height) == 2
 }
 
 test "the heir's answer fits its panel when all six guests are in the room" {
