@@ -5,11 +5,14 @@ import ../rules/house { Room }
 
 // Each meeting of the sweethearts adds a pair of cups to the stack.
 pub view TeaTable(pairs: Int, is_steaming: Bool) {
+  // A tall stack nests more tightly, which keeps its steam below the balloons.
+  live rise = if pairs > 4 { 40 / (pairs - 1) } else { 12 }
+
   <g transform="translate(40 176)">
     <path d="M-3 6h6v30l14 8h-34l14-8z" fill="#8a5630"/>
     <path d="M-30 0h60l2 12q-8 6-16 0q-8 6-16 0q-8 6-16 0q-8 6-16 0z" fill="white"/>
     for pair in 0..pairs {
-      <g class="teacups" transform="translate({pair % 2 * 3} {pair * -12})">
+      <g class="teacups" transform="translate({pair % 2 * 3} {-pair * @rise})">
         for x in [-15, 13] {
           <Teacup x={x} is_steaming={is_steaming and pair == pairs - 1}/>
         }
