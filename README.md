@@ -9,10 +9,6 @@ Chaperone a house party in a living comic. Six rooms are six panels, and on each
 
 It's HTML and SVG, written in Stet. Stet's pages are experimental, and this one has only been tried in Chromium.
 
-## Questions for the owner
-- **Is "swap belongings" meant to be between guests?** Here one guest swaps the house's treasures for junk.
-- **Should the fortune hunter be harder to spot?** The hunter always begins in the heir's room, and at 276 of the 500 parties nobody else is there.
-
 ## Playing
 Click a panel to watch it, and then turn the page. The keys 1 to 6 and N do the same, except for an N in a word that you're typing in a menu. The watched panel is scrolled into view. You're told who has a fortune, and have to work out the rest from where people go and what they leave behind. Each plot that ends your way earns a star.
 
@@ -24,7 +20,10 @@ Click a panel to watch it, and then turn the page. The keys 1 to 6 and N do the 
 | The magpie | in company, in a room that still has its treasure | a decoy | fewer than 4 |
 
 - A trace that's found within two turns tells you when it was left and who was there. The first trace of the sweethearts or the snoop also names the sweethearts' nook.
-- To block a plot, watch it. To shelter the good match, watch the nook and then look away.
+- The magpie's swap of treasures for junk is what the spec means by "swap belongings".
+- The fortune hunter always begins beside the heir, which is meant to give a newcomer one easy deduction.
+- A look only delays a plot. A schemer who's interrupted tries again on the next turn, while one who has taken a step lies low for a turn. "How to play" says so, and so does the narrator on page 3.
+- To shelter the good match, watch the nook and then look away.
 - The tabs turn back to earlier pages. Your suspicions are marked at the end, and earn no stars.
 - In the final comic, teacups and a moved chair lie in their room from the page where they're left through the page where they're found, or else to the end. Each meeting adds a pair of cups, and the top pair steams on its own page and the next two.
 - There are 500 parties, and `/?party=73` opens one. The same choices always give the same evening. One evening is saved in the browser, and all its tabs share it. Once you've made a look or noted a suspicion, you're asked before another party or another try replaces it, and that goes for its final comic too. If another tab plays on while the question is open, you're asked again.

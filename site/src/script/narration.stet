@@ -17,9 +17,10 @@ pub fn prompt(party: Party, turn: Turn) -> Text {
   match turn {
     0 => "You’re the chaperone, and someone here is after {heir}’s fortune. Choose a room to watch. Nobody misbehaves there, but the other five rooms are another matter."
     1 => "Schemers avoid the rooms you’ve lately watched, which are marked with eyes. Follow the guests, or look for traces where they’ve just been."
-    2 => "A trace stays fresh for two turns. Find it by then, and you’ll know who was in the room. Where next?"
-    3 => "Who’s up to what? Note your suspicions below, and a badge will follow each guest around the house. Then choose a room."
-    4 => "The sweethearts have a favorite nook. Watch it to clear everyone else out, then look away, and they’ll have it to themselves."
+    2 => "A look only delays a plot. A schemer who’s interrupted tries again on the next turn, while one who has taken a step lies low for a turn."
+    3 => "A trace stays fresh for two turns. Find it by then, and you’ll know who was in the room. Where next?"
+    4 => "Who’s up to what? Note your suspicions below, and a badge will follow each guest around the house. Then choose a room."
+    5 => "The sweethearts have a favorite nook. Watch it to clear everyone else out, then look away, and they’ll have it to themselves."
     _ if turn == turn_count - 1 => "There’s time for one last look before midnight. Choose a room."
     else =>
       "The guests drift about. Choose a room to watch. You have {turn_count - turn} looks left."

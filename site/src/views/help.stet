@@ -15,6 +15,10 @@ pub view Help() {
         "Nothing secret happens there. In the other five, each plot that has what it needs takes a step. Your notebook says what they need, and each plot that ends your way earns a star."
       </p>
       <p>
+        <b>"A look only delays a plot. "</b>
+        "A schemer who’s interrupted tries again on the next turn, while one who has taken a step lies low for a turn."
+      </p>
+      <p>
         <b>"Read the traces. "</b>
         "Every step leaves one, which you find when you next watch that room. If that’s within two turns, you learn when it was left and who was there."
       </p>

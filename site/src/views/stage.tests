@@ -1,5 +1,7 @@
-import test_tabs { css }
+import test_tabs { css, open_tab }
 import ../player { open_party, watching_turn, whereabouts }
+import ../rules/evening
+import ../rules/party { Party }
 
 with test_tabs
 
@@ -21,6 +23,49 @@ test "the watched guests turn angelic, and the other five rooms fade" {
   expect tab.count(css(".watch")) == 0
   tab.click("Turn the page")
   expect tab.count(css(".watch")) == 6 and tab.count(css("[data-light=hidden]")) == 0
+}
+
+const delay_lesson = "A look only delays a plot. A schemer who’s interrupted tries again on the next turn, while one who has taken a step lies low for a turn."
+
+test "page 3 says that a look only delays a plot, whether or not one has interrupted anyone" {
+  number = each(1, 73)
+  interrupts = each(false, true)
+  tab = open_tab("/?party={number}")
+  var played = evening.replay(Party(number), [])
+  for turn in 0..2 {
+    room = Room.all.first_where(room => {
+      next = evening.replay(played.party, played.watches() + [room])
+      comic.reprinted(next, turn, room).foiled.is_empty() != interrupts
+    }) else panic("no look does that")
+
+    played.watch(room)
+    tab.click("Watch the {room.title}")
+    tab.click("Turn the page")
+  }
+
+  expect tab.texts(css(".narrator p")) == [delay_lesson]
+}
+
+test "the help says that a look only delays a plot" {
+  tab = open_party()
+  tab.click("How to play")
+  expect tab.texts(css("dialog p")).has(delay_lesson)
+}
+
+test "the narrator gives a lesson on each of the first six pages" {
+  tab = open_party()
+  for lesson in [
+    "someone here is after Farida’s fortune",
+    "Schemers avoid the rooms you’ve lately watched",
+    "A look only delays a plot",
+    "A trace stays fresh for two turns",
+    "Note your suspicions below",
+    "The sweethearts have a favorite nook",
+  ] {
+    expect tab.has_text(css(".narrator p"), lesson)
+    tab.click("Watch the Library")
+    tab.click("Turn the page")
+  }
 }
 
 test "the narrator counts the looks that are left" {
