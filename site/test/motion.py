@@ -49,6 +49,15 @@ TOUR = """async () => {
   revealButton.click()
   await appears(".reprint")
   await look()
+
+  for (const label of ["How to play", "Try this one again"]) {
+    all("button").find(button => button.textContent == label).click()
+    const closeButton = await appears("dialog[open] button")
+    await look()
+    closeButton.click()
+    await appears("main:not(:has(dialog[open]))")
+    await look()
+  }
   return [[...animated], shown]
 }"""
 
