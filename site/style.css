@@ -75,5 +75,5 @@ dialog p { color: var(--ink) }
 }
 
 @media (prefers-reduced-motion: reduce) {
-  * { animation: none !important; transition: none !important }
+  *, ::before, ::after, ::backdrop { animation: none !important; transition: none !important }
 }
