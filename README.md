@@ -63,7 +63,11 @@ The proofs cover every party and every choice of looks. They stop at the data th
 
 **Every trace you find corresponds to one recorded event in the final comic.** It's proved that each trace comes from an earlier event in the room where it's found, that no event leaves two, and that watching a room finds all that are there. It's proved that a trace tells its time and who was there just if it's found within two turns. It's proved that a panel of the final comic lists just the events of its own turn and room, once each, and that a trace's number is on its event and no other. It's proved that such a panel has the guests you saw there, in their true roles, and a decoy or an open drawer from the page on which that was left. The link from a trace to its event is only tested.
 
-**Before midnight, the page gives away no step, role or nook that you haven't found.** You may know who the heir is, where everyone goes, and what's in your notebook. It's proved that if two evenings have had the same looks, comings and goings, and notes, then their panels hold the same, whatever their secrets. It's also proved that a panel has a decoy, an open drawer or the nook's mark from the page on which that's found, and no sooner. The views can still read the whole evening, so it's only tested that they give nothing away, and that goes for the narrator and the badges too. The secrets aren't kept from someone who reads the page's memory.
+**A panel of the final comic shows just the cups and the moved chair that were lying in that room on that page.** It's proved that it has a pair of cups for each meeting there, and the chair out for any wooing there, from that step's page through the next look at the room. It's proved that the tea steams just if one of those pairs was left on that page or the two before. Which pair the steam is drawn on is only tested.
+
+**Nothing that you've played or noted is replaced until you've been asked and have agreed.** It's proved, on Stet's experimental model of a page, that no button, key or link starts a new evening over one that has begun, unless it has asked a question and got a yes. What counts as begun, the question's words, asking again after another tab has played, and that nothing else overwrites the save are only tested.
+
+**Before midnight, the page gives away no step, role or nook that you haven't found.** You may know who the heir is, where everyone goes, and what's in your notebook. It's proved that if two evenings have had the same looks, comings and goings, and notes, then their panels hold the same, whatever their secrets. It's also proved that a panel has a decoy, an open drawer or the nook's mark from the page on which that's found, and no sooner, and has cups or a moved chair only where they're found. The views can still read the whole evening, so it's only tested that they give nothing away, and that goes for the narrator and the badges too. The secrets aren't kept from someone who reads the page's memory.
 
 **Watched guests make only small talk.** It's proved that if anyone is in the watched room, someone there speaks, that each line is from the speaker's own small talk, and that everyone there looks innocent. Until the reprint, it's proved that nobody speaks anywhere else, and that no pose or choice of words depends on a role. It's only tested that the small talk includes none of the private lines.
 
@@ -75,14 +79,16 @@ The proofs cover every party and every choice of looks. They stop at the data th
 - **Twelve whole evenings** are played by clicks, and compared with a plain model. Five are extreme, and the rest are random, from fixed seeds. Every panel and the notebook are read before each look, after it, and again after a reload. Then the verdict and all 72 reprinted panels are read, and every trace's link is followed.
 - **Spoilers** are sought at 71 parties. Wherever the player knows the same about a part of the page, its markup has to be the same. That leaves out pages that are being reread, and the words of small talk.
 - **The gray** is read from screenshots of each page of two evenings, one of them at a phone's width.
-- **Balloons** are measured at three widths, with each line of 27 final comics in each place where a line of its kind is said.
+- **Balloons** are measured at three widths, with each line of 27 final comics in each place where a line of its kind is said. They have to fit, and to be clear of names and trace numbers, in play and in the final comic.
+- **Trace numbers** have to be clear of names, badges and each other, and no ring may cover a name. That's tried with each name in each place and each count of numbers, in play and in the final comic, at 360, 660 and 1280px.
+- **Motion** is tried on each page of one evening, and with six guests in a room. Guests have to sway until they're watched, and then freeze. With reduced motion, nothing may be animated or come late, from the first page to the final comic.
 - **The watched panel** has to be in full view after every look of an evening, at five sizes of window.
 - **The keyboard** has to reach every control and tooltip outside the dialogs, and type every suspicion.
 - **Paper** is tried with one long evening. Its verdict and each of its pages have to fit letter and A4, either way up.
 - **Examples** cover the narrator's words, the words of the secret steps, the marking of guesses, the keys, two tabs, invitations and fitting a phone. Whether each plot went your way is proved, and counting the stars is tested.
 - **Bots** show that all 500 parties can be won with four stars by someone who knows the secrets, and that watching at random or just following the heir seldom does that.
 
-A save is checked as it's read, and one that makes no sense gives a fresh party. It isn't proved that the page never panics. The animations are neither proved nor tested.
+A save is checked as it's read, and one that makes no sense gives a fresh party. It isn't proved that the page never panics. How the other animations look is neither proved nor tested.
 
 ## The code
 | In site/src | |
@@ -93,6 +99,6 @@ A save is checked as it's read, and one that makes no sense gives a fresh party.
 | views/ | The panels, the notebook and the ending |
 | game.stet | The state. Only the player's choices are saved, so a change to the rules changes saved evenings too. |
 | onlooker.tests | The twelve evenings and the model, for before_midnight.tests and after_midnight.tests |
-| ../test/ | The tests of spoilers, the gray and the balloons. They drive Chromium from Python, since a page test can't read pixels, or read and change whole markup. |
+| ../test/ | The tests of spoilers, the gray, the balloons, the trace numbers and motion. They drive Chromium from Python, since a page test can't read pixels or animations, or read and change whole markup. |
 
 The page uses Stet's look, icons, dialog, tabs, toasts, tooltips and shortcuts. It leaves out extra/data_table, since it has no table, and the shortcuts' `Listener`, which ignores plain keys while a `<select>` has the focus.

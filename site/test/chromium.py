@@ -1,4 +1,4 @@
-"""Opens the built site in Chromium, for what a page test can't read: pixels, and whole markup."""
+"""Opens the built site in Chromium, for what a page test can't read: pixels, motion and markup."""
 import contextlib
 import functools
 import http.server
