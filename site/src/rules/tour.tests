@@ -2,10 +2,12 @@
 //
 // Augusta and Dolly are the sweethearts, and their nook is the library. Bertie is after Farida's
 // fortune, Cosmo is the snoop and Ezra is the magpie.
+import random
 import ./clues
 import ./evening { Evening }
 import ./house { Room }
 import ./party { Guest, Party }
+import ./verdict
 
 pub fn after_turns(turns: Size) -> Evening {
   evening.replay(Party(1), List.filled_by(turns, turn => Room.all[turn % 6]))
@@ -56,4 +58,19 @@ test "the other parties go as they always have" {
   }
 
   expect checksum == 392_805_634
+}
+
+// The checksum was taken before the game had quiet words.
+test "with no words, every party has the moves, steps, traces and stars that it always had" {
+  var dice = random.new(14), checksum = 0
+  for number in 1..=500 {
+    played = evening.replay(Party(number), List.filled_by(12, _ => Room.all[dice.below(6)]))
+    facts = played.scenes.flat_map(scene => scene.places.rooms.map(room => Int(room)))
+      + played.events.flat_map(event => [Int(event.turn), Int(event.room), Int(event.plot)])
+      + played.traces.flat_map(trace => [Int(trace.event), Int(trace.found_on)])
+      + [Int(verdict.stars(played.events))]
+    for fact in facts { checksum = (checksum * 31 + fact) % 1_000_000_007 }
+  }
+
+  expect checksum == 705_592_769
 }
