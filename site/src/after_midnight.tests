@@ -141,7 +141,7 @@ fn expect_interruptions(tab: BrowserTab, played: Evening, turn: Int) {
   scene = played.scenes[turn]
   earlier = played.events.filter(event => event.turn < turn)
   stopped = Plot.all.filter(plot => {
-    plots.is_ready(plot, scene.places, earlier)
+    plots.is_ready(plot, scene.places, earlier, [])
       and roles_in(played, turn, scene.watched).has(plot.lead)
   })
 

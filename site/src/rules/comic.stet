@@ -155,8 +155,10 @@ fn clue_number(evening: Evening, event: Size) -> Int? {
 fn foiled(evening: Evening, turn: Turn) -> List<Plot> {
   scene = evening.scenes[turn]
   earlier = evening.events.filter(event => event.turn < turn)
+  found_out = evening.found_out_before(turn)
   Plot.all.filter(plot => {
-    scene.places.room_of(plot.lead) == scene.watched and plots.is_ready(plot, scene.places, earlier)
+    scene.places.room_of(plot.lead) == scene.watched
+      and plots.is_ready(plot, scene.places, earlier, found_out)
   })
 }
 

@@ -21,11 +21,19 @@ const wariness = 4
 const shelter_weight = 2
 
 // All that the guests know as they choose. It doesn't include the room that will be watched next.
-pub data Situation { party: Party, turn: Turn, watches: List<Room>, events: List<Event> }
+pub data Situation {
+  party: Party,
+  turn: Turn,
+  watches: List<Room>,
+  events: List<Event>,
+  found_out: List<Plot>,
+}
 
-// A schemer who has just taken a step spends the next turn seeming to have no plans.
+// A schemer who has just taken a step spends the next turn seeming to have no plans, and one who
+// has been found out spends the rest of the evening that way.
 fn Situation.is_lying_low(self, role: Role) -> Bool {
   @events.any(event => event.plot == plot_of(role) and event.turn + 1 == @turn)
+    or @found_out.has(plot_of(role))
 }
 
 fn Situation.serves_aim(self, role: Role, room: Room, heirs_room: Room?) -> Bool {
@@ -79,6 +87,7 @@ spec fn Situation.is_aim(self, role: Role, room: Room, heirs_room: Room?) -> Boo
 
   is_resting = @events.any(event => event.plot == plot and event.turn + 1 == @turn)
     or @events.count(event => event.plot == plot) >= goal
+    or @found_out.has(plot)
   match role {
     :snoop | :magpie if is_resting => room == @party.nook
     _ if is_resting => false

@@ -1,8 +1,13 @@
 import ./party { PartyNumber }
 import ./tour
 
-fn places_after(number: PartyNumber, watches: [Room], events: [Event] = []) -> Places {
-  Situation { party: Party(number), turn: 8, watches, events }.places()
+fn places_after(
+  number: PartyNumber,
+  watches: [Room],
+  events: [Event] = [],
+  found_out: [Plot] = [],
+) -> Places {
+  Situation { party: Party(number), turn: 8, watches, events, found_out }.places()
 }
 
 test "favor fades over three turns" {
@@ -32,6 +37,12 @@ test "after a step, the snoop and the magpie loiter in the nook" (number: PartyN
   expect places_after(number, [], [step]).room_of(role) == Party(number).nook
 }
 
+test "a schemer who's found out goes where they would just after a step" (number: PartyNumber) {
+  plot = each(Plot.bad_match, Plot.snooping, Plot.swapping)
+  step = Event { turn: 7, room: :library, plot }
+  expect places_after(number, [], found_out: [plot]) == places_after(number, [], [step])
+}
+
 test "the more lately a room was watched, the less often a schemer goes there" {
   var visits = [0; 6]
   for number in 1..=200 {
@@ -52,6 +63,7 @@ test "the README's example is scored as it says" {
     turn: 3,
     watches: played.watches(),
     events: played.events,
+    found_out: [],
   }
 
   expect Room.all.map(room => Int(played.party.whim(3, :snoop, room))) == [1, 0, 3, 2, 0, 0]

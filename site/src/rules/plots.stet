@@ -54,10 +54,10 @@ spec fn has_what_it_needs(plot: Plot, places: Places, events: [Event]) -> Bool {
 }
 
 // Whether the plot will take a step this turn, unless the chaperone is watching.
-pub fn is_ready(plot: Plot, places: Places, events: [Event]) -> Bool {
-  claim result == has_what_it_needs(plot, places, events)
+pub fn is_ready(plot: Plot, places: Places, events: [Event], found_out: [Plot]) -> Bool {
+  claim result == (has_what_it_needs(plot, places, events) and not found_out.has(plot))
 
-  if is_complete(events, plot) { return false }
+  if is_complete(events, plot) or found_out.has(plot) { return false }
 
   room = places.room_of(plot.lead)
   match plot {
@@ -75,9 +75,10 @@ pub fn secret_step(
   places: Places,
   watched: Room,
   events: [Event],
+  found_out: [Plot],
 ) -> Event? {
   claim (result is none)
-    == (places.room_of(plot.lead) == watched or not is_ready(plot, places, events))
+    == (places.room_of(plot.lead) == watched or not is_ready(plot, places, events, found_out))
   claim if result is some(event) {
     event.turn == turn
       and event.plot == plot
@@ -86,6 +87,6 @@ pub fn secret_step(
   }
 
   room = places.room_of(plot.lead)
-  if room == watched or not is_ready(plot, places, events) { return none }
+  if room == watched or not is_ready(plot, places, events, found_out) { return none }
   Event { turn, room, plot }
 }

@@ -97,6 +97,6 @@ pub proof fn earlier_pages_stay(earlier: Session, later: Session, turn: Turn, ro
 
   claim as_seen(earlier.evening(), turn, room) == as_seen(later.evening(), turn, room)
 
-  evening.replay_keeps_the_past(Party(earlier.number), earlier.watches, later.watches)
+  evening.replay_keeps_the_past(Party(earlier.number), earlier.watches, [], later.watches, [])
   played_page_stays(earlier.evening(), later.evening(), turn, room)
 }

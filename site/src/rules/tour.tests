@@ -8,9 +8,18 @@ import ./evening { Evening }
 import ./house { Room }
 import ./party { Guest, Party }
 import ./verdict
+import ./words { Word }
 
 pub fn after_turns(turns: Size) -> Evening {
   evening.replay(Party(1), List.filled_by(turns, turn => Room.all[turn % 6]))
+}
+
+// A word on a page, counting from 1 as the comic does.
+pub fn word(page: Int, guest: Guest, trace: Int) -> Word { Word { turn: page - 1, guest, trace } }
+
+// Party 1 with other looks, which are given as the keys 1 to 6.
+pub fn after_keys(keys: Str, words: [Word] = []) -> Evening {
+  evening.replay(Party(1), keys.bytes.map(key => Room.all[key - '1']), words)
 }
 
 // If this changes, so does every saved evening and every shared link. The other tests' answers

@@ -21,7 +21,8 @@ expect stars(steps(:bad_match, 5) + steps(:snooping, 4) + steps(:swapping, 4)) =
 fn urgency(evening: Evening, places: plots.Places, room: Room) -> Int {
   Plot.all.sum(plot => {
     steps_left = plot.goal - plots.progress(evening.events, plot)
-    would_block = plots.is_ready(plot, places, evening.events) and places.room_of(plot.lead) == room
+    would_block =
+      plots.is_ready(plot, places, evening.events, []) and places.room_of(plot.lead) == room
     would_shelter = steps_left > 0 and room == evening.party.nook
     match plot {
       :love_match if would_block => -100
