@@ -5,7 +5,12 @@ import ./rules/party { Guest, PartyNumber }
 import ./rules/session { Session }
 import ./rules/suspicions { Suspicion }
 
-live saved = storage.slot("session", Session(1), on.outside_change: @bookmark = none)
+live saved = storage.slot(
+  "session",
+  Session(1),
+  from_text: session.read_save,
+  on.outside_change: @bookmark = none,
+)
 
 // An earlier page that the player has turned back to.
 var bookmark: Turn? = none

@@ -32,6 +32,7 @@ test "a save that makes no sense gives a fresh party" {
       `{"number":2,"watches":[],"phase":"watching"}`,
       `{"number":2,"watches":["library"],"phase":"midnight"}`,
       `{"number":2,"suspicions":{"by_guest":["heir","heir","heir","heir","heir","heir"]}}`,
+      `{"number":2,"watches":["library"],"words":[{"turn":0,"guest":"ezra","trace":1}]}`,
     ),
   )
   tab.reload()

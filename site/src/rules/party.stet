@@ -1,5 +1,6 @@
 // A party is all that's settled before the evening begins. It follows from the party's number, so
 // that an evening can be saved, replayed and shared.
+import json { Json }
 import random
 import ./house { Room, Turn }
 
@@ -11,6 +12,8 @@ pub table Guest | first_name: Str | description: Str {
   ezra          | "Ezra"          | "a professor"
   farida        | "Farida"        | "an aviator"
 }
+
+pub Guest is Json
 
 // The admirer and the beloved are the two sweethearts. The hunter is after the heir's fortune.
 pub type Role = admirer | beloved | hunter | heir | snoop | magpie

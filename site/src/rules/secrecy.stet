@@ -90,13 +90,15 @@ proof fn played_page_stays(earlier: Evening, later: Evening, turn: Turn, room: R
   panel_keeps_the_secrets(earlier, later, turn, room)
 }
 
-// A later look leaves every page that has been played as it was, though the page replays it all.
+// A later look or word leaves every page that has been played as it was, though the page replays it all.
 pub proof fn earlier_pages_stay(earlier: Session, later: Session, turn: Turn, room: Room) {
   require earlier.number == later.number and earlier.watches.is_prefix_of(later.watches)
+  require earlier.words.is_prefix_of(later.words)
+  require every word in later.words[earlier.words.size..] { word.turn + 1 >= earlier.watches.size }
   require turn < earlier.watches.size
 
   claim as_seen(earlier.evening(), turn, room) == as_seen(later.evening(), turn, room)
 
-  evening.replay_keeps_the_past(Party(earlier.number), earlier.watches, [], later.watches, [])
+  evening.replay_keeps_the_past(Party(earlier.number), earlier.watches, earlier.words, later.watches, later.words)
   played_page_stays(earlier.evening(), later.evening(), turn, room)
 }

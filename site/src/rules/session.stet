@@ -4,6 +4,7 @@ import ./evening { Evening }
 import ./house { Room, turn_count }
 import ./party { Guest, Party, PartyNumber }
 import ./suspicions { Suspicion, Suspicions }
+import ./words { Word }
 
 pub type Phase = choosing | watching | midnight
 pub Phase is Json
@@ -13,15 +14,21 @@ pub type Session {
   pub readonly watches: List<Room> = [],
   pub readonly phase: Phase = :choosing,
   pub readonly suspicions: Suspicions = Suspicions(),
+  pub readonly words: List<Word> = [],
 }
   claim match @phase {
     :choosing => @watches.size < turn_count
     :watching => 1 <= @watches.size <= turn_count
     :midnight => @watches.size == turn_count
   }
+  claim every word in @words { word.turn < @watches.size }
   // Only `watch` adds a look, and nothing takes one back or changes the party.
   claim every method except [watch] { @watches == old @watches }
   claim every method { @number == old @number }
+  // Only `have_word` adds a word, and nothing takes one back.
+  claim every method except [have_word] { @words == old @words }
+  // The game never makes a save that it would refuse to read.
+  claim every method { stays_fair(old self, self) }
   // Only `suspect` changes a suspicion, and none changes once the truth is out.
   claim every method except [suspect] { @suspicions == old @suspicions }
   claim every method { old @phase != :midnight or identical(self, old self) }
@@ -32,8 +39,35 @@ pub proof fn save_reads_back(session: Session) {
   claim json.try_decode<Session>(json.encode(session)) == session
 }
 
+// A save makes no sense if it has a word that the rules don't allow, or walks out on an apology.
+pub fn read_save(text: Str) -> Session? {
+  session = try json.try_decode<Session>(text)
+  if session.is_fair() { session } else { none }
+}
+
+fn Session.is_fair(self) -> Bool {
+  played = @evening()
+  played.words() == @words and played.exchanges.all(exchange => {
+    turn = exchange.word.turn
+    exchange.confession is not none
+      or turn + 1 == @watches.size
+      or @watches[turn + 1] == @watches[turn]
+  })
+}
+
+spec fn stays_fair(before: Session, after: Session) -> Bool {
+  if before.is_fair() returns true and after.is_fair() returns is_fair { is_fair }
+}
+
+// That covers a new evening, and every save from before there were words.
+pub proof fn any_looks_are_fair(session: Session) {
+  require session.words.is_empty()
+
+  claim if session.is_fair() returns is_fair { is_fair }
+}
+
 pub fn Session.new(number: PartyNumber) -> Session {
-  claim result.number == number and result.watches.is_empty()
+  claim result.number == number and result.watches.is_empty() and result.words.is_empty()
 
   Session { number }
 }
@@ -42,7 +76,7 @@ pub fn Session.evening(self) -> Evening {
   // It's the player's party, with just the player's looks, in order.
   claim result.party.number == @number and result.watches() == @watches
 
-  evening.replay(Party(@number), @watches)
+  evening.replay(Party(@number), @watches, @words)
 }
 
 // The latest page of the comic that the player has reached.
@@ -51,13 +85,29 @@ pub fn Session.turn(self) -> house.Turn {
 }
 
 pub fn Session.watch(edit self, room: Room) {
-  // A second click can't spend a second turn.
-  claim @watches == if old @phase == :choosing { old @watches + [room] } else { old @watches }
-  claim @phase == if old @phase == :choosing { Phase.watching } else { old @phase }
+  // A second click can't spend a second turn, and there's no walking out on an apology.
+  spec is_allowed = old @phase == :choosing and (old self).evening().can_watch(room)
+  claim @watches == if is_allowed { old @watches + [room] } else { old @watches }
+  claim @phase == if is_allowed { Phase.watching } else { old @phase }
 
-  if @phase != :choosing { return }
+  if @phase != :choosing or not @evening().can_watch(room) { return }
   @watches.push(room)
   @phase = :watching
+}
+
+// `begun` is the session as it was when the player began to choose.
+pub fn Session.have_word(edit self, begun: Session, guest: Guest, trace: Int) {
+  // It's had between a look and the turn of the page, and only if nothing has been played since.
+  spec chosen = Word { turn: (old self).turn(), guest, trace }
+  claim if old self == begun and old @phase == :watching and (old self).evening().allows(chosen) {
+    @words == old @words + [chosen] and @phase == :watching
+  } else {
+    identical(self, old self)
+  }
+
+  word = Word { turn: @turn(), guest, trace }
+  if self != begun or @phase != :watching or not @evening().allows(word) { return }
+  @words.push(word)
 }
 
 pub fn Session.turn_page(edit self) {
