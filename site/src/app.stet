@@ -8,6 +8,7 @@ import ./views/ending { Ending }
 import ./views/help { Help }
 import ./views/notebook { Notebook }
 import ./views/stage { Stage }
+import ./views/word { WordDialog }
 
 // Nothing that the player has done is replaced until they've been asked, and have agreed.
 claim before game.start(_) { not game.has_begun or dialog.confirm returned true }
@@ -28,6 +29,7 @@ view Page() {
         <Notebook evening={game.evening}/>
       </div>
     }
+    <WordDialog/>
     <dialog.ConfirmDialog/>
     <toasts.ToastList/>
     <tooltips.Tooltips/>

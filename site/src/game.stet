@@ -4,16 +4,22 @@ import ./rules/house { Room, Turn }
 import ./rules/party { Guest, PartyNumber }
 import ./rules/session { Session }
 import ./rules/suspicions { Suspicion }
+import ./rules/words { Options }
 
 live saved = storage.slot(
   "session",
   Session(1),
   from_text: session.read_save,
-  on.outside_change: @bookmark = none,
+  on.outside_change: catch_up(),
 )
 
 // An earlier page that the player has turned back to.
 var bookmark: Turn? = none
+
+// A word that's being chosen holds the save as it was then, until another tab plays on.
+pub type Draft = begun(Session) | overtaken
+
+pub var draft: Draft? = none
 
 pub live choices = @saved.value
 pub live evening = @saved.value.evening()
@@ -23,6 +29,13 @@ pub live has_begun = @saved.value != Session(@saved.value.number)
 pub live shown_turn: Turn = min(@bookmark else @turn, @turn)
 pub live is_looking_back = @shown_turn < @turn
 pub live right_guesses = @saved.value.suspicions.right_count(@evening.party)
+pub live word_options: Options? =
+  if @phase == :watching and not @is_looking_back { words.options(@evening) } else { none }
+
+fn catch_up() {
+  @bookmark = none
+  if @draft is not none { @draft = Draft.overtaken }
+}
 
 pub fn start(number: PartyNumber) {
   @saved.set(Session(number))
@@ -36,6 +49,24 @@ pub fn watch(room: Room) {
 }
 
 pub fn turn_page() { @saved.change(it => it.turn_page()) }
+
+pub fn begin_word() { @draft = Draft.begun(@choices) }
+
+pub fn drop_word() { @draft = none }
+
+pub fn have_word(guest: Guest, trace: Int) {
+  some(:begun(begun)) = copy @draft else return
+
+  // This tab may not have heard yet of what another has played.
+  if not @saved.change(it => it.have_word(begun, guest, trace)) {
+    @draft = Draft.overtaken
+    return
+  }
+
+  @draft = none
+  Window.focus("reply")
+  Window.scroll_into_view("reply")
+}
 
 pub fn show_page(wanted: Turn) {
   @bookmark = if wanted < @turn { wanted } else { none }

@@ -19,7 +19,7 @@ var word_ends_at = 0.0
 
 // A key only does what a button on the screen would, so none of them skips the guesses at midnight.
 pub fn press(event: KeyEvent) {
-  if game.is_looking_back or game.evening.is_over() { return }
+  if game.is_looking_back or game.evening.is_over() or game.draft is not none { return }
 
   // A `shortcuts.Listener` would ignore every key while a suspicion's menu still had the focus.
   pressed = shortcuts.keys_of(event) else return

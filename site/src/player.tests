@@ -1,6 +1,7 @@
 // Steps for the page tests. They play the evening that rules/tour.tests sets out.
 import test_tabs { BrowserTab, css, open_tab }
 import ./rules/house { Room }
+import ./rules/party { Guest }
 
 pub fn open_party() -> BrowserTab { open_tab("/") }
 
@@ -25,4 +26,29 @@ pub fn at_midnight() -> BrowserTab {
 // The names in each of the six panels.
 pub fn whereabouts(tab: BrowserTab) -> List<Text> {
   Room.all.map(room => tab.texts(css(".live .{room.name} .name-tag")).join(" "))
+}
+
+// Makes these looks, which are given as the keys 1 to 6, and stops while the last is being watched.
+pub fn play(tab: BrowserTab, keys: Str) {
+  for key in keys.bytes {
+    if tab.is_visible("Turn the page") { tab.click("Turn the page") }
+    tab.click("Watch the {Room.all[key - '1'].title}")
+  }
+}
+
+pub fn after_looks(keys: Str) -> BrowserTab {
+  tab = open_party()
+  play(tab, keys)
+  tab
+}
+
+pub fn begin_word(tab: BrowserTab, guest: Guest, trace: Int) {
+  tab.click("Have a word")
+  tab.click(css("[name=guest][value={guest.name}]"))
+  tab.click(css("[name=trace][value='{trace}']"))
+}
+
+pub fn show(tab: BrowserTab, guest: Guest, trace: Int) {
+  begin_word(tab, guest, trace)
+  tab.click("Show the trace")
 }

@@ -27,7 +27,7 @@ async function watch(room) {
 }
 
 async function turnPage() {
-  all(".narrator button")[0].click()
+  all(".narrator .primary")[0].click()
   await appears(".watch")
 }
 

@@ -2,7 +2,7 @@
 // the right.
 import ../rules/party { Guest }
 
-pub type Mood = pleasant | angelic | blissful | sly | glum
+pub type Mood = pleasant | angelic | blissful | sly | glum | indignant | sheepish
 
 pub table skin(guest: Guest) -> Literal {
   :augusta => "#f6dcc8"
@@ -38,6 +38,17 @@ view Face(mood: Mood) {
       <path class="fine" d="M-6 12q6 10 12 0z" fill="#8c3b3b"/>
     }
     :sly => <path class="fine" d="M-8 12q9 9 18-3q-9 5-18 3M-14-9l10 4M14-9l-10 4" fill="white"/>
+    :indignant => {
+      <path d="M-16 9h3M13 9h3" stroke="#e0364e" stroke-width="7" opacity="0.7"/>
+      <path d="M-15-9l11 5M15-9l-11 5" stroke-width="3"/>
+      <path class="fine" d="M-7 19q0-8 7-8t7 8z" fill="#8c3b3b"/>
+      <path d="M-30-22l-5-5M-32-14l-6-2M29-22l4-5" stroke="#b8322a"/>
+    }
+    :sheepish => {
+      <path d="M-15 8h3M12 8h3" stroke="#ee6f7d" stroke-width="6" opacity="0.7"/>
+      <path class="fine" d="M-13-6l8-3M13-6l-8-3M-7 15q2-3 4.5 0t4.5 0t4.5 0"/>
+      <path class="fine" d="M30-14q7 10 0 11q-7-1 0-11" fill="#bfe6f2"/>
+    }
   }
 }
 
@@ -49,6 +60,14 @@ view Eye(mood: Mood) {
       <circle cx="1" cy="-3" r="1.4" fill="#2a2026"/>
     }
     :blissful => <path d="M-4 1q4-6 8 0"/>
+    :indignant => {
+      <circle class="fine" r="4.5" fill="white"/>
+      <circle r="0.8" fill="#2a2026"/>
+    }
+    :sheepish => {
+      <circle class="fine" r="4.5" fill="white"/>
+      <circle cx="-2" cy="2" r="1.1" fill="#2a2026"/>
+    }
     :sly => {
       <path class="fine" d="M-5-2h10a5 5 0 0 1-10 0" fill="white"/>
       <circle cx="2" r="1.2" fill="#2a2026"/>

@@ -95,19 +95,22 @@ pub fn Session.watch(edit self, room: Room) {
   @phase = :watching
 }
 
-// `begun` is the session as it was when the player began to choose.
-pub fn Session.have_word(edit self, begun: Session, guest: Guest, trace: Int) {
+// `begun` is the session as it was when the player began to choose. Returns whether it was had.
+pub fn Session.have_word(edit self, begun: Session, guest: Guest, trace: Int) -> Bool {
   // It's had between a look and the turn of the page, and only if nothing has been played since.
   spec chosen = Word { turn: (old self).turn(), guest, trace }
-  claim if old self == begun and old @phase == :watching and (old self).evening().allows(chosen) {
+  claim result
+    == (old self == begun and old @phase == :watching and (old self).evening().allows(chosen))
+  claim if result {
     @words == old @words + [chosen] and @phase == :watching
   } else {
     identical(self, old self)
   }
 
   word = Word { turn: @turn(), guest, trace }
-  if self != begun or @phase != :watching or not @evening().allows(word) { return }
+  if self != begun or @phase != :watching or not @evening().allows(word) { return false }
   @words.push(word)
+  true
 }
 
 pub fn Session.turn_page(edit self) {

@@ -7,7 +7,7 @@ fn on_page_two() -> Session { read_save(old_save) else panic("it can't be read")
 
 fn with_word(session: Session, guest: Guest, trace: Int) -> Session {
   var next = session
-  next.have_word(session, guest, trace)
+  _ = next.have_word(session, guest, trace)
   next
 }
 
@@ -25,8 +25,8 @@ test "no word is had once the page is turned, or if anything was played since it
   // Bertie is in the music room too.
   turned.watch(:music_room)
   expect with_word(turned, :bertie, 1).words.size == 1
-  turned.have_word(on_page_two(), :bertie, 1)
-  expect turned.words == []
+  was_had = turned.have_word(on_page_two(), :bertie, 1)
+  expect not was_had and turned.words == []
 }
 
 test "a look at another room is refused while an apology is owed" {

@@ -1,5 +1,3 @@
-import ./clues
-import ./evening { Evening }
 import ./house { Room }
 import ./tour { after_keys, word }
 import ./verdict { stars }

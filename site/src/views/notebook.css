@@ -29,7 +29,8 @@ ul { display: grid; gap: 10px; margin: 0 0 10px; padding: 0; list-style: none }
 .traced { background: var(--red) }
 .love_match .traced { background: var(--green) }
 
-.entry { display: flex; gap: 8px; animation: appear 0.4s 0.8s backwards }
+.entry { display: flex; gap: 8px }
+.notebook .entry { animation: appear 0.4s 0.8s backwards }
 .hint, .deduction { color: #5d5157 }
 .hint { font-style: italic }
 .love-note { margin-top: 4px; padding: 4px 8px; rotate: -1deg; background: #fcdfe4; font-style: italic }

@@ -27,7 +27,7 @@ pub view Notebook(evening: Evening) {
     }
     <ul>
       for clue in @found.reversed() {
-        <Entry party={evening.party} clue={clue} has_note={clues.love_note(@found) == clue}/>
+        <li><Entry evening={evening} clue={clue}/></li>
       }
     </ul>
   </aside>
@@ -50,8 +50,8 @@ view Duty(party: Party, plot: Plot, found: Int) {
   </li>
 }
 
-view Entry(party: Party, clue: Clue, has_note: Bool) {
-  <li class="entry">
+pub view Entry(evening: Evening, clue: Clue) {
+  <div class="entry">
     <ClueNumber number={clue.number}/>
     <div>
       <p><b>{narration.trace(clue)}</b></p>
@@ -62,9 +62,9 @@ view Entry(party: Party, clue: Clue, has_note: Bool) {
           "Found {clue.room.place} at {clock_time(clue.found_on)}, too late to date."
         }
       </p>
-      if has_note {
-        <p class="love-note">"With it, a love note: “Meet me {party.nook.place}.”"</p>
+      if clues.love_note(clues.found(evening)) == clue {
+        <p class="love-note">"With it, a love note: “Meet me {evening.party.nook.place}.”"</p>
       }
     </div>
-  </li>
+  </div>
 }

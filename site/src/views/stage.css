@@ -1,5 +1,6 @@
 .stage { display: flex; flex-direction: column; gap: 10px; outline: none }
 .sheet { margin: 0; padding: 0 }
+.sheet :global(.reply) { margin-top: 10px }
 
 .watch { position: absolute; inset: 0; width: 100%; height: 100%; background: none; cursor: pointer; outline: none }
 .watch:is(:hover, :focus-visible) { background: none; box-shadow: inset 0 0 0 4px var(--caption) }
@@ -37,14 +38,19 @@
 }
 
 .narrator > p { flex: 1; margin: 0; line-height: 1.3 }
+.moves { display: flex; gap: 8px }
 .time { font-size: 1.7rem; font-style: italic }
 
 /* Scrolling to a panel leaves room below it for the narrator. */
-.sheet :global(.frame) { scroll-margin: 8px 0 7rem }
+.sheet :global(:is(.frame, .reply)) { scroll-margin: 8px 0 7rem }
+
+@media (width < 860px) {
+  .sheet :global(:is(.frame, .reply)) { scroll-margin-bottom: 10rem }
+}
 
 @media (width < 640px) {
-  .sheet :global(.frame) { scroll-margin-bottom: 10rem }
   .narrator { flex-wrap: wrap; font-size: 0.95rem }
-  .narrator > :global(button) { width: 100% }
+  .narrator > :global(button), .moves { width: 100% }
+  .moves > button { flex: 1 }
   .time { font-size: 1.3rem }
 }

@@ -4,10 +4,12 @@ import ./lineup { Lineup }
 import ./midnight { Midnight }
 import ./panel { Frame }
 import ./timeline { Timeline }
+import ./word { Reply }
 import ../game
 import ../rules/comic
 import ../rules/house { Room, clock_time }
 import ../script/narration
+import ../script/replies
 
 pub view Stage() {
   <section class="stage" aria-label="The house" tabindex="-1">
@@ -20,6 +22,11 @@ pub view Stage() {
       >
         for room in Room.all { <LivePanel room={room}/> }
       </div>
+      if game.evening.exchange_on(game.shown_turn) is some(exchange) {
+        <Reply id="reply" tabindex="-1" exchange={exchange}>
+          "You show {exchange.word.guest.first_name} trace {exchange.word.trace}. {replies.outcome(exchange)}"
+        </Reply>
+      }
     </tabs.Panel>
     <Narrator/>
     <Lineup/>
@@ -53,7 +60,12 @@ view Narrator() {
     } else if game.evening.is_over() {
       <Midnight/>
     } else if game.phase == :watching {
-      <button class="primary" autofocus on.click={game.turn_page()}>"Turn the page"</button>
+      <div class="moves">
+        if game.word_options is not none {
+          <button on.click={game.begin_word()}>"Have a word"</button>
+        }
+        <button class="primary" autofocus on.click={game.turn_page()}>"Turn the page"</button>
+      </div>
     }
   </div>
 }
