@@ -22,7 +22,7 @@ async function appears(selector) {
 }
 
 async function watch(room) {
-  all(".watch")[room].click()
+  all(".watch", all(".frame")[room])[0].click()
   await appears("[data-light=watched]")
 }
 

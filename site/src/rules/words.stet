@@ -37,3 +37,11 @@ pub fn options(evening: Evening) -> Options? {
   if guests.is_empty() or showable.is_empty() { return none }
   Options { guests, clues: showable }
 }
+
+// Whether a word can be had on the latest page, and none could on any earlier one.
+pub fn is_first_chance(played: Evening) -> Bool {
+  watches = played.watches()
+  options(played) is not none and every looks in 1..watches.size {
+    options(evening.replay(played.party, watches[..looks])) is none
+  }
+}

@@ -1,7 +1,7 @@
 // The narrator's words during the evening.
 import ../rules/clues { Clue }
 import ../rules/comic { Panel }
-import ../rules/house { Turn, turn_count }
+import ../rules/house { Room, Turn, turn_count }
 import ../rules/party { Guest, Party }
 
 pub fn names(guests: [Guest]) -> Text {
@@ -11,21 +11,38 @@ pub fn names(guests: [Guest]) -> Text {
   "{others} and {last.first_name}"
 }
 
-// The first few prompts teach the game, a rule at a time.
-pub fn prompt(party: Party, turn: Turn) -> Text {
+// The first few pages teach the game, a rule at a time. The rest count the looks.
+fn lesson(party: Party, turn: Turn) -> Text {
   heir = party.guest(:heir).first_name
   match turn {
     0 => "You’re the chaperone, and someone here is after {heir}’s fortune. Choose a room to watch. Nobody misbehaves there, but the other five rooms are another matter."
     1 => "Schemers avoid the rooms you’ve lately watched, which are marked with eyes. Follow the guests, or look for traces where they’ve just been."
     2 => "A look only delays a plot. A schemer who’s interrupted tries again on the next turn, while one who has taken a step lies low for a turn."
-    3 => "A trace stays fresh for two turns. Find it by then, and you’ll know who was in the room. Where next?"
-    4 => "Who’s up to what? Note your suspicions below, and a badge will follow each guest around the house. Then choose a room."
+    3 => "A trace stays fresh for two turns. Find it by then, and you’ll know who was in the room."
+    4 => "Who’s up to what? Note your suspicions below, and a badge will follow each guest around the house."
     5 => "The sweethearts have a favorite nook. Watch it to clear everyone else out, then look away, and they’ll have it to themselves."
-    _ if turn == turn_count - 1 => "There’s time for one last look before midnight. Choose a room."
-    else =>
-      "The guests drift about. Choose a room to watch. You have {turn_count - turn} looks left."
+    _ if turn == turn_count - 1 => "There’s time for one last look before midnight."
+    else => "You have {turn_count - turn} looks left."
   }
 }
+
+pub fn prompt(party: Party, turn: Turn) -> Text {
+  taught = lesson(party, turn)
+  match turn {
+    0..=2 | 5 => taught
+    3 => "{taught} Where next?"
+    4 => "{taught} Then choose a room."
+    _ if turn == turn_count - 1 => "{taught} Choose a room."
+    else => "The guests drift about. Choose a room to watch. {taught}"
+  }
+}
+
+// This takes the prompt's place when there's no room to choose.
+pub fn apology(party: Party, turn: Turn, offended: Guest, room: Room) -> Text {
+  "You stay {room.place} to write {offended.first_name} an apology, so you can watch no other room. {lesson(party, turn)}"
+}
+
+pub const first_chance = "Did someone here leave a trace? You can have a word."
 
 // What the chaperone sees in the watched panel.
 pub fn report(panel: Panel) -> Text {

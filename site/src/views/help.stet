@@ -30,6 +30,18 @@ pub view Help() {
         <b>"Know when to look away. "</b>
         "The sweethearts keep returning to one nook, and a love note will tell you which. Watch it to clear out the others, then watch any other room, and leave them to it."
       </p>
+      <p>
+        <b>"Have a quiet word. "</b>
+        "After a look, you may show one guest in that room a chair, drawer or decoy from your notebook. You have two words an evening, one a page at most, and none on the last page. The heir is above suspicion, and teacups are no offense."
+      </p>
+      <p>
+        <b>"If they left that trace, they’re found out. "</b>
+        "A chair is the fortune hunter’s doing. They lie low, and their plot takes no more steps, but it’s still lost if it already had them all. There’s no second word with them, or about their plot."
+      </p>
+      <p>
+        <b>"If they didn’t, they’re offended. "</b>
+        "The word is spent, and you stay to write an apology, so your next look has to be at the same room."
+      </p>
       <shortcuts.Sheet class="keys wide-only" commands={keys.commands}/>
       <footer>
         <button class="primary" on.click={@is_open = false}>"Back to the party"</button>

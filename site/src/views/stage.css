@@ -3,6 +3,7 @@
 .sheet :global(.reply) { margin-top: 10px }
 
 .watch { position: absolute; inset: 0; width: 100%; height: 100%; background: none; cursor: pointer; outline: none }
+.only { box-shadow: inset 0 0 0 4px var(--red) }
 .watch:is(:hover, :focus-visible) { background: none; box-shadow: inset 0 0 0 4px var(--caption) }
 
 .watch span {
@@ -21,7 +22,7 @@
   transition: opacity 0.15s;
 }
 
-.watch:focus-visible span { opacity: 1 }
+.watch:is(:focus-visible, .only) span { opacity: 1 }
 @media (hover: hover) { .watch:hover span { opacity: 1 } }
 
 .narrator {
@@ -42,14 +43,16 @@
 .time { font-size: 1.7rem; font-style: italic }
 
 /* Scrolling to a panel leaves room below it for the narrator. */
-.sheet :global(:is(.frame, .reply)) { scroll-margin: 8px 0 7rem }
+.sheet :global(:is(.frame, .reply)) { scroll-margin: 8px 0 8rem }
 
 @media (width < 860px) {
   .sheet :global(:is(.frame, .reply)) { scroll-margin-bottom: 10rem }
+  .narrator { font-size: 0.95rem }
 }
 
 @media (width < 640px) {
-  .narrator { flex-wrap: wrap; font-size: 0.95rem }
+  .sheet :global(.frame) { scroll-margin-bottom: 14rem }
+  .narrator { flex-wrap: wrap }
   .narrator > :global(button), .moves { width: 100% }
   .moves > button { flex: 1 }
   .time { font-size: 1.3rem }

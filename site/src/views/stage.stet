@@ -8,6 +8,7 @@ import ./word { Reply }
 import ../game
 import ../rules/comic
 import ../rules/house { Room, clock_time }
+import ../rules/words
 import ../script/narration
 import ../script/replies
 
@@ -37,8 +38,13 @@ view LivePanel(room: Room) {
   live shown = comic.as_seen(game.evening, game.shown_turn, room)
 
   <Frame panel={@shown} id={if @shown.light == :watched { "watched" }}>
-    if @shown.light == :open {
-      <button class="plain watch" aria-label="Watch the {room.title}" on.click={game.watch(room)}>
+    if @shown.light == :open and game.evening.can_watch(room) {
+      <button
+        class="plain watch"
+        class.only={game.evening.owed_apology() is not none}
+        aria-label="Watch the {room.title}"
+        on.click={game.watch(room)}
+      >
         <span>"Watch this room"</span>
       </button>
     }
@@ -51,6 +57,12 @@ view Narrator() {
     <p role="status">
       if game.evening.scenes.get(game.shown_turn) is some(scene) {
         {narration.report(comic.as_seen(game.evening, game.shown_turn, scene.watched))}
+        if game.word_options is not none and words.is_first_chance(game.evening) {
+          <b>" {narration.first_chance}"</b>
+        }
+      } else if game.evening.owed_apology() is some(guest)
+          and game.evening.scenes.last() is some(latest) {
+        {narration.apology(game.evening.party, game.shown_turn, guest, latest.watched)}
       } else {
         {narration.prompt(game.evening.party, game.shown_turn)}
       }

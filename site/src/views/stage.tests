@@ -1,5 +1,5 @@
 import test_tabs { css, open_tab }
-import ../player { open_party, watching_turn, whereabouts }
+import ../player { after_looks, open_party, play, show, watching_turn, whereabouts }
 import ../rules/evening
 import ../rules/party { Party }
 
@@ -118,4 +118,76 @@ test "each look shows the whole watched panel, above the narrator, wherever the 
     expect panel.y > -1.0 and panel.y + panel.height <= narrator.y
     expect narrator.y + narrator.height <= F64(height)
   }
+}
+
+test "while an apology is owed, the other five panels and their keys do nothing" {
+  set_time_limit(120s)
+  tab = after_looks("123")
+  show(tab, :ezra, 1)
+  tab.click("Turn the page")
+  if each(false, true) { tab.reload() }
+  save = tab.stored(:local, "session")
+  for key in "12456".chars { tab.press("{key}") }
+  for room in ["library", "drawing_room", "conservatory", "gallery", "terrace"] {
+    tab.click(css(".{room}"))
+  }
+
+  expect tab.stored(:local, "session") == save and tab.count(css(".watch")) == 1
+  tab.click("Watch the Music Room")
+  show(tab, :augusta, 1)
+  tab.click("Turn the page")
+  expect tab.has_text(css(".narrator p"), "to write Augusta an apology")
+  expect tab.count(css(".watch")) == 1
+  tab.press("3")
+  tab.click("Turn the page")
+  expect tab.count(css(".watch")) == 6 and not tab.has_text(css(".narrator p"), "apology")
+}
+
+test "the narrator says why only one room can be watched, and still gives the page's lesson" {
+  tab = after_looks("123")
+  show(tab, :ezra, 1)
+  tab.click("Turn the page")
+  expect tab.texts(css(".narrator p")) == [
+    "You stay in the music room to write Ezra an apology, so you can watch no other room. A trace stays fresh for two turns. Find it by then, and you’ll know who was in the room.",
+  ]
+}
+
+test "an offense on page 11 keeps the last look in the gallery" {
+  tab = watching_turn(10)
+  show(tab, :ezra, 1)
+  tab.click("Turn the page")
+  expect tab.texts(css(".narrator p")) == [
+    "You stay in the gallery to write Ezra an apology, so you can watch no other room. There’s time for one last look before midnight.",
+  ]
+
+  expect tab.count(css(".watch")) == 1 and tab.count(css(".gallery .watch")) == 1
+}
+
+test "the narrator points out the first chance of a word, and no later one" {
+  (keys, first) = each(("1234561", 2), ("233163361", 4))
+  tab = open_party()
+  for page in 1..=keys.size {
+    play(tab, keys[page - 1..page])
+    expect (page, tab.has_text(css(".narrator p"), narration.first_chance)) == (page, page == first)
+  }
+}
+
+test "the help gives the rules of a word" {
+  tab = open_party()
+  tab.click("How to play")
+  for rule in ["two words an evening", "takes no more steps", "has to be at the same room"] {
+    expect tab.has_text(css("dialog"), rule)
+  }
+}
+
+test "the narrator's longest words about a first chance leave the watched panel in view" {
+  set_time_limit(120s)
+  (width, height) = each((320, 568), (667, 375), (870, 400))
+  tab = open_tab("/?party=193")
+  tab.set_reduced_motion(true)
+  tab.resize(width, height)
+  for key in "1n2".chars { tab.press("{key}") }
+  expect tab.count(css(".halo")) == 6 and tab.has_text(css(".narrator p"), narration.first_chance)
+  panel = tab.bounding_box(css("[data-light=watched]"))
+  expect panel.y > -1.0 and panel.y + panel.height <= tab.bounding_box(css(".narrator")).y
 }
