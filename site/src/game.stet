@@ -6,12 +6,8 @@ import ./rules/session { Session }
 import ./rules/suspicions { Suspicion }
 import ./rules/words { Options }
 
-live saved = storage.slot(
-  "session",
-  Session(1),
-  from_text: session.read_save,
-  on.outside_change: catch_up(),
-)
+live saved =
+  storage.slot("session", Session(1), from_text: session.read_save, on.outside_change: catch_up())
 
 // An earlier page that the player has turned back to.
 var bookmark: Turn? = none
@@ -28,9 +24,13 @@ pub live turn = @saved.value.turn()
 pub live has_begun = @saved.value != Session(@saved.value.number)
 pub live shown_turn: Turn = min(@bookmark else @turn, @turn)
 pub live is_looking_back = @shown_turn < @turn
-pub live right_guesses = @saved.value.suspicions.right_count(@evening.party)
-pub live word_options: Options? =
-  if @phase == :watching and not @is_looking_back { words.options(@evening) } else { none }
+pub live right_guesses = @saved.value.suspicions.right_count(@evening)
+
+pub live word_options: Options? = if @phase == :watching and not @is_looking_back {
+  words.options(@evening)
+} else {
+  none
+}
 
 fn catch_up() {
   @bookmark = none
@@ -74,7 +74,7 @@ pub fn show_page(wanted: Turn) {
 
 pub fn suspect(guest: Guest, choice: Suspicion) { @saved.change(it => it.suspect(guest, choice)) }
 
-pub fn suspicion(guest: Guest) -> Suspicion { @saved.value.suspicions.about(@evening.party, guest) }
+pub fn suspicion(guest: Guest) -> Suspicion { @saved.value.suspicions.belief(@evening, guest) }
 
 // A guest wears the player's suspicion until midnight, and then the truth.
 pub fn badge(guest: Guest) -> Suspicion {

@@ -1,5 +1,5 @@
 import test_tabs { css, open_tab }
-import ./player { open_party, watching_turn }
+import ./player { open_party, show, watching_turn }
 
 with test_tabs
 
@@ -40,4 +40,18 @@ test "a save that makes no sense gives a fresh party" {
   tab.store(:local, "session", `{"number":2,"watches":["library"],"phase":"watching"}`)
   tab.reload()
   expect tab.is_visible("Party No. 2")
+}
+
+test "a save from before there were words opens with both, and keeps one that's had" {
+  tab = open_tab("/")
+  tab.store(
+    :local,
+    "session",
+    `{"number":1,"watches":["library","drawing_room"],"phase":"watching","suspicions":{"by_guest":["undecided","undecided","snoop","undecided","undecided","undecided"]}}`,
+  )
+  tab.reload()
+  expect tab.texts(css(".words-left")) == ["2 left"] and tab.value("Suspect Cosmo") == "snoop"
+  show(tab, :bertie, 1)
+  tab.reload()
+  expect tab.texts(css(".words-left")) == ["1 left"] and tab.is_visible("Bertie is found out.")
 }

@@ -1,5 +1,6 @@
 // What the player thinks that each guest is up to.
 import json { Json }
+import ./evening { Evening }
 import ./party { Guest, Party, Role }
 
 pub table Suspicion | label: Str {
@@ -42,7 +43,19 @@ pub fn Suspicions.about(self, party: Party, guest: Guest) -> Suspicion {
   if party.role(guest) == :heir { :heir } else { @by_guest[Int(guest)] }
 }
 
+// What the player takes a guest for. A confession replaces whatever was noted, before it or after.
+pub fn Suspicions.belief(self, evening: Evening, guest: Guest) -> Suspicion {
+  spec has_owned_up = any exchange in evening.exchanges {
+    exchange.word.guest == guest and exchange.confession is not none
+  }
+
+  claim result == if has_owned_up { truth(evening.party.role(guest)) } else { @about(evening.party, guest) }
+
+  if evening.is_found_out(guest) { return truth(evening.party.role(guest)) }
+  @about(evening.party, guest)
+}
+
 // How many of the five unknown guests the player has seen through.
-pub fn Suspicions.right_count(self, party: Party) -> Int {
-  Role.all.count(role => role != :heir and @about(party, party.guest(role)) == truth(role))
+pub fn Suspicions.right_count(self, evening: Evening) -> Int {
+  Role.all.count(role => role != :heir and @belief(evening, evening.party.guest(role)) == truth(role))
 }

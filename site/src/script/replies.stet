@@ -26,10 +26,11 @@ fn confession(plot: Plot) -> Str {
   }
 }
 
-pub fn outcome(exchange: Exchange) -> Text {
+pub fn summary(exchange: Exchange) -> Text {
   name = exchange.word.guest.first_name
-  plot = exchange.confession else return "{name} is offended."
-  "{name} owns up to being the {suspicions.truth(plot.lead).label.lower_ascii()}."
+  shown = "You show {name} trace {exchange.word.trace}."
+  plot = exchange.confession else return "{shown} {name} is offended."
+  "{shown} {name} owns up to being the {suspicions.truth(plot.lead).label.lower_ascii()}."
 }
 
 expect Set.of(Guest.all.map(guest => "{protest(guest)}")).size == 6

@@ -17,7 +17,7 @@ view Suspect(guest: Guest, suspicion: Suspicion) {
   <li>
     <Portrait guest={guest}/>
     <p><b>{guest.first_name}</b><small>{guest.description}</small></p>
-    if suspicion == :heir {
+    if suspicion == :heir or game.evening.is_found_out(guest) {
       <span class="known"><Badge suspicion={suspicion}/>{suspicion.label}</span>
     } else {
       <select

@@ -1,5 +1,5 @@
 import test_tabs { css }
-import ../player { open_party }
+import ../player { after_looks, open_party, play, show }
 
 with test_tabs
 
@@ -18,4 +18,25 @@ test "a suspicion follows its guest, even if it's wrong, until it's withdrawn" {
   expect tab.count(css(".terrace .token.snoop")) == 1
   tab.type("Suspect Ezra", "Who knows?")
   expect tab.count(css(".terrace .token")) == 0
+}
+
+test "a guest who owns up wears their true badge, which can't be changed" {
+  tab = after_looks("12")
+  tab.type("Suspect Bertie", "Magpie")
+  show(tab, :bertie, 1)
+  if each(false, true) { tab.reload() }
+  expect tab.count(css(".drawing_room .token.hunter")) == 1 and tab.count(css(".token.magpie")) == 0
+  expect tab.texts(css(".known")) == ["Fortune hunter", "Has a fortune"]
+  expect not tab.is_visible("Suspect Bertie")
+  play(tab, "3")
+  expect tab.count(css(".frame .token.hunter")) == 1 and not tab.is_visible("Have a word")
+}
+
+test "an offended guest keeps the player's suspicion, which can still be changed" {
+  tab = after_looks("123")
+  tab.type("Suspect Ezra", "Fortune hunter")
+  show(tab, :ezra, 1)
+  expect tab.value("Suspect Ezra") == "hunter" and tab.count(css(".music_room .token.hunter")) == 1
+  tab.type("Suspect Ezra", "Snoop")
+  expect tab.count(css(".music_room .token.snoop")) == 1
 }

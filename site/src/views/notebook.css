@@ -19,6 +19,7 @@ h2 {
 h3 { margin: 0; font-size: 1rem; font-weight: 700; line-height: 1.2 }
 p { margin: 0 }
 ul { display: grid; gap: 10px; margin: 0 0 10px; padding: 0; list-style: none }
+ul:empty { margin: 0 }
 
 .duty { display: grid; grid-template-columns: 44px 1fr auto; gap: 1px 8px; align-items: center }
 .duty :global(.emblem) { grid-row: span 2 }
@@ -28,6 +29,9 @@ ul { display: grid; gap: 10px; margin: 0 0 10px; padding: 0; list-style: none }
 .pips i { width: 10px; height: 10px; border: 1.5px solid var(--ink); border-radius: 50% }
 .traced { background: var(--red) }
 .love_match .traced { background: var(--green) }
+
+.words-left { float: right; color: var(--caption) }
+.found-out { padding: 0 4px; background: var(--red); color: white; font-family: var(--font-lettering); font-size: 0.8rem }
 
 .entry { display: flex; gap: 8px }
 .notebook .entry { animation: appear 0.4s 0.8s backwards }

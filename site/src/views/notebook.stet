@@ -1,4 +1,4 @@
-// The chaperone's notebook has the four duties, and every trace that's been found.
+// The chaperone's notebook has the four duties, the quiet words, and every trace that's been found.
 import ./marks { ClueNumber }
 import ../art/emblems { Emblem }
 import ../rules/clues { Clue }
@@ -6,8 +6,10 @@ import ../rules/evening { Evening }
 import ../rules/house { clock_time }
 import ../rules/party { Party }
 import ../rules/plots { Plot }
+import ../rules/words { Exchange }
 import ../script/briefing
 import ../script/narration
+import ../script/replies
 
 pub view Notebook(evening: Evening) {
   live found = clues.found(evening)
@@ -16,8 +18,17 @@ pub view Notebook(evening: Evening) {
     <h2>"Before midnight"</h2>
     <ul>
       for plot in Plot.all {
-        <Duty party={evening.party} plot={plot} found={@found.count(clue => clue.plot == plot)}/>
+        <Duty
+          party={evening.party}
+          plot={plot}
+          found={@found.count(clue => clue.plot == plot)}
+          is_found_out={evening.found_out().has(plot)}
+        />
       }
+    </ul>
+    <h2>"Quiet words " <span class="words-left">"{evening.words_left()} left"</span></h2>
+    <ul>
+      for exchange in evening.exchanges key exchange.word.turn { <WordHad exchange={exchange}/> }
     </ul>
     <h2>"Traces found"</h2>
     if @found.is_empty() {
@@ -33,7 +44,7 @@ pub view Notebook(evening: Evening) {
   </aside>
 }
 
-view Duty(party: Party, plot: Plot, found: Int) {
+view Duty(party: Party, plot: Plot, found: Int, is_found_out: Bool) {
   <li class="duty {plot.name}">
     <Emblem plot={plot}/>
     <h3>{briefing.duty(plot)}</h3>
@@ -46,8 +57,17 @@ view Duty(party: Party, plot: Plot, found: Int) {
     >
       for step in 0..plot.goal { <i class.traced={step < found}></i> }
     </span>
-    <p>{briefing.habit(party, plot)}</p>
+    <p>
+      if is_found_out {
+        <b class="found-out">"{party.guest(plot.lead).first_name} is found out."</b>" "
+      }
+      {briefing.habit(party, plot)}
+    </p>
   </li>
+}
+
+view WordHad(exchange: Exchange) {
+  <li class="word-had"><b>"{clock_time(exchange.word.turn)} "</b>{replies.summary(exchange)}</li>
 }
 
 pub view Entry(evening: Evening, clue: Clue) {

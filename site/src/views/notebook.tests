@@ -1,5 +1,5 @@
 import test_tabs { css, role, wait }
-import ../player { open_party, watching_turn }
+import ../player { after_looks, open_party, play, show, watching_turn }
 
 with test_tabs
 
@@ -44,4 +44,33 @@ test "the keyboard can find out what a duty's dots mean" {
   tab.press("tab")
   wait(1s)
   expect tab.texts(role(:tooltip)) == ["You’ve traced 1 of 5 steps. There may have been more."]
+}
+
+test "the notebook counts and records the words, and marks only a plot that's found out" {
+  tab = after_looks("123")
+  expect tab.texts(css(".words-left")) == ["2 left"] and tab.count(css(".word-had")) == 0
+  show(tab, :ezra, 1)
+  expect tab.texts(css(".words-left")) == ["1 left"] and tab.count(css(".found-out")) == 0
+  play(tab, "35")
+  show(tab, :bertie, 1)
+  expect tab.texts(css(".words-left")) == ["0 left"]
+  expect tab.texts(css(".word-had")) == [
+    "8:40 You show Ezra trace 1. Ezra is offended.",
+    "9:20 You show Bertie trace 1. Bertie owns up to being the fortune hunter.",
+  ]
+
+  expect tab.texts(css(".bad_match .found-out")) == ["Bertie is found out."]
+  expect tab.count(css(".found-out")) == 1
+}
+
+test "a word that comes too late looks the same as one that comes in time" {
+  set_time_limit(120s)
+  tab = after_looks(each("2331", "233163361"))
+  show(tab, :ezra, 1)
+  expect tab.texts(css(".reply")) == [
+    "Ezra: Yes, I took it. But it was so shiny, and I did leave something in its place! You show Ezra trace 1. Ezra owns up to being the magpie.",
+  ]
+
+  expect tab.name_of(css(".swapping .pips")) == "1 of 4 steps traced"
+  expect tab.texts(css(".found-out")) == ["Ezra is found out."]
 }

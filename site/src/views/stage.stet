@@ -25,7 +25,7 @@ pub view Stage() {
       </div>
       if game.evening.exchange_on(game.shown_turn) is some(exchange) {
         <Reply id="reply" tabindex="-1" exchange={exchange}>
-          "You show {exchange.word.guest.first_name} trace {exchange.word.trace}. {replies.outcome(exchange)}"
+          {replies.summary(exchange)}
         </Reply>
       }
     </tabs.Panel>

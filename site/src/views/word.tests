@@ -6,7 +6,7 @@ with test_tabs
 const berties_confession = "Bertie: Oh, very well, I moved the chair. It was love at first sight of the bank book. You show Bertie trace 1. Bertie owns up to being the fortune hunter."
 
 fn has_had_no_word(tab: BrowserTab) -> Bool {
-  (tab.stored(:local, "session") else "").contains(`"words":[]`) and tab.count(css(".reply")) == 0
+  tab.texts(css(".words-left")) == ["2 left"] and tab.count(css(".reply")) == 0
 }
 
 test "a word is offered only after a look, with a guest there and a trace to show, up to page 11" {
