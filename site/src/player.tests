@@ -2,6 +2,7 @@
 import test_tabs { BrowserTab, css, open_tab }
 import ./rules/house { Room }
 import ./rules/party { Guest }
+import ./rules/words { Word }
 
 pub fn open_party() -> BrowserTab { open_tab("/") }
 
@@ -18,8 +19,7 @@ pub fn watching_turn(last: Int) -> BrowserTab {
 
 pub fn at_midnight() -> BrowserTab {
   tab = watching_turn(11)
-  tab.click("Let midnight strike")
-  tab.click("Reveal everything")
+  reveal_everything(tab)
   tab
 }
 
@@ -51,4 +51,24 @@ pub fn begin_word(tab: BrowserTab, guest: Guest, trace: Int) {
 pub fn show(tab: BrowserTab, guest: Guest, trace: Int) {
   begin_word(tab, guest, trace)
   tab.click("Show the trace")
+}
+
+// The last look has to have been made.
+pub fn reveal_everything(tab: BrowserTab) {
+  tab.click("Let midnight strike")
+  tab.click("Reveal everything")
+}
+
+// Plays a whole evening, and has each word on its page.
+pub fn at_the_end_of(keys: Str, words: [Word]) -> BrowserTab {
+  tab = open_party()
+  for turn in 0..12 {
+    play(tab, keys[turn..turn + 1])
+    for word in words {
+      if word.turn == turn { show(tab, word.guest, word.trace) }
+    }
+  }
+
+  reveal_everything(tab)
+  tab
 }

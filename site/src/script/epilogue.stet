@@ -26,3 +26,20 @@ pub fn outcome(party: Party, plot: Plot, is_complete: Bool) -> Text {
     :swapping => "{lead} loses heart, and leaves the sack in the cloakroom."
   }
 }
+
+// A plot that's found out takes no more steps, so the word was too late just if it has them all.
+pub fn outcome_of_word(party: Party, plot: Plot, is_complete: Bool) -> Text {
+  lead = party.guest(plot.lead).first_name
+  heir = party.guest(:heir).first_name
+  story = match plot {
+    :bad_match if is_complete => "{lead} is very sorry, and is marrying {heir} in June."
+    :bad_match => "{lead} puts the chair back, and is thinking of getting a job."
+    :snooping if is_complete => "{lead} is very sorry, as you can read in the morning papers."
+    :snooping => "{lead} tears up the story, and offers to tidy the drawers."
+    :swapping if is_complete => "{lead} is very sorry, but the sack has already gone by taxi."
+    :swapping => "{lead} turns out the sack, and asks to have the groceries back."
+    :love_match => panic("teacups are no offense")
+  }
+
+  "Your word came {if is_complete { "too late" } else { "in time" }}. {story}"
+}

@@ -50,6 +50,7 @@ pub view Ending(evening: Evening) {
 view Outcome(evening: Evening, plot: Plot) {
   live went_well = verdict.went_well(evening.events, plot)
   live is_complete = plots.is_complete(evening.events, plot)
+  live is_found_out = evening.found_out().has(plot)
 
   <article class="outcome" class.won={@went_well}>
     <h3>
@@ -63,11 +64,23 @@ view Outcome(evening: Evening, plot: Plot) {
         <Unmasked
           guest={evening.party.guest(role)}
           role={role}
-          mood={parting_mood(role, @is_complete)}
+          mood={
+            if @is_found_out and role == plot.lead {
+              :sheepish
+            } else {
+              parting_mood(role, @is_complete)
+            }
+          }
         />
       }
     </div>
-    <p class="story">{epilogue.outcome(evening.party, plot, @is_complete)}</p>
+    <p class="story">
+      if @is_found_out {
+        {epilogue.outcome_of_word(evening.party, plot, @is_complete)}
+      } else {
+        {epilogue.outcome(evening.party, plot, @is_complete)}
+      }
+    </p>
     <p class="steps">"{plots.progress(evening.events, plot)} of {plot.goal} steps taken"</p>
   </article>
 }

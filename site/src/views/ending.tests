@@ -1,5 +1,8 @@
 import test_tabs { css, open_tab }
-import ../player { at_midnight, open_party, watching_turn }
+import ../player {
+  after_looks, at_midnight, at_the_end_of, open_party, play, reveal_everything, show, watching_turn,
+}
+import ../rules/tour { word }
 
 with test_tabs
 
@@ -60,4 +63,45 @@ test "the verdict fits a sheet of letter paper on its side" {
   tab.set_printing(true)
   tab.resize(979, 739)
   expect tab.bounding_box(css(".verdict")).height <= 739.0
+}
+
+test "a guest who owns up counts as seen through, and another try has both words again" {
+  set_time_limit(120s)
+  tab = after_looks("12")
+  tab.type("Suspect Bertie", "Magpie")
+  show(tab, :bertie, 1)
+  play(tab, "3456123456")
+  tab.click("Let midnight strike")
+  expect tab.count(css("dialog select")) == 4 and tab.count(css("dialog .token.hunter")) == 1
+  tab.click("Reveal everything")
+  expect tab.has_text(css(".tally"), "You saw through 1 of 5 guests")
+  expect tab.texts(css(".guess"))[2] == "You knew it!"
+  expect tab.texts(css(".steps"))
+    == ["5 of 6 steps taken", "1 of 5 steps taken", "3 of 4 steps taken", "3 of 4 steps taken"]
+  tab.click("Try this one again")
+  tab.click("Start again")
+  expect tab.texts(css(".words-left")) == ["2 left"] and tab.value("Suspect Bertie") == "undecided"
+}
+
+test "each plot that was found out has its own ending, and the others have their usual ones" {
+  set_time_limit(120s)
+  tab = at_the_end_of("121564341524", [word(2, :bertie, 1), word(7, :cosmo, 3)])
+  expect tab.count(css(".earned")) == 4
+  expect tab.texts(css(".story")) == [
+    "Augusta and Dolly are engaged! You saw nothing, beautifully.",
+    "Your word came in time. Bertie puts the chair back, and is thinking of getting a job.",
+    "Your word came in time. Cosmo tears up the story, and offers to tidy the drawers.",
+    "Ezra loses heart, and leaves the sack in the cloakroom.",
+  ]
+}
+
+test "the ending says whether a word came in time" {
+  set_time_limit(120s)
+  (page, stars, story) = each(
+    (9, 1, "Your word came too late. Ezra is very sorry, but the sack has already gone by taxi."),
+    (4, 2, "Your word came in time. Ezra turns out the sack, and asks to have the groceries back."),
+  )
+
+  tab = at_the_end_of("233163361123", [word(page, :ezra, 1)])
+  expect tab.count(css(".earned")) == stars and tab.texts(css(".story"))[3] == story
 }
