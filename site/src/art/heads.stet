@@ -47,7 +47,7 @@ view Face(mood: Mood) {
     :sheepish => {
       <path d="M-15 8h3M12 8h3" stroke="#ee6f7d" stroke-width="6" opacity="0.7"/>
       <path class="fine" d="M-13-6l8-3M13-6l-8-3M-7 15q2-3 4.5 0t4.5 0t4.5 0"/>
-      <path class="fine" d="M30-14q7 10 0 11q-7-1 0-11" fill="#bfe6f2"/>
+      <path class="fine sweat" d="M30-14q7 10 0 11q-7-1 0-11" fill="#bfe6f2"/>
     }
   }
 }

@@ -12,6 +12,7 @@ pub table Pose | mood: Mood | left_hand: (Int, Int) | right_hand: (Int, Int) {
   plotting     | :sly       | (-2, -66)             | (6, -64)
   peering      | :sly       | (-18, -50)            | (30, -80)
   pocketing    | :sly       | (-20, -76)            | (36, -96)
+  sheepish     | :sheepish  | (-4, -44)             | (24, -92)
 }
 
 table cloth(guest: Guest) -> Literal {
@@ -123,6 +124,6 @@ view Prop(pose: Pose) {
         <circle cx="41" cy="-102" r="13" fill="#d9f1fa" fill-opacity="0.8" stroke-width="3.5"/>
       </g>
     }
-    :at_ease | :flattered | :plotting | :pocketing => {}
+    :at_ease | :flattered | :plotting | :pocketing | :sheepish => {}
   }
 }

@@ -34,7 +34,11 @@ pub fn actors(panel: Panel) -> List<Actor> {
       guest: figure.guest,
       x: if is_at_cabinet { max(x, beside_cabinet) } else { x },
       faces_left: if role is none { x > center } else { role == :beloved or role == :heir },
-      pose: pose(panel.light, figure.role, role is not none),
+      pose: if panel.light == :revealed and figure.role is not none and figure.is_found_out {
+        :sheepish
+      } else {
+        pose(panel.light, figure.role, role is not none)
+      },
       entrance: entrance(panel, figure),
     }
   })

@@ -10,8 +10,8 @@ import ./plots { Event, Places, Plot }
 // is revealed in the reprint.
 pub type Light = open | watched | hidden | revealed
 
-// Only the reprint gives a figure's role.
-pub data Figure { key guest: Guest, came_from: Room?, role: Role? = none }
+// Only the reprint gives a figure's role, and whether they were found out on an earlier page.
+pub data Figure { key guest: Guest, came_from: Room?, role: Role? = none, is_found_out: Bool = false }
 
 // An event as it's printed. `step` counts from 0 in its plot, and `clue` is the number of its
 // trace.
@@ -35,7 +35,7 @@ pub data Panel {
 }
 
 fn figures(evening: Evening, turn: Turn, places: Places, room: Room) -> List<Figure> {
-  claim every figure in result { figure.role is none }
+  claim every figure in result { figure.role is none and not figure.is_found_out }
 
   previous = evening.scenes.get(turn - 1)
   clues.guests_in(evening.party, places, room).map(guest => Figure {
@@ -55,7 +55,7 @@ spec fn has_found(evening: Evening, by_turn: Turn, plot: Plot, room: Room) -> Bo
 pub fn as_seen(evening: Evening, turn: Turn, room: Room) -> Panel {
   require turn <= evening.scenes.size
   claim result.secrets.is_empty() and result.foiled.is_empty()
-  claim every figure in result.figures { figure.role is none }
+  claim every figure in result.figures { figure.role is none and not figure.is_found_out }
   claim result.light == :watched or result.clues.is_empty()
   claim result.turn == turn and result.room == room
 
@@ -197,6 +197,17 @@ pub fn reprinted(evening: Evening, turn: Turn, room: Room) -> Panel {
     figure.guest == seen.figures[slot].guest and figure.role == evening.party.role(figure.guest)
   }
 
+  // A guest is marked as found out from the page after they own up, and then no look foils them.
+  claim every figure in result.figures {
+    figure.is_found_out == any exchange in evening.exchanges {
+      exchange.word.guest == figure.guest and exchange.confession is not none and exchange.word.turn < turn
+    }
+  }
+
+  claim every exchange in evening.exchanges {
+    every plot in result.foiled { exchange.confession != plot or turn <= exchange.word.turn }
+  }
+
   // A decoy and an open drawer show from the page on which they're left, found or not.
   claim result.has_decoy == was_left(evening, turn, :swapping, room)
   claim result.is_searched == was_left(evening, turn, :snooping, room)
@@ -215,7 +226,11 @@ pub fn reprinted(evening: Evening, turn: Turn, room: Room) -> Panel {
   }
 
   var panel = as_seen(evening, turn, room)
-  for edit figure in panel.figures { figure.role = evening.party.role(figure.guest) }
+  for edit figure in panel.figures {
+    figure.role = evening.party.role(figure.guest)
+    figure.is_found_out = evening.owned_up_before(turn, figure.guest)
+  }
+
   so_far = evening.events.filter(event => event.turn <= turn)
   panel.is_known_nook = room == evening.party.nook
   panel.is_searched = plots.has_happened_in(so_far, :snooping, room)

@@ -114,9 +114,11 @@ pub fn Evening.found_out_before(self, turn: Turn) -> List<Plot> {
 
 pub fn Evening.found_out(self) -> List<Plot> { @found_out_before(@turn()) }
 
-pub fn Evening.is_found_out(self, guest: Guest) -> Bool {
-  @exchanges.any(exchange => exchange.word.guest == guest and exchange.confession is not none)
+pub fn Evening.owned_up_before(self, turn: Turn, guest: Guest) -> Bool {
+  @exchanges.any(it => it.word.guest == guest and it.confession is not none and it.word.turn < turn)
 }
+
+pub fn Evening.is_found_out(self, guest: Guest) -> Bool { @owned_up_before(@turn(), guest) }
 
 // Where the guests have gone for the turn that's waiting to be played.
 pub fn Evening.places(self) -> Places {

@@ -55,6 +55,12 @@ fn candid_lines(party: Party, panel: Panel, cue: Size) -> List<Line> {
       .map(((role, words)) => Line { speaker: party.guest(role), words })
   }
 
+  found_out = panel.figures.filter(figure => figure.is_found_out)
+  if not found_out.is_empty() {
+    speaker = found_out[cue % found_out.size].guest
+    return [Line { speaker, words: secrets.regret(party.role(speaker), cue) }]
+  }
+
   sweethearts = panel.figures.filter(figure => party.role(figure.guest).is_sweetheart())
   if sweethearts.size == 2 and panel.figures.size > 2 {
     return [Line { speaker: sweethearts[cue % 2].guest, words: "If only we were alone…" }]

@@ -28,7 +28,10 @@ test "in any final comic, the speakers are in their panel, side by side" (
 test "nothing that's said in private counts as small talk" {
   var private = List<Text>()
   for role in Role.all {
-    for cue in 0..turn_count { private.push(secrets.aside(role, cue)) }
+    for cue in 0..turn_count {
+      private.push(secrets.aside(role, cue))
+      private.push(secrets.regret(role, cue))
+    }
   }
 
   for plot in Plot.all {

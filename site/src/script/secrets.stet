@@ -96,6 +96,18 @@ pub fn aside(role: Role, cue: Size) -> Text {
   choices[(cue + Int(role)) % choices.size]
 }
 
+// What a schemer mutters instead, once they've been found out.
+pub fn regret(role: Role, cue: Size) -> Text {
+  own = match role {
+    :hunter => "I shall never move a chair again."
+    :snoop => "Not even one little drawer. No."
+    else => "Hands in pockets. My own pockets."
+  }
+
+  choices: List<Text> = [own, "Oh dear. Does everyone know?", "I’m being ever so good now."]
+  choices[cue % choices.size]
+}
+
 pub fn interruption(party: Party, plot: Plot) -> Text {
   lead = party.guest(plot.lead).first_name
   match plot {

@@ -22,6 +22,7 @@ figure:has(:target) :global(.frame) { box-shadow: 0 0 0 5px var(--red) }
 .deed { flex: 1 }
 .foiled { background: var(--ink); color: white }
 .sources { flex-wrap: wrap; font-style: italic }
+figcaption :global(.reply) { --face-width: 22%; border-top: 0; font-size: 0.9em }
 
 .stamp {
   position: absolute;

@@ -1,10 +1,12 @@
 // The final comic, with every hidden panel revealed.
 import ./marks { ClueNumber }
 import ./panel { Frame }
+import ./word { Reply }
 import ../rules/comic { Panel }
 import ../rules/evening { Evening }
 import ../rules/house { Room, clock_time }
-import ../rules/party { Party }
+import ../rules/words { Exchange }
+import ../script/replies
 import ../script/secrets
 
 pub view Reprint(evening: Evening) {
@@ -13,14 +15,16 @@ pub view Reprint(evening: Evening) {
       <h3>{clock_time(turn)}<small>"Page {turn + 1}"</small></h3>
       <div class="comic-page">
         for room in Room.all {
-          <PrintedPanel party={evening.party} panel={comic.reprinted(evening, turn, room)}/>
+          <PrintedPanel evening={evening} panel={comic.reprinted(evening, turn, room)}/>
         }
       </div>
     </section>
   }
 }
 
-view PrintedPanel(party: Party, panel: Panel) {
+view PrintedPanel(evening: Evening, panel: Panel) {
+  live party = evening.party
+
   <figure class.deserted={panel.light == :revealed and panel.figures.is_empty()}>
     <Frame panel={panel}>
       if panel.light == :watched { <span class="stamp">"You were here"</span> }
@@ -31,7 +35,7 @@ view PrintedPanel(party: Party, panel: Panel) {
           class="secret {secret.plot.name}"
           id={if secret.clue is some(number) { "trace-{number}" }}
         >
-          <span class="deed">{secrets.caption(party, panel.room, secret)}</span>
+          <span class="deed">{secrets.caption(@party, panel.room, secret)}</span>
           if secret.clue is some(number) {
             <ClueNumber number={number}/>
           } else {
@@ -39,13 +43,27 @@ view PrintedPanel(party: Party, panel: Panel) {
           }
         </p>
       }
-      for plot in panel.foiled { <p class="foiled">{secrets.interruption(party, plot)}</p> }
+      for plot in panel.foiled { <p class="foiled">{secrets.interruption(@party, plot)}</p> }
       if not panel.clues.is_empty() {
         <p class="sources">
           "See what left"
           for clue in panel.clues { <a href="#trace-{clue.number}">"trace {clue.number}"</a> }
         </p>
       }
+      if panel.light == :watched and evening.exchange_on(panel.turn) is some(exchange) {
+        <PrintedWord evening={evening} exchange={exchange}/>
+      }
     </figcaption>
   </figure>
+}
+
+view PrintedWord(evening: Evening, exchange: Exchange) {
+  live trace = exchange.word.trace
+  live culprit = evening.party.guest(evening.plot_behind(@trace).lead)
+
+  <Reply exchange={exchange}>
+    "{replies.summary(exchange)} "
+    if exchange.confession is none { <b>"It was {@culprit.first_name} who left it."</b>" " }
+    <a href="#trace-{@trace}">"See the step"</a>
+  </Reply>
 }

@@ -1,5 +1,6 @@
 import test_tabs { BrowserTab, css, open_tab }
-import ../player { at_midnight, watching_turn }
+import ../player { at_midnight, at_the_end_of, watching_turn }
+import ../rules/tour { word }
 
 with test_tabs
 
@@ -124,4 +125,41 @@ test "Bertie's balloon leaves the library's name clear" {
     name = tab.bounding_box(css(".page-7 .library .room-name"))
     expect not tab.bounding_box(line).overlaps(name) and not tab.overflows_horizontally(line)
   }
+}
+
+test "an offense is printed under its watched panel, names the culprit and links to the step" {
+  set_time_limit(120s)
+  tab = at_the_end_of("123336123456", [word(3, :ezra, 1), word(4, :augusta, 1)])
+  expect pages_with(tab, "figure:has([data-light=watched]) .reply") == [3, 4]
+  expect tab.texts(css(".reply")) == [
+    "Ezra: A baseless conjecture! I shall refute it in a very long footnote. You show Ezra trace 1. Ezra is offended. It was Bertie who left it. See the step",
+    "Augusta: I have not been so insulted since the Jubilee! You show Augusta trace 1. Augusta is offended. It was Bertie who left it. See the step",
+  ]
+
+  tab.click(css(".page-{each(3, 4)} .reply a"))
+  expect tab.texts(css(".page-1 figure:has(.drawing_room) :target .deed"))
+    == ["Bertie pulls up a chair and flatters Farida."]
+  expect tab.count(css(".frame .sweat")) == 0
+}
+
+test "after his confession, Bertie is sheepish unless he's watched, and no look stops him" {
+  set_time_limit(120s)
+  tab = at_the_end_of("123456123456", [word(2, :bertie, 1)])
+  expect tab.texts(css(".page-2 .upshot"))
+    == ["You show Bertie trace 1. Bertie owns up to being the fortune hunter. See the step"]
+  expect tab.texts(css(".page-4 .gallery .name-tag")) == ["Bertie", "Ezra"]
+  expect tab.texts(css(".page-4 figure:has(.gallery) .deed"))
+    == ["Ezra swaps the Ming vase for a rubber boot."]
+  expect tab.texts(css(".page-4 .terrace .name-tag")) == ["Farida"]
+
+  // With no word, this page says that he was stopped too.
+  expect tab.texts(css(".page-3 .foiled")) == ["You stopped Ezra from making a swap."]
+  expect not tab.texts(css(".foiled")).any(caption => caption.contains("Bertie"))
+
+  unwatched = pages_with(tab, "[data-light=revealed] .token.hunter").filter(page => page > 2)
+  expect unwatched.has(4) and not unwatched.has(3) and pages_with(tab, ".frame .sweat") == unwatched
+  said = tab.texts(css("[data-light=revealed]:has(.sweat) .balloon"))
+    .filter_map(line => line.strip_prefix("Bertie: ").map(it => "{it}"))
+  expect not said.is_empty()
+    and said.all(line => [0, 1, 2].any(cue => secrets.regret(:hunter, cue) == line))
 }

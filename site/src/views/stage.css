@@ -3,7 +3,6 @@
 .sheet :global(.reply) { margin-top: 10px }
 
 .watch { position: absolute; inset: 0; width: 100%; height: 100%; background: none; cursor: pointer; outline: none }
-.only { box-shadow: inset 0 0 0 4px var(--red) }
 .watch:is(:hover, :focus-visible) { background: none; box-shadow: inset 0 0 0 4px var(--caption) }
 
 .watch span {

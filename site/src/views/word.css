@@ -22,7 +22,7 @@ input { flex: none; margin: 0 }
   align-items: center;
   column-gap: 14px;
   border: 3px solid var(--ink);
-  background: repeating-conic-gradient(at 48px 45%, var(--rays) 0 8deg, var(--card-paper) 0 16deg);
+  background: repeating-conic-gradient(at calc(var(--face-width, 96px) / 2) 35%, var(--rays) 0 8deg, var(--card-paper) 0 16deg);
   outline: none;
   line-height: 1.25;
 }
