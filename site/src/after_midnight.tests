@@ -1,6 +1,7 @@
 // Plays whole evenings, and reads back the verdict and every panel of the final comic.
 import test_tabs { BrowserTab, css, open_tab }
 import ./onlooker { Drawn, Finding, findings, names_in, roles_in }
+import ./player
 import ./rules/evening { Evening }
 import ./rules/house { Room }
 import ./rules/party { Party }
@@ -14,12 +15,18 @@ test "every trace links to its own event, from the panel where it was found" {
   played = onlooker.sample_evening(each(0..onlooker.sample_count))
   tab = at_the_end_of(played)
   found = findings(played, 12)
-  expect tab.count(css(".reprint a")) == found.size
+  expect tab.count(css(".reprint a")) == found.size + played.words().size
   for finding in found {
     event = finding.event
     tab.click(css("{panel_at(finding.found_on, event.room)} a", text: "trace {finding.number}"))
     caption = "{panel_at(event.turn, event.room)} .secret.{event.plot.name}"
     expect tab.texts(css("{caption}:target .clue-number")) == ["{finding.number}"]
+  }
+
+  for talk in onlooker.talks(played, 12) {
+    tab.click(css(".page-{talk.word.turn + 1} .reply a"))
+    caption = "{panel_at(talk.step.turn, talk.step.room)} .secret.{talk.step.plot.name}"
+    expect tab.texts(css("{caption}:target .clue-number")) == ["{talk.word.trace}"]
   }
 }
 
@@ -29,6 +36,7 @@ test "the ending tells all that happened, and nothing else" {
   tab = at_the_end_of(played)
   found = findings(played, 12)
   expect_verdict(tab, played.events, found.size)
+  expect_words(tab, played)
   for turn in 0..12 {
     for room in Room.all {
       expect_picture(tab, played, turn, room, found)
@@ -42,8 +50,9 @@ test "the ending tells all that happened, and nothing else" {
 test "the verdict and each page of the comic fit a sheet of paper, either way up" {
   set_time_limit(120s)
 
-  // Every step is taken in this evening, so it has many captions.
-  tab = at_the_end_of(onlooker.sample_evening(0))
+  // Every step is taken in the first evening, so it has many captions. The others have words.
+  sample = if each(false, true) { onlooker.first_with_words + each(0..3) } else { 0 }
+  tab = at_the_end_of(onlooker.sample_evening(sample))
   tab.set_printing(true)
   expect tab.texts(css("button")) == []
 
@@ -64,6 +73,9 @@ fn at_the_end_of(played: Evening) -> BrowserTab {
   for turn, room in played.watches() {
     if turn > 0 { tab.click("Turn the page") }
     tab.click("Watch the {room.title}")
+    if onlooker.talk_on(played, turn) is some(talk) {
+      player.show(tab, talk.word.guest, talk.word.trace)
+    }
   }
 
   tab.click("Let midnight strike")
@@ -89,6 +101,25 @@ fn expect_verdict(tab: BrowserTab, events: [Event], traced: Int) {
   expect tab.has_text(css(".tally"), "traced {traced} of {events.size} secret step")
 }
 
+fn expect_words(tab: BrowserTab, played: Evening) {
+  talks = onlooker.talks(played, 12)
+  expect tab.count(css(".reply")) == talks.size
+  for talk in talks {
+    panel = panel_at(talk.word.turn, played.scenes[talk.word.turn].watched)
+    culprit = if talk.owns_up() { "" } else { " It was {talk.culprit.first_name} who left it." }
+    expect tab.texts(css("{panel} .upshot")) == ["{talk.summary()}{culprit} See the step"]
+  }
+
+  found_out = onlooker.plots_found_out(played, 12)
+  expect tab.has_text(css(".tally"), "You saw through {found_out.size} of 5")
+  for index, story in tab.texts(css(".story")) {
+    plot = Plot.all[index]
+    is_lost = played.events.count(event => event.plot == plot) == plot.goal
+    expect story.starts_with("Your word came in time.") == (found_out.has(plot) and not is_lost)
+    expect story.starts_with("Your word came too late.") == (found_out.has(plot) and is_lost)
+  }
+}
+
 fn expect_picture(tab: BrowserTab, played: Evening, turn: Int, room: Room, found: [Finding]) {
   panel = panel_at(turn, room)
   is_watched = played.scenes[turn].watched == room
@@ -106,6 +137,7 @@ fn expect_picture(tab: BrowserTab, played: Evening, turn: Int, room: Room, found
   steps = so_far.filter(event => event.turn == turn).map(event => event.plot)
   lying = so_far.filter(event => not found.any(it => it.event == event and it.found_on < turn))
   cups = lying.filter(event => event.plot == :love_match)
+  found_out = onlooker.roles_found_out(played, turn)
   drawn = Drawn {
     teacups: cups.size,
     steaming_cups: if cups.last() is some(top) and turn - top.turn <= 2 { 2 } else { 0 },
@@ -118,6 +150,11 @@ fn expect_picture(tab: BrowserTab, played: Evening, turn: Int, room: Room, found
     hearts: 2 * Int(steps.has(:love_match)),
     roses: Int(steps.has(:bad_match)),
     lenses: Int(steps.has(:snooping)),
+    sheepish_faces: if is_watched {
+      0
+    } else {
+      roles_in(played, turn, room).count(role => found_out.has(role))
+    },
   }
 
   onlooker.expect_drawn(tab, panel, drawn)
@@ -142,6 +179,7 @@ fn expect_interruptions(tab: BrowserTab, played: Evening, turn: Int) {
   earlier = played.events.filter(event => event.turn < turn)
   stopped = Plot.all.filter(plot => {
     plots.is_ready(plot, scene.places, earlier, [])
+      and not onlooker.plots_found_out(played, turn).has(plot)
       and roles_in(played, turn, scene.watched).has(plot.lead)
   })
 

@@ -1,8 +1,10 @@
 // Plays whole evenings, and reads back every page before the look, after it, and when it's reread.
 import test_tabs { BrowserTab, css, open_tab }
 import ./onlooker { Drawn, Finding, findings, names_in, roles_in, times }
+import ./player
 import ./rules/evening { Evening }
 import ./rules/house { Room }
+import ./rules/party { Role }
 import ./rules/plots { Plot }
 
 with test_tabs
@@ -13,25 +15,61 @@ test "every page shows all that the player knows, and no more" {
   tab = open_tab("/?party={played.party.number}")
   for turn, room in played.watches() {
     if turn > 0 { tab.click("Turn the page") }
-    expect_page(tab, played, turn, looks: turn)
+    expect_page(tab, played, turn, looks: turn, talked: turn)
     tab.click("Watch the {room.title}")
-    expect_page(tab, played, turn, looks: turn + 1)
+    expect_page(tab, played, turn, looks: turn + 1, talked: turn)
+    if onlooker.talk_on(played, turn) is some(talk) {
+      expect_choices(tab, played, turn)
+      player.show(tab, talk.word.guest, talk.word.trace)
+      expect_page(tab, played, turn, looks: turn + 1, talked: turn + 1)
+    }
   }
 
   // These pages come from the save, and nothing that was found later may show in their panels.
   tab.reload()
   for turn, time in times {
     tab.click(time)
-    expect_page(tab, played, turn, looks: 12)
+    expect_page(tab, played, turn, looks: 12, talked: 12)
   }
 }
 
-fn expect_page(tab: BrowserTab, played: Evening, turn: Int, looks: Int) {
+// `talked` is the number of pages whose words have been had.
+fn expect_page(tab: BrowserTab, played: Evening, turn: Int, looks: Int, talked: Int) {
   known = findings(played, min(looks, turn + 1))
   watched: Room? = if turn < looks { played.scenes[turn].watched } else { none }
   expect tab.texts(css(".time")) == [times[turn]]
-  for room in Room.all { expect_panel(tab, played, turn, room, watched, known) }
+  known_roles = onlooker.roles_found_out(played, talked) + [Role.heir]
+  for room in Room.all {
+    expect_panel(tab, played, turn, room, watched, known, known_roles)
+  }
+
   expect_notebook(tab, played, findings(played, looks))
+  expect_words(tab, played, turn, talked)
+  can_talk = looks == turn + 1 and talked == turn and onlooker.possible_words(played, turn).size > 0
+  expect tab.is_visible("Have a word") == can_talk
+}
+
+fn expect_words(tab: BrowserTab, played: Evening, turn: Int, talked: Int) {
+  talks = onlooker.talks(played, talked)
+  expect tab.texts(css(".upshot"))
+    == talks.filter(it => it.word.turn == turn).map(it => it.summary())
+  expect tab.texts(css(".words-left")) == ["{2 - talks.size} left"]
+  expect tab.texts(css(".word-had")) == talks.map(it => "{times[it.word.turn]} {it.summary()}")
+  confessed = talks.filter(it => it.owns_up())
+  expect tab.count(css(".found-out")) == confessed.size
+  for talk in confessed {
+    expect tab.texts(css(".{talk.step.plot.name} .found-out"))
+      == ["{talk.culprit.first_name} is found out."]
+  }
+}
+
+fn expect_choices(tab: BrowserTab, played: Evening, turn: Int) {
+  tab.click("Have a word")
+  traces = tab.texts(css("dialog .clue-number"))
+  offered = tab.texts(css(".guests label")).flat_map(name => traces.map(it => "{name} {it}"))
+  possible = onlooker.possible_words(played, turn).map(it => "{it.guest.first_name} {it.trace}")
+  expect offered.sorted() == possible.sorted()
+  tab.click("Never mind")
 }
 
 fn has_love_note(finding: Finding) -> Bool { finding.event.plot is :love_match | :snooping }
@@ -43,6 +81,7 @@ fn expect_panel(
   room: Room,
   watched: Room?,
   known: [Finding],
+  known_roles: [Role],
 ) {
   panel = ".frame.{room.name}"
   light = if watched is none { "open" } else if watched == room { "watched" } else { "hidden" }
@@ -60,8 +99,8 @@ fn expect_panel(
     decoys: found_here.count(it => it.event.plot == :swapping),
     nook_marks: Int(room == played.party.nook and known.any(has_love_note)),
     halos: if watched == room { names.size } else { 0 },
-    // The player has noted no suspicions, so only the heir wears a badge.
-    badges: roles_in(played, turn, room).filter(role => role == :heir),
+    // The player has noted no suspicions, so only the heir and those who've owned up wear badges.
+    badges: roles_in(played, turn, room).filter(role => known_roles.has(role)),
     eyes: if watched is none and last_look is some(then) { max(4 - (turn - then), 0) } else { 0 },
   }
 
@@ -71,7 +110,7 @@ fn expect_panel(
   var words: List<Text> = [room.title]
   words.extend(names)
   if watched is none {
-    words.push("Watch this room")
+    if (onlooker.required_room(played, turn) else room) == room { words.push("Watch this room") }
   } else if watched == room {
     balloons = tab.texts(css("{panel} .balloon"))
     onlooker.expect_small_talk(balloons, names)

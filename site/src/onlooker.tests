@@ -1,11 +1,14 @@
 // A plain model of what the player should know, for page tests that play any evening. It reads the
-// record's scenes and steps, and works out the rest without the game's traces, clues or panels.
+// record's scenes, steps and words, and works out the rest without the game's traces, clues,
+// answers or panels.
 import random
 import test_tabs { BrowserTab, css }
 import ./rules/evening { Evening }
 import ./rules/house { Room }
 import ./rules/party { Guest, Party, PartyNumber, Role }
-import ./rules/plots { Event }
+import ./rules/plots { Event, Plot }
+import ./rules/tour { word }
+import ./rules/words { Word }
 import ./script/small_talk
 
 // Each is a party, and the keys of the rooms that are watched.
@@ -17,17 +20,112 @@ const extremes: List<(PartyNumber, Text)> = [
   (500, "666666666666"),  // Nothing is ever found.
 ]
 
-pub const sample_count = 12
+const extremes_with_words: List<(PartyNumber, Text, List<Word>)> = [
+  // The word is on a page that already has many captions.
+  (66, "666641223456", [word(7, :cosmo, 2)]),
+  // There are 13 traces to choose from, which is all that there can be.
+  (404, "654621534661", [word(10, :bertie, 16)]),
+  (1, "121564341524", [word(2, :bertie, 1), word(7, :cosmo, 3)]),  // Both come in time.
+]
+
+pub const first_with_words = 12
+pub const sample_count = 18
 
 // The extremes come first, and the rest are played at random. A page test takes seconds for each
 // evening, which is too slow for generated parameters.
 pub fn sample_evening(index: Int) -> Evening {
+  if index >= first_with_words { return evening_with_words(index - first_with_words) }
   if extremes.get(index) is some((number, keys)) {
     return evening.replay(Party(number), keys.bytes.map(key => Room.all[key - '1']))
   }
 
   var dice = random.new(index)
   evening.replay(Party(dice.below(500) + 1), List.filled_by(12, _ => Room.all[dice.below(6)]))
+}
+
+// The random ones have one word that's right and one that's wrong, in either order.
+fn evening_with_words(index: Int) -> Evening {
+  if extremes_with_words.get(index) is some((number, keys, chosen)) {
+    played = evening.replay(Party(number), keys.bytes.map(key => Room.all[key - '1']), chosen)
+    expect played.words() == chosen
+    return played
+  }
+
+  var dice = random.new(index)
+  loop {
+    var played = Evening(Party(dice.below(500) + 1))
+    for turn in 0..12 {
+      played.watch(required_room(played, turn) else Room.all[dice.below(6)])
+      is_right = (index + played.exchanges.size) % 2 == 0
+      suitable = possible_words(played, turn)
+        .filter(it => talk(played, it).owns_up() == is_right)
+      if not suitable.is_empty() { played.have_word(suitable[dice.below(suitable.size)]) }
+    }
+
+    if played.exchanges.size == 2 { return played }
+  }
+}
+
+// A word, with the step that left its trace and the guest who took that step.
+pub data Talk { word: Word, step: Event, culprit: Guest }
+
+pub fn Talk.owns_up(self) -> Bool { @word.guest == @culprit }
+
+fn talk(played: Evening, had: Word) -> Talk {
+  step = findings(played, had.turn + 1)[had.trace - 1].event
+  role: Role = match step.plot {
+    :bad_match => :hunter
+    :snooping => :snoop
+    :swapping => :magpie
+    :love_match => panic("teacups can't be shown")
+  }
+
+  Talk { word: had, step, culprit: played.party.guest(role) }
+}
+
+// The words on the first few pages.
+pub fn talks(played: Evening, pages: Int) -> List<Talk> {
+  played.words().filter(it => it.turn < pages).map(it => talk(played, it))
+}
+
+pub fn talk_on(played: Evening, turn: Int) -> Talk? {
+  talks(played, 12).first_where(it => it.word.turn == turn)
+}
+
+pub fn plots_found_out(played: Evening, pages: Int) -> List<Plot> {
+  talks(played, pages).filter(it => it.owns_up()).map(it => it.step.plot)
+}
+
+pub fn roles_found_out(played: Evening, pages: Int) -> List<Role> {
+  talks(played, pages).filter(it => it.owns_up()).map(it => played.party.role(it.culprit))
+}
+
+// The room that an apology keeps the player in.
+pub fn required_room(played: Evening, turn: Int) -> Room? {
+  if (try talk_on(played, turn - 1)).owns_up() { none } else { played.scenes[turn - 1].watched }
+}
+
+// Every word that could be had on a page, just after its look.
+pub fn possible_words(played: Evening, turn: Int) -> List<Word> {
+  if turn == 11 or talks(played, turn).size == 2 { return [] }
+  guests = roles_in(played, turn, played.scenes[turn].watched)
+    .filter(role => role != :heir and not roles_found_out(played, turn).has(role))
+    .map(role => played.party.guest(role))
+  excused = plots_found_out(played, turn) + [Plot.love_match]
+  traces = findings(played, turn + 1).filter(it => not excused.has(it.event.plot))
+  guests.flat_map(guest => traces.map(it => word(turn + 1, guest, it.number)))
+}
+
+pub fn Talk.summary(self) -> Text {
+  name = @word.guest.first_name
+  outcome = match @step.plot {
+    _ if not @owns_up() => "is offended"
+    :bad_match => "owns up to being the fortune hunter"
+    :snooping => "owns up to being the snoop"
+    else => "owns up to being the magpie"
+  }
+
+  "You show {name} trace {@word.trace}. {name} {outcome}."
 }
 
 pub data Finding { number: Int, event: Event, found_on: Int }
@@ -77,6 +175,7 @@ pub data Drawn {
   hearts: Int = 0,
   roses: Int = 0,
   lenses: Int = 0,
+  sheepish_faces: Int = 0,
 }
 
 pub fn expect_drawn(tab: BrowserTab, panel: Str, drawn: Drawn) {
@@ -92,6 +191,7 @@ pub fn expect_drawn(tab: BrowserTab, panel: Str, drawn: Drawn) {
     (".heart", drawn.hearts),
     (".rose", drawn.roses),
     (".lens", drawn.lenses),
+    (".actor .sweat", drawn.sheepish_faces),
     (".token.sweetheart", drawn.badges.count(role => role is :admirer | :beloved)),
     (".token.hunter", Int(drawn.badges.has(:hunter))),
     (".token.heir", Int(drawn.badges.has(:heir))),

@@ -1,4 +1,5 @@
 import ../art/staging
+import ../onlooker
 import ../rules/comic { Secret }
 import ../rules/evening
 import ../rules/house { Room, turn_count }
@@ -45,4 +46,28 @@ test "nothing that's said in private counts as small talk" {
   for guest in Guest.all {
     expect private.filter(words => small_talk.is_small_talk(guest, words)) == []
   }
+}
+
+test "a guest who's found out has the panel's line, unless they're watched or a step is taken there" {
+  played = onlooker.sample_evening(each(onlooker.first_with_words..onlooker.sample_count))
+  for turn in 0..turn_count {
+    found_out = onlooker.roles_found_out(played, turn)
+    for room in Room.all {
+      panel = comic.reprinted(played, turn, room)
+      is_sheepish = lines(played.party, panel).map(line => {
+        role = played.party.role(line.speaker)
+        expect found_out.has(role) or not is_regret(role, line.words)
+        found_out.has(role) and is_regret(role, line.words)
+      })
+
+      has_floor = panel.light == :revealed
+        and panel.secrets.is_empty()
+        and onlooker.roles_in(played, turn, room).any(role => found_out.has(role))
+      expect if has_floor { is_sheepish == [true] } else { not is_sheepish.has(true) }
+    }
+  }
+}
+
+fn is_regret(role: Role, words: Str) -> Bool {
+  any cue in 0..turn_count { secrets.regret(role, cue) == words }
 }

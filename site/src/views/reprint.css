@@ -40,4 +40,10 @@ figcaption :global(.reply) { --face-width: 22%; border-top: 0; font-size: 0.9em 
   .deserted { grid-column: auto; order: 1 }
 }
 
-@media print { figcaption { font-size: 0.7rem } }
+@media print {
+  figcaption { font-size: 0.7rem }
+
+  /* A page with a word is taller, so it's drawn smaller to fit a sheet on its side. */
+  .comic-page:has(:global(.reply)) { max-width: 720px; margin-inline: auto }
+  figcaption :global(.reply) { --face-width: 15% }
+}
