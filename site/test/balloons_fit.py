@@ -16,14 +16,20 @@ CROWDS = [
     (351, "165514636412"),  # The room is watched.
 ]
 
+# Each also has its words, as a page, a guest and a trace. Between them, all three schemers own up.
+CONFESSIONS = [
+    (1, "121564341524", [(2, "bertie", 1), (7, "cosmo", 3)]),
+    (1, "233163361123", [(4, "ezra", 1)]),
+]
+
 # The lines are tried on the terrace, where this evening's last look finds six pairs of cups.
 MANY_TRACES = (51, "645314432136")
 
 ROOMS = ["Library", "Drawing Room", "Music Room", "Conservatory", "Gallery", "Terrace"]
 
-PLAY = """async keys => {
+PLAY = """async (keys, words) => {
   document.body.style.display = "none"  // Drawing the page would take most of the time.
-  await play(keys)
+  await play(keys, words)
   await reveal()
 
   return all(".balloon").map(balloon => {
@@ -67,9 +73,9 @@ def expect_fit(page, moment, kinds):
 at_random = [(party, random.Random(party).choices("123456", k=12)) for party in range(1, 25)]
 places, lines = collections.defaultdict(set), collections.defaultdict(set)
 with open_page() as page:
-    for party, keys in CROWDS + at_random:
+    for party, keys, *words in CROWDS + CONFESSIONS + at_random:
         page.open_party(party)
-        for occasion, classes, place, line in page.call(PLAY, keys):
+        for occasion, classes, place, line in page.call(PLAY, keys, *words):
             places[occasion, classes].add(place)
             lines[occasion, classes].add(line)
 

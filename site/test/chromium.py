@@ -31,10 +31,24 @@ async function turnPage() {
   await appears(".watch")
 }
 
-async function play(keys) {
+// Has the word whose dialog is opening.
+async function answer(guest, trace) {
+  for (const choice of [`[name=guest][value=${guest}]`, `[name=trace][value="${trace}"]`]) {
+    (await appears(choice)).click()
+  }
+  const button = await appears("dialog .primary:enabled")
+  button.click()
+  await appears(".reply")
+}
+
+async function play(keys, words = []) {
   for (const [turn, key] of [...keys].entries()) {
     if (turn > 0) await turnPage()
     await watch(key - 1)
+    for (const [_, guest, trace] of words.filter(([page]) => page == turn + 1)) {
+      all(".moves button")[0].click()
+      await answer(guest, trace)
+    }
   }
 }
 

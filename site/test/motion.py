@@ -41,6 +41,13 @@ TOUR = """async () => {
     await look()
     await watch(turn % 6)
     await look()
+    if (turn == 6) {
+      all(".moves button")[0].click()
+      await appears(".guests")
+      await look()
+      await answer("bertie", 1)
+      await look()
+    }
   }
 
   all(".narrator button")[0].click()
