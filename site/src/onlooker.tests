@@ -57,8 +57,7 @@ fn evening_with_words(index: Int) -> Evening {
     for turn in 0..12 {
       played.watch(required_room(played, turn) else Room.all[dice.below(6)])
       is_right = (index + played.exchanges.size) % 2 == 0
-      suitable = possible_words(played, turn)
-        .filter(it => talk(played, it).owns_up() == is_right)
+      suitable = possible_words(played, turn).filter(it => talk(played, it).owns_up() == is_right)
       if not suitable.is_empty() { played.have_word(suitable[dice.below(suitable.size)]) }
     }
 

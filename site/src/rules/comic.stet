@@ -11,7 +11,12 @@ import ./plots { Event, Places, Plot }
 pub type Light = open | watched | hidden | revealed
 
 // Only the reprint gives a figure's role, and whether they were found out on an earlier page.
-pub data Figure { key guest: Guest, came_from: Room?, role: Role? = none, is_found_out: Bool = false }
+pub data Figure {
+  key guest: Guest,
+  came_from: Room?,
+  role: Role? = none,
+  is_found_out: Bool = false,
+}
 
 // An event as it's printed. `step` counts from 0 in its plot, and `clue` is the number of its
 // trace.
@@ -200,7 +205,9 @@ pub fn reprinted(evening: Evening, turn: Turn, room: Room) -> Panel {
   // A guest is marked as found out from the page after they own up, and then no look foils them.
   claim every figure in result.figures {
     figure.is_found_out == any exchange in evening.exchanges {
-      exchange.word.guest == figure.guest and exchange.confession is not none and exchange.word.turn < turn
+      exchange.word.guest == figure.guest
+        and exchange.confession is not none
+        and exchange.word.turn < turn
     }
   }
 

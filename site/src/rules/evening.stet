@@ -305,7 +305,7 @@ fn after_look(evening: Evening, room: Room) -> Evening? {
   next
 }
 
-fn after_word(evening: Evening, word: Word?) -> Evening? {
+pub fn after_word(evening: Evening, word: Word?) -> Evening? {
   var next = evening
   if word is some(had) { next.have_word(had) }
   next
@@ -390,6 +390,30 @@ proof fn pages_keep_the_past(
   } else if watches.size > 0 {
     later_words_wait(party, watches[..watches.size - 1], words, more_words)
   }
+}
+
+// Replaying with one more word, on the latest page, is the same as having that word now.
+pub proof fn replay_adds_the_word(
+  party: Party,
+  watches: [Room],
+  words: [Word],
+  more_words: [Word],
+) {
+  require more_words.size == words.size + 1 and words.is_prefix_of(more_words)
+
+  spec word = more_words[words.size]
+
+  require word.turn + 1 == watches.size
+  require every earlier in words { earlier.turn < word.turn }
+
+  claim if replay(party, watches, words) returns before
+      and replay(party, watches, more_words) returns after {
+    after_word(before, word) == after
+  }
+
+  later_words_wait(party, watches[..word.turn], words, more_words)
+  prove word_on(words, word.turn) is none
+  prove word_on(more_words, word.turn) == word
 }
 
 // Words on later pages make no difference to these ones.

@@ -6,6 +6,7 @@ import ./house { Room, Turn }
 import ./party { Guest, Party }
 import ./plots { Places }
 import ./session { Session }
+import ./words { Word }
 
 spec fn whereabouts(evening: Evening, turn: Int, guest: Guest) -> Room {
   places = evening.scenes.get(turn)?.places else evening.places()
@@ -69,6 +70,31 @@ pub proof fn panel_keeps_the_secrets(one: Evening, other: Evening, turn: Turn, r
   prove every slot in 0..panel.figures.size { panel.figures[slot] == twin.figures[slot] }
 }
 
+// If the player knows the same of two evenings, a word is allowed in both or in neither. Its
+// answers then differ only if the guest left the trace in one and not in the other.
+pub proof fn word_keeps_the_secrets(one: Evening, other: Evening, word: Word) {
+  require one.scenes.size == word.turn + 1 and other.scenes.size == word.turn + 1
+  require look_alike(one, other, word.turn) and one.exchanges == other.exchanges
+  require (one.party.role(word.guest) == :heir) == (other.party.role(word.guest) == :heir)
+
+  claim one.allows(word) == other.allows(word)
+  claim if evening.after_word(one, word) is some(told)
+      and evening.after_word(other, word) is some(twin) {
+    not one.allows(word)
+      or left_it(one, word) != left_it(other, word)
+      or told.exchanges == twin.exchanges
+  }
+
+  prove clues.found_by(one, word.turn) == clues.found(one)
+  prove clues.found_by(other, word.turn) == clues.found(other)
+  prove whereabouts(one, word.turn, word.guest) == whereabouts(other, word.turn, word.guest)
+}
+
+spec fn left_it(played: Evening, word: Word) -> Bool {
+  played.traces.get(word.trace - 1) is some(trace)
+    and word.guest == played.party.guest(played.events[trace.event].plot.lead)
+}
+
 proof fn notes_stay(earlier: Evening, later: Evening, turn: Turn) {
   require earlier.leads_to(later) and turn < earlier.scenes.size
 
@@ -90,7 +116,8 @@ proof fn played_page_stays(earlier: Evening, later: Evening, turn: Turn, room: R
   panel_keeps_the_secrets(earlier, later, turn, room)
 }
 
-// A later look or word leaves every page that has been played as it was, though the page replays it all.
+// A later look or word leaves every page that has been played as it was, though the page replays it
+// all.
 pub proof fn earlier_pages_stay(earlier: Session, later: Session, turn: Turn, room: Room) {
   require earlier.number == later.number and earlier.watches.is_prefix_of(later.watches)
   require earlier.words.is_prefix_of(later.words)
@@ -99,6 +126,12 @@ pub proof fn earlier_pages_stay(earlier: Session, later: Session, turn: Turn, ro
 
   claim as_seen(earlier.evening(), turn, room) == as_seen(later.evening(), turn, room)
 
-  evening.replay_keeps_the_past(Party(earlier.number), earlier.watches, earlier.words, later.watches, later.words)
+  evening.replay_keeps_the_past(
+    Party(earlier.number),
+    earlier.watches,
+    earlier.words,
+    later.watches,
+    later.words,
+  )
   played_page_stays(earlier.evening(), later.evening(), turn, room)
 }

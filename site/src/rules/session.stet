@@ -110,6 +110,12 @@ pub fn Session.have_word(edit self, begun: Session, guest: Guest, trace: Int) ->
   word = Word { turn: @turn(), guest, trace }
   if self != begun or @phase != :watching or not @evening().allows(word) { return false }
   @words.push(word)
+  prove stays_fair(begun, self) by {
+    if begun.is_fair() returns true {
+      evening.replay_adds_the_word(Party(@number), @watches, begun.words, @words)
+    }
+  }
+
   true
 }
 

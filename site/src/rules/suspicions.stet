@@ -49,7 +49,8 @@ pub fn Suspicions.belief(self, evening: Evening, guest: Guest) -> Suspicion {
     exchange.word.guest == guest and exchange.confession is not none
   }
 
-  claim result == if has_owned_up { truth(evening.party.role(guest)) } else { @about(evening.party, guest) }
+  claim result
+    == if has_owned_up { truth(evening.party.role(guest)) } else { @about(evening.party, guest) }
 
   if evening.is_found_out(guest) { return truth(evening.party.role(guest)) }
   @about(evening.party, guest)
@@ -57,5 +58,7 @@ pub fn Suspicions.belief(self, evening: Evening, guest: Guest) -> Suspicion {
 
 // How many of the five unknown guests the player has seen through.
 pub fn Suspicions.right_count(self, evening: Evening) -> Int {
-  Role.all.count(role => role != :heir and @belief(evening, evening.party.guest(role)) == truth(role))
+  Role.all.count(
+    role => role != :heir and @belief(evening, evening.party.guest(role)) == truth(role)
+  )
 }

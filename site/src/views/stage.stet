@@ -24,9 +24,7 @@ pub view Stage() {
         for room in Room.all { <LivePanel room={room}/> }
       </div>
       if game.evening.exchange_on(game.shown_turn) is some(exchange) {
-        <Reply id="reply" tabindex="-1" exchange={exchange}>
-          {replies.summary(exchange)}
-        </Reply>
+        <Reply id="reply" tabindex="-1" exchange={exchange}>{replies.summary(exchange)}</Reply>
       }
     </tabs.Panel>
     <Narrator/>
