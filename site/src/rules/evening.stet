@@ -388,6 +388,7 @@ proof fn pages_keep_the_past(
   if watches.size < more_watches.size {
     pages_keep_the_past(party, watches, words, more_watches[..more_watches.size - 1], more_words)
   } else if watches.size > 0 {
+    // The looks are the same, so the two can differ only by a word on the last page.
     later_words_wait(party, watches[..watches.size - 1], words, more_words)
   }
 }

@@ -87,7 +87,6 @@ pub proof fn word_keeps_the_secrets(one: Evening, other: Evening, word: Word) {
 
   prove clues.found_by(one, word.turn) == clues.found(one)
   prove clues.found_by(other, word.turn) == clues.found(other)
-  prove whereabouts(one, word.turn, word.guest) == whereabouts(other, word.turn, word.guest)
 }
 
 spec fn left_it(played: Evening, word: Word) -> Bool {
