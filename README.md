@@ -70,15 +70,21 @@ So an aim beats any whim, and three eyes beat the two together. For example, at 
 | Score | **3** | −8 | −9 | 2 | 0 | 0 |
 
 ## The rules, and what's proved
-The proofs cover every party and every choice of looks. They stop at the data that the page is drawn from, so all that's on the screen is only tested.
+The proofs cover every party and every choice of looks and words. They stop at the data that the page is drawn from, so all that's on the screen is only tested.
 
-**No secret step happens in the watched room.** It's proved that no recorded event is in the room that was watched on its turn, and that everyone who takes part in an event is in its room. It's also proved that in any other room, a plot takes one step just when the table of plots says so, until it has them all.
+**No secret step happens in the watched room.** It's proved that no recorded event is in the room that was watched on its turn, and that everyone who takes part in an event is in its room. It's also proved that in any other room, a plot takes one step just when the table of plots says so, until it has them all or is found out.
 
 **Guests choose where to go from their aims and the rooms you have lately favored.** It's proved that each goes to the very room that the scores above pick, whatever the whims are. It's also proved that only a sweetheart enters the room that you've just watched, and that both do if it's their nook. Which whims, roles and nook a party's number gives is only tested.
 
 **Every trace you find corresponds to one recorded event in the final comic.** It's proved that each trace comes from an earlier event in the room where it's found, that no event leaves two, and that watching a room finds all that are there. It's proved that a trace tells its time and who was there just if it's found within two turns. It's proved that a panel of the final comic lists just the events of its own turn and room, once each, and that a trace's number is on its event and no other. It's proved that such a panel has the guests you saw there, in their true roles, and a decoy or an open drawer from the page on which that was left. The link from a trace to its event is only tested.
 
 **A panel of the final comic shows just the cups and the moved chair that were lying in that room on that page.** It's proved that it has a pair of cups for each meeting there, and the chair out for any wooing there, from that step's page through the next look at the room. It's proved that the tea steams just if one of those pairs was left on that page or the two before. Which pair the steam is drawn on is only tested.
+
+**A guest owns up just when they left the trace that you show, and their plot never takes another step.** Both are proved. It's proved that a word is offered and had just when the rules above allow it, and never if the save differs from when you began choosing. It's proved that after an offense, the next look is accepted at that room and no other. It's proved that a guest who has owned up is taken for what they are, whatever you note, and that the final comic marks them as found out from the next page on, and lists no later look as foiling their plot. It's only tested that no word is offered while rereading, that they count as seen through, and that the ending, the captions, the links and the sheepish looks and lines are right.
+
+**Before midnight, a word tells you whether that guest left that trace, and nothing more.** It's proved that if you know the same of two evenings, a word is allowed in both or neither, and gets the same answer unless the guest left the trace in just one. It's only tested that the reply, the choices and the notebook draw nothing more.
+
+**A word changes no earlier page's events, and an evening with no words goes as it always has.** It's proved that a word changes no move, step or trace up to the end of its own page. That evenings with no words are as they were is tested, by a checksum of the moves, steps, traces and stars of one evening at each party.
 
 **Nothing that you've played or noted is replaced until you've been asked and have agreed.** It's proved, on Stet's experimental model of a page, that no button, key or link starts a new evening over one that has begun, unless it has asked a question and got a yes. What counts as begun, the question's words, asking again after another tab has played, and that nothing else overwrites the save are only tested.
 
@@ -88,22 +94,22 @@ The proofs cover every party and every choice of looks. They stop at the data th
 
 **The five unwatched panels fade to gray.** It's proved that after a look, just those five are marked as hidden. Their color is only tested. Badges and the nook's heart keep theirs.
 
-**A save replays your own evening, and a later look leaves the earlier pages as they were.** It's proved that a save's JSON reads back the same, and that its evening has your party's number and just your looks, in order. It's proved that turning a page or noting a suspicion changes no look, that a watched page can always be turned, that a suspicion changes only when you note another for that guest before midnight, and that once a page has been played, no later look changes any of its panels before the reprint. The notebook is always up to date, even beside an earlier page. It's only tested that a click or a key makes the right look, and that the browser keeps the save.
+**A save replays your own evening, and a later look or word leaves the earlier pages as they were.** It's proved that a save's JSON reads back the same, and that its evening has your party's number and just your looks, in order. It's proved that the game never makes a save that it would refuse, so each word that you had is replayed, and that a save isn't refused for having no words. It's proved that turning a page or noting a suspicion changes no look or word, that a watched page can always be turned, that a noted suspicion changes only when you note another for that guest before midnight, and that once a page has been played, no later look or word changes any of its panels before the reprint. The notebook and the badges are always up to date, even beside an earlier page. It's only tested that a click or a key makes the right look, and that the browser keeps the save.
 
 ### How the page is tested
-- **Twelve whole evenings** are played by clicks, and compared with a plain model. Five are extreme, and the rest are random, from fixed seeds. Every panel and the notebook are read before each look, after it, and again after a reload. Then the verdict and all 72 reprinted panels are read, and every trace's link is followed.
-- **Spoilers** are sought at 71 parties. Wherever the player knows the same about a part of the page, its markup has to be the same. That leaves out pages that are being reread, and the words of small talk.
+- **Eighteen whole evenings** are played by clicks, and compared with a plain model. Six have words. Eight are chosen, and the rest are random, from fixed seeds. Every panel and the notebook are read before each look, after it, after any word, and again after a reload. Then the verdict and all 72 reprinted panels are read, and every trace's and word's link is followed.
+- **Spoilers** are sought at 71 parties with no words, and 56 with words had at random. Wherever the player knows the same about a part of the page, its markup has to be the same. That leaves out pages that are being reread, and the words of small talk.
 - **The gray** is read from screenshots of each page of two evenings, one of them at a phone's width.
-- **Balloons** are measured at three widths, with each line of 27 final comics in each place where a line of its kind is said. They have to fit, and to be clear of names and trace numbers, in play and in the final comic.
+- **Balloons** are measured at three widths, with each line of 29 final comics in each place where a line of its kind is said. They have to fit, and to be clear of names and trace numbers, in play and in the final comic.
 - **Trace numbers** have to be clear of names, badges and each other, and no ring may cover a name. That's tried with each name in each place and each count of numbers, in play and in the final comic, at 360, 660 and 1280px.
 - **Motion** is tried on each page of one evening, and with six guests in a room. Guests have to sway until they're watched, and then freeze. With reduced motion, nothing may be animated or come late, from the first page to the final comic.
 - **The watched panel** has to be in full view after every look of an evening, at five sizes of window.
-- **The keyboard** has to reach every control and tooltip outside the dialogs, and type every suspicion.
-- **Paper** is tried with one long evening. Its verdict and each of its pages have to fit letter and A4, either way up.
-- **Examples** cover the narrator's words, the words of the secret steps, the marking of guesses, the keys, two tabs, invitations and fitting a phone. Whether each plot went your way is proved, and counting the stars is tested.
-- **Bots** show that all 500 parties can be won with four stars by someone who knows the secrets, and that watching at random or just following the heir seldom does that.
+- **The keyboard** has to reach every control and tooltip outside the dialogs, type every suspicion, and have a word.
+- **Paper** is tried with one long evening, and three with words. The verdict and each page have to fit letter and A4, either way up.
+- **Examples** cover the narrator's words, the words of the secret steps, the marking of guesses, the keys, two tabs, old saves, invitations and fitting a phone. Whether each plot went your way is proved, and counting the stars is tested.
+- **Bots** show that all 500 parties can be won with four stars by someone who knows the secrets, and that watching at random or just following the heir seldom does that. None of them has a word.
 
-A save is checked as it's read, and one that makes no sense gives a fresh party. It isn't proved that the page never panics. How the other animations look is neither proved nor tested.
+A save is checked as it's read, and one that makes no sense, or has a word or a look that the rules don't allow, gives a fresh party. It isn't proved that the page never panics. How the other animations look is neither proved nor tested.
 
 ## The code
 | In site/src | |
@@ -111,9 +117,9 @@ A save is checked as it's read, and one that makes no sense gives a fresh party.
 | rules/ | The game, with no vars or views. Begin at evening.stet. secrecy.stet has only proofs. tour.tests sets out the evening that the examples use. |
 | script/ | What the guests and the narrator say |
 | art/ | The SVG drawings |
-| views/ | The panels, the notebook and the ending |
+| views/ | The panels, the notebook, the quiet word and the ending |
 | game.stet | The state. Only the player's choices are saved, so a change to the rules changes saved evenings too. |
-| onlooker.tests | The twelve evenings and the model, for before_midnight.tests and after_midnight.tests |
+| onlooker.tests | The eighteen evenings and the model, for before_midnight.tests and after_midnight.tests |
 | ../test/ | The tests of spoilers, the gray, the balloons, the trace numbers and motion. They drive Chromium from Python, since a page test can't read pixels or animations, or read and change whole markup. |
 
 The page uses Stet's look, icons, dialog, tabs, toasts, tooltips and shortcuts. It leaves out extra/data_table, since it has no table, and the shortcuts' `Listener`, which ignores plain keys while a `<select>` has the focus.
