@@ -80,7 +80,7 @@ The proofs cover every party and every choice of looks and words. They stop at t
 
 **A panel of the final comic shows just the cups and the moved chair that were lying in that room on that page.** It's proved that it has a pair of cups for each meeting there, and the chair out for any wooing there, from that step's page through the next look at the room. It's proved that the tea steams just if one of those pairs was left on that page or the two before. Which pair the steam is drawn on is only tested.
 
-**A guest owns up just when they left the trace that you show, and their plot never takes another step.** Both are proved. It's proved that a word is offered and had just when the rules above allow it, and never if the save differs from when you began choosing. It's proved that after an offense, the next look is accepted at that room and no other. It's proved that a guest who has owned up is taken for what they are, whatever you note, and that the final comic marks them as found out from the next page on, and lists no later look as foiling their plot. It's only tested that no word is offered while rereading, that they count as seen through, and that the ending, the captions, the links and the sheepish looks and lines are right.
+**A guest owns up just when they left the trace that you show, and their plot never takes another step.** Both are proved. It's proved that the guests and traces to choose from are just those that the rules above allow, that a word is had just when they allow it, and that none is had if the save differs from when you began choosing. It's proved that after an offense, the next look is accepted at that room and no other. It's proved that a guest who has owned up is taken for what they are, whatever you note, and that the final comic marks them as found out from the next page on, and lists no later look as foiling their plot. It's only tested that the page offers no word before a look or while rereading, that it remembers the save from when you began, that a guest who has owned up counts as seen through, and that the ending, the captions, the links and the sheepish looks and lines are right.
 
 **Before midnight, a word tells you whether that guest left that trace, and nothing more.** It's proved that if you know the same of two evenings, a word is allowed in both or neither, and gets the same answer unless the guest left the trace in just one. It's only tested that the reply, the choices and the notebook draw nothing more.
 
