@@ -10,7 +10,7 @@ Chaperone a house party in a living comic. Six rooms are six panels, and on each
 It's HTML and SVG, written in Stet. Stet's pages are experimental, and this one has only been tried in Chromium.
 
 ## Open question
-Should a guest who's found out look and talk sheepish in a *watched* panel of the final comic? The ticket for quiet words asks for that "on later pages", but watched guests always freeze into innocent small talk. That rule is kept, so they're sheepish only in the revealed panels.
+Should pressing a *cold* trace do anything? The ticket has a trace turn back to the page on which it was left, but one that's "too late to date" would then give away its time and who was there, which only a trace found within two turns may tell. That rule is kept, so a cold trace can't be pressed. It could turn back to the page where it was *found* instead, which would give nothing away.
 
 ## Playing
 Click a panel to watch it, and then turn the page. The keys 1 to 6 and N do the same, except for an N in a word that you're typing in a menu. The watched panel is scrolled into view. You're told who has a fortune, and have to work out the rest from where people go and what they leave behind. Each plot that ends your way earns a star.
@@ -31,16 +31,23 @@ Click a panel to watch it, and then turn the page. The keys 1 to 6 and N do the 
 - In the final comic, teacups and a moved chair lie in their room from the page where they're left through the page where they're found, or else to the end. Each meeting adds a pair of cups, and the top pair steams on its own page and the next two.
 - There are 500 parties, and `/?party=73` opens one. The same choices always give the same evening. One evening is saved in the browser, and all its tabs share it. Once you've made a look or noted a suspicion, you're asked before another party or another try replaces it, and that goes for its final comic too. If another tab plays on while the question is open, you're asked again.
 
+## Following a trace
+Before midnight, press a dated trace in the notebook, by mouse or keyboard, to reread the page on which it was left. That spends nothing, and changes no look, word or suspicion.
+
+- The panel where it was left gets the trace's number and a dashed blue outline, and is scrolled into full view. It stays gray, and on a phone it's drawn at full width, below the watched panel. The narrator says where and when the trace was left, in place of that page's report.
+- Only the trace that you last pressed is marked. The mark goes when you change to another page or go back to the present, or another tab changes the save. It isn't saved.
+- A cold trace can't be followed. While you're choosing a word, pressing a trace only chooses it.
+
 ## Having a word
 After a look, and before turning the page, you may take one guest in the watched room aside, and show them one trace from your notebook. You have two words an evening, one a page at most, on pages 1 to 11, and none while rereading.
 
 - The guest may be anyone there but the heir or someone who's already found out. The trace may be any chair, drawer or decoy, fresh or cold, unless its plot is already found out. Teacups are no offense.
 - You may back out for free, but a word once had is final. If another tab changes the save while you're choosing, even by noting a suspicion, no word is had.
 - **If that guest left that trace, they own up, and are found out.** A chair is the fortune hunter's doing. From the next turn their plot takes no steps, and they lie low, though they still count as company. Their earlier steps stand, and those traces can still be found. A plot that already had all its steps is still lost, which you aren't told until midnight. Their true badge replaces your suspicion, can't be changed, and counts as seen through.
-- **Otherwise they're offended.** The word is spent, and you stay to write an apology, so your next look has to be at the same room. In all else it's an ordinary look. The guest behaves as before, and your suspicion of them stays.
+- **Otherwise they're offended.** The word is spent, and you stay to write an apology, so your next look has to be at the same room, which is scrolled into full view when you turn the page. In all else it's an ordinary look. The guest behaves as before, and your suspicion of them stays.
 - The reply is shown below the panels, and again when you reread that page. The narrator points out your first chance of each evening, and still gives a page's lesson when you owe an apology.
 - At midnight, a plot that was found out has its own ending, which says whether your word came in time. The final comic prints each word under its watched panel, with a link to the step that left the trace, and names the real culprit if the guest was offended.
-- In the revealed panels of later pages, a guest who's found out looks sheepish, and has the panel's line unless someone is taking a step there. No later caption credits a look with stopping them.
+- In the revealed panels of later pages, a guest who's found out looks sheepish, and has the panel's line unless someone is taking a step there. In a watched panel they're as innocent as anyone. No later caption credits a look with stopping them.
 - Words are saved with the evening. A save from before there were words opens with both still to be had.
 
 ## Where guests go
