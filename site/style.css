@@ -9,6 +9,7 @@
   --caption: #ffe58a;
   --red: #b8322a;
   --green: #27704a;
+  --blue: #1c55b5;
   --radius: 3px;
   --font-sans: Georgia, "Liberation Serif", serif;
   --font-heading: Georgia, "Liberation Serif", serif;

@@ -1,5 +1,6 @@
 // The state of the game. It's kept in the browser, and is the same in every tab.
 import storage
+import ./rules/bookmark { Bookmark }
 import ./rules/house { Room, Turn }
 import ./rules/party { Guest, PartyNumber }
 import ./rules/session { Session }
@@ -9,8 +10,8 @@ import ./rules/words { Options }
 live saved =
   storage.slot("session", Session(1), from_text: session.read_save, on.outside_change: catch_up())
 
-// An earlier page that the player has turned back to.
-var bookmark: Turn? = none
+// Where the player has turned back to, which isn't saved.
+var bookmark = Bookmark.present
 
 // A word that's being chosen holds the save as it was then, until another tab plays on.
 pub type Draft = begun(Session) | overtaken
@@ -22,7 +23,8 @@ pub live evening = @saved.value.evening()
 pub live phase = @saved.value.phase
 pub live turn = @saved.value.turn()
 pub live has_begun = @saved.value != Session(@saved.value.number)
-pub live shown_turn: Turn = min(@bookmark else @turn, @turn)
+pub live shown_turn: Turn = @bookmark.shown_turn(@evening, @turn)
+pub live mark = @bookmark.mark(@evening)
 pub live is_looking_back = @shown_turn < @turn
 pub live right_guesses = @saved.value.suspicions.right_count(@evening)
 
@@ -33,13 +35,13 @@ pub live word_options: Options? = if @phase == :watching and not @is_looking_bac
 }
 
 fn catch_up() {
-  @bookmark = none
+  @bookmark = :present
   if @draft is not none { @draft = Draft.overtaken }
 }
 
 pub fn start(number: PartyNumber) {
   @saved.set(Session(number))
-  @bookmark = none
+  @bookmark = :present
   Window.scroll_to("top")
 }
 
@@ -69,7 +71,16 @@ pub fn have_word(guest: Guest, trace: Int) {
 }
 
 pub fn show_page(wanted: Turn) {
-  @bookmark = if wanted < @turn { wanted } else { none }
+  // The tab of the page that's already showing leaves its mark in place.
+  if wanted == @shown_turn { return }
+  @bookmark = if wanted < @turn { :page(wanted) } else { :present }
+}
+
+pub fn follow(trace: Int) {
+  // It spends nothing, and changes no look, word or suspicion, since those are all in the save.
+  claim never uses Storage
+
+  @bookmark = :trace(trace)
 }
 
 pub fn suspect(guest: Guest, choice: Suspicion) { @saved.change(it => it.suspect(guest, choice)) }

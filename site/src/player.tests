@@ -42,6 +42,9 @@ pub fn after_looks(keys: Str) -> BrowserTab {
   tab
 }
 
+// A trace's entry in the notebook, if it can be pressed.
+pub fn entry(trace: Int) -> Text { css(".notebook button:has([aria-label='Trace {trace}'])") }
+
 pub fn begin_word(tab: BrowserTab, guest: Guest, trace: Int) {
   tab.click("Have a word")
   tab.click(css("[name=guest][value={guest.name}]"))

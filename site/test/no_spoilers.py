@@ -40,7 +40,7 @@ PLAY = """async (looks, picks) => {
       tab: cut("[role=tab]"),
       suspect: cut(".lineup li"),
       duty: cut(".duty"),
-      entry: cut("li:has(> .entry)"),
+      entry: cut("li:has(.entry)"),
       reply: cut(".reply"),
       record: cut(".word-had"),
       rest: [page.outerHTML],

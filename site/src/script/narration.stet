@@ -1,7 +1,8 @@
 // The narrator's words during the evening.
+import ../rules/bookmark { Mark }
 import ../rules/clues { Clue }
 import ../rules/comic { Panel }
-import ../rules/house { Room, Turn, turn_count }
+import ../rules/house { Room, Turn, clock_time, turn_count }
 import ../rules/party { Guest, Party }
 
 pub fn names(guests: [Guest]) -> Text {
@@ -58,6 +59,11 @@ pub fn report(panel: Panel) -> Text {
     [clue] => "{scene} But look! {trace(clue)}"
     else => "{scene} But look! You find {panel.clues.size} traces, and put them in your notebook."
   }
+}
+
+// This takes the report's place while a trace is being followed.
+pub fn where_left(mark: Mark) -> Text {
+  "Trace {mark.trace} was left {mark.room.place} at {clock_time(mark.turn)}."
 }
 
 pub fn trace(clue: Clue) -> Text {

@@ -34,7 +34,24 @@ ul:empty { margin: 0 }
 .found-out { padding: 0 4px; background: var(--red); color: white; font-family: var(--font-lettering); font-size: 0.8rem }
 
 .entry { display: flex; gap: 8px }
-.notebook .entry { animation: appear 0.4s 0.8s backwards }
+.notebook li > :is(.entry, .follow) { padding: 5px 6px; border: 2px solid transparent; animation: appear 0.4s 0.8s backwards }
+
+.notebook li > .follow {
+  position: relative;
+  display: flex;
+  justify-content: space-between;
+  align-items: start;
+  gap: 4px;
+  width: 100%;
+  border-color: var(--ink);
+  background: white;
+  box-shadow: 2px 2px var(--ink);
+  cursor: pointer;
+}
+
+.notebook li > .follow:hover { background: var(--caption) }
+.follow > :global(svg) { flex: none; color: var(--blue) }
+
 .hint, .deduction { color: #5d5157 }
 .hint { font-style: italic }
 .love-note { margin-top: 4px; padding: 4px 8px; rotate: -1deg; background: #fcdfe4; font-style: italic }

@@ -1,6 +1,8 @@
 // The chaperone's notebook has the four duties, the quiet words, and every trace that's been found.
+import icons { Icon }
 import ./marks { ClueNumber }
 import ../art/emblems { Emblem }
+import ../game
 import ../rules/clues { Clue }
 import ../rules/evening { Evening }
 import ../rules/house { clock_time }
@@ -38,7 +40,18 @@ pub view Notebook(evening: Evening) {
     }
     <ul>
       for clue in @found.reversed() {
-        <li><Entry evening={evening} clue={clue}/></li>
+        <li>
+          // Turning back from a cold trace would date it.
+          if clue.left_on is none {
+            <Entry evening={evening} clue={clue}/>
+          } else {
+            <button class="plain follow" on.click={game.follow(clue.number)}>
+              <Entry evening={evening} clue={clue}/>
+              <Icon name={icons.undo_2}/>
+              <span class="sr-only">"Turn back to that page."</span>
+            </button>
+          }
+        </li>
       }
     </ul>
   </aside>

@@ -53,7 +53,9 @@ view Narrator() {
   <div class="narrator">
     <strong class="time">{clock_time(game.shown_turn)}</strong>
     <p role="status">
-      if game.evening.scenes.get(game.shown_turn) is some(scene) {
+      if game.mark is some(mark) {
+        {narration.where_left(mark)}
+      } else if game.evening.scenes.get(game.shown_turn) is some(scene) {
         {narration.report(comic.as_seen(game.evening, game.shown_turn, scene.watched))}
         if game.word_options is not none and words.is_first_chance(game.evening) {
           <b>" {narration.first_chance}"</b>
