@@ -51,6 +51,7 @@ dialog p { color: var(--ink) }
 [data-light="hidden"] .picture { filter: grayscale(1); opacity: 0.75 }
 [data-light="hidden"] .scenery { opacity: 0.4 }
 .live [data-light="watched"] { box-shadow: 0 0 0 4px var(--red) }
+.live .frame.marked { border-color: white; outline: 5px dashed var(--blue); outline-offset: -3px }
 
 /* Guests walk in from the side that they came from. They freeze as soon as they're watched. */
 [data-light="open"] .actor { transition: translate 0.8s }
@@ -72,7 +73,13 @@ dialog p { color: var(--ink) }
 @media screen and (width < 640px) {
   .comic-page { grid-template-columns: repeat(2, minmax(0, 1fr)); gap: 6px }
   .comic-page.watching { grid-template-columns: repeat(3, minmax(0, 1fr)) }
-  .comic-page.watching [data-light="watched"] { grid-column: 1 / -1; order: -1 }
+  .comic-page.watching [data-light="watched"] { grid-column: 1 / -1; order: -2 }
+}
+
+/* A third of a phone's width is too small to show who was there when a trace was left. */
+@media screen and (width < 480px) {
+  .comic-page.watching:has(.marked) { grid-template-columns: repeat(2, minmax(0, 1fr)) }
+  .comic-page.watching .marked { grid-column: 1 / -1; order: -1 }
 }
 
 @media (prefers-reduced-motion: reduce) {

@@ -1,12 +1,23 @@
 // Turning back from a trace in the notebook to where it was left.
-import test_tabs { BrowserTab, css }
-import ./player { after_looks, entry, open_party, whereabouts }
+import json
+import test_tabs { BoundingBox, BrowserTab, css }
+import ./onlooker { times }
+import ./player { after_looks, entry, is_in_full_view, open_party, play, show, whereabouts }
+import ./rules/evening { Evening }
+import ./rules/house { Room }
 
 with test_tabs
 
 fn page(tab: BrowserTab) -> Text { tab.texts(css(".time, [aria-selected=true]")).join(" ") }
 
 fn narrator(tab: BrowserTab) -> Text { tab.texts(css(".narrator p")).join(" ") }
+
+// Each marked panel's room, with its numbers.
+fn marks(tab: BrowserTab) -> List<Text> {
+  rooms = Room.all.filter(room => tab.count(css(".{room.name}.marked")) > 0)
+  expect tab.count(css(".left-here")) == rooms.size
+  rooms.map(room => "{room.name} {tab.texts(css(".{room.name} .clue-number")).join(" ")}")
+}
 
 test "a trace turns back to the page where it was left, and spends nothing" {
   tab = after_looks("123456")
@@ -15,10 +26,12 @@ test "a trace turns back to the page where it was left, and spends nothing" {
   expect page(tab) == "8:40 8:40" and whereabouts(tab)[4] == "Cosmo"
   expect tab.attribute(css(".music_room"), "data-light") == "watched"
   expect narrator(tab) == "Trace 2 was left in the gallery at 8:40."
+  expect marks(tab) == ["gallery 2"]
   tab.click(entry(3))
   expect page(tab) == "9:00 9:00" and narrator(tab) == "Trace 3 was left on the terrace at 9:00."
+  expect marks(tab) == ["terrace 3"]
   tab.click("Back to 9:40")
-  expect page(tab) == "9:40 9:40" and tab.is_visible("Have a word")
+  expect page(tab) == "9:40 9:40" and marks(tab) == [] and tab.is_visible("Have a word")
   expect tab.stored(:local, "session") == save
 }
 
@@ -56,4 +69,143 @@ test "while a word is being chosen, pressing a trace only chooses it" {
   expect tab.is_checked(css("[name=trace]")) and tab.texts(css(".time")) == ["8:20"]
   tab.click("Never mind")
   expect page(tab) == "8:20 8:20" and tab.is_visible("Have a word")
+}
+
+test "only the trace that was last pressed is marked, until the player changes to another page" {
+  tab = after_looks("1213")
+  tab.click("8:40")
+  report = narrator(tab)
+  tab.click(entry(3))
+  expect page(tab) == "8:40 8:40" and marks(tab) == ["music_room 3"]
+  tab.click(entry(4))
+  expect marks(tab) == ["music_room 4"]
+
+  // Neither of these changes the page.
+  tab.click("8:40")
+  tab.type("Suspect Ezra", "Magpie")
+  expect marks(tab) == ["music_room 4"]
+  tab.click("8:20")
+  expect marks(tab) == []
+  tab.click("8:40")
+  expect marks(tab) == [] and narrator(tab) == report
+}
+
+test "the mark moves to another room on the same page" {
+  tab = after_looks("3121")
+  tab.click(entry(1))
+  expect page(tab) == "8:00 8:00" and marks(tab) == ["library 1"]
+  expect tab.texts(css(".marked .name-tag")) == ["Augusta", "Cosmo", "Dolly", "Ezra"]
+  tab.click(entry(2))
+  expect page(tab) == "8:00 8:00" and marks(tab) == ["drawing_room 2"]
+}
+
+test "the marked page has its word, and the mark isn't saved" {
+  tab = after_looks("12")
+  show(tab, :bertie, 1)
+  play(tab, "1")
+  tab.click(entry(2))
+  expect page(tab) == "8:20 8:20" and marks(tab) == ["library 2"]
+  expect tab.has_text(css(".reply"), "Bertie owns up to being the fortune hunter.")
+  tab.reload()
+  expect page(tab) == "8:40 8:40" and marks(tab) == []
+  expect tab.texts(css(".words-left")) == ["1 left"]
+}
+
+test "a mark is in one tab only, and goes when another tab changes the save" {
+  first = after_looks("12")
+  second = open_party()
+  first.click(entry(1))
+  expect marks(first) == ["drawing_room 1"]
+  expect page(second) == "8:20 8:20" and marks(second) == []
+  if each(false, true) {
+    second.click("Turn the page")
+    expect page(first) == "8:40 8:40"
+  } else {
+    second.type("Suspect Ezra", "Magpie")
+    expect page(first) == "8:20 8:20"
+  }
+
+  expect marks(first) == []
+}
+
+test "a mark doesn't come back at the next party" {
+  tab = after_looks("12")
+  tab.click(entry(1))
+  tab.click("New party")
+  tab.click("Leave")
+  play(tab, "123456")
+  expect page(tab) == "9:40 9:40" and marks(tab) == []
+}
+
+// Opens an evening just after its last look.
+fn resume(played: Evening) -> BrowserTab {
+  tab = open_party()
+  choices = "\"watches\":{json.encode(played.watches())},\"words\":{json.encode(played.words())}"
+  tab.store(
+    :local,
+    "session",
+    "\{\"number\":{played.party.number},{choices},\"phase\":\"watching\"}",
+  )
+  tab.reload()
+  tab
+}
+
+test "in any evening, each fresh trace marks the panel of its own step, and shows nothing more" {
+  set_time_limit(120s)
+  played = onlooker.sample_evening(each(0..onlooker.sample_count))
+  tab = resume(played)
+  save = tab.stored(:local, "session")
+  fresh = onlooker.findings(played, 12).filter(it => it.is_fresh())
+  expect tab.texts(css(".notebook button .clue-number"))
+    == fresh.reversed().map(it => "{it.number}")
+  for finding in fresh {
+    (number, time, room) = (finding.number, times[finding.event.turn], finding.event.room)
+    tab.click(time)
+    by_its_tab = tab.texts(css(".frame, .reply"))
+    tab.click("Back to 11:40")
+    tab.click(entry(number))
+    expect page(tab) == "{time} {time}" and marks(tab) == ["{room.name} {number}"]
+    expect narrator(tab) == "Trace {number} was left {room.place} at {time}."
+    expect tab.texts(css(".frame, .reply")).map(it => it.replace(" {number} was left here", ""))
+      == by_its_tab
+    tab.click("Back to 11:40")
+  }
+
+  expect tab.stored(:local, "session") == save
+}
+
+fn overlap(one: BoundingBox, other: BoundingBox) -> Bool {
+  one.x < other.x + other.width
+    and other.x < one.x + one.width
+    and one.y < other.y + other.height
+    and other.y < one.y + one.height
+}
+
+test "the marked panel comes into full view, and its number covers no name" {
+  set_time_limit(120s)
+  (width, height) = each((320, 568), (360, 640), (480, 320), (667, 375), (1280, 500))
+  tab = resume(onlooker.sample_evening(0))
+  tab.set_reduced_motion(true)
+  tab.resize(width, height)
+
+  // These were left in five different rooms.
+  for trace in [1, 2, 10, 14, 18] {
+    tab.click(entry(trace))
+    expect is_in_full_view(tab, ".marked", height)
+    number = tab.bounding_box(css(".left-here"))
+    names = tab.bounding_boxes(css(".marked :is(.room-name, .name-tag, .token)"))
+    expect names.size >= 2 and not names.any(name => overlap(name, number))
+  }
+
+  expect not tab.overflows_horizontally(css("html"))
+}
+
+test "the names in a marked crowd are large enough to read, and clear of each other" {
+  set_time_limit(120s)
+  tab = after_looks("3121")
+  tab.resize(each(360, 1280), 640)
+  tab.click(entry(1))
+  names = tab.bounding_boxes(css(".marked .name-tag"))
+  expect names.size == 4 and names.all(name => name.height >= 12.0)
+  for slot in 1..4 { expect not overlap(names[slot - 1], names[slot]) }
 }

@@ -81,6 +81,7 @@ pub fn follow(trace: Int) {
   claim never uses Storage
 
   @bookmark = :trace(trace)
+  Window.scroll_into_view("marked")
 }
 
 pub fn suspect(guest: Guest, choice: Suspicion) { @saved.change(it => it.suspect(guest, choice)) }

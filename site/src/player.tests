@@ -28,6 +28,15 @@ pub fn whereabouts(tab: BrowserTab) -> List<Text> {
   Room.all.map(room => tab.texts(css(".live .{room.name} .name-tag")).join(" "))
 }
 
+// Whether a panel is wholly on the screen, and clear of the narrator.
+pub fn is_in_full_view(tab: BrowserTab, selector: Str, height: Int) -> Bool {
+  panel = tab.bounding_box(css(selector))
+  narrator = tab.bounding_box(css(".narrator"))
+
+  // A browser scrolls by whole pixels.
+  panel.y > -1.0 and panel.y + panel.height <= min(narrator.y, F64(height))
+}
+
 // Makes these looks, which are given as the keys 1 to 6, and stops while the last is being watched.
 pub fn play(tab: BrowserTab, keys: Str) {
   for key in keys.bytes {

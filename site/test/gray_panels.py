@@ -9,8 +9,8 @@ COLORED_SHARES = """async (png, selector) => {
   const canvas = new OffscreenCanvas(picture.width, picture.height).getContext("2d")
   canvas.drawImage(picture, 0, 0)
 
-  // Badges and the nook's heart keep their colors in a gray panel.
-  for (const mark of all(".token, .nook")) {
+  // Badges, the nook's heart and a followed trace's number keep their colors in a gray panel.
+  for (const mark of all(".token, .nook, .left-here")) {
     const { x, y, width, height } = mark.getBoundingClientRect()
     canvas.clearRect(x - 2, y - 2, width + 4, height + 4)
   }
@@ -32,6 +32,15 @@ FINISH_FADING = """() => {
   for (const animation of document.getAnimations()) {
     if (animation.effect.getTiming().iterations < Infinity) animation.finish()
   }
+}"""
+
+# Follows a trace, and gives the outlines of the marked panel and the watched one.
+OUTLINES = """async () => {
+  all(".follow")[0].click()
+  return [await appears(".marked"), all("#watched")[0]].map(panel => {
+    const { outlineStyle, outlineColor, boxShadow } = getComputedStyle(panel)
+    return outlineStyle == "none" ? boxShadow : `${outlineStyle} ${outlineColor}`
+  })
 }"""
 
 
@@ -65,3 +74,11 @@ with open_page() as page:
         page.resize(width, 2400)
         page.call("() => all('.page-9')[0].scrollIntoView({ behavior: 'instant' })")
         expect_colors(page, f"In the reprint at {width}px", panels=".page-9 .frame")
+
+    # A marked panel stays gray, and its outline differs from the watched one's in line and color.
+    page.resize(1280, 900)
+    page.open_party(1)
+    page.call("play", "12")
+    outlines = page.call(OUTLINES)
+    assert outlines == ["dashed rgb(28, 85, 181)", "rgb(184, 50, 42) 0px 0px 0px 4px"], outlines
+    expect_colors(page, "Following a trace", watched=0, panels=".frame .picture")

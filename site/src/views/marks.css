@@ -19,6 +19,16 @@
 .snooping > div, .swapping > div { inset-block: 86% auto }
 .snooping > div { justify-content: end }
 
+.left-here {
+  position: absolute;
+  inset: 0 0 auto auto;
+  display: flex;
+  padding: 0.2em;
+  border-radius: 0 0 0 0.9em;
+  background: var(--blue);
+  font-size: max(13px, 6cqw);
+}
+
 .clue-number {
   display: inline-grid;
   place-items: center;

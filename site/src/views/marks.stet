@@ -12,6 +12,13 @@ pub view Marks(clues: List<Clue>) {
   }
 }
 
+// This goes in the corner of the panel where a trace was left.
+pub view LeftHere(trace: Int) {
+  <span class="left-here">
+    <ClueNumber number={trace}/><span class="sr-only">"was left here"</span>
+  </span>
+}
+
 pub view ClueNumber(number: Int) {
   <span class="clue-number" role="img" aria-label="Trace {number}">"{number}"</span>
 }

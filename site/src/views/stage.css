@@ -44,6 +44,9 @@
 /* Scrolling to a panel leaves room below it for the narrator. */
 .sheet :global(:is(.frame, .reply)) { scroll-margin: 8px 0 8rem }
 
+/* Beside a mark the narrator is brief, and more room would push the panel out of a low window. */
+.sheet :global(.frame.marked) { scroll-margin-bottom: 8rem }
+
 @media (width < 860px) {
   .sheet :global(:is(.frame, .reply)) { scroll-margin-bottom: 10rem }
   .narrator { font-size: 0.95rem }

@@ -1,6 +1,7 @@
 // The page of the comic that's being played.
 import widgets/tabs
 import ./lineup { Lineup }
+import ./marks { LeftHere }
 import ./midnight { Midnight }
 import ./panel { Frame }
 import ./timeline { Timeline }
@@ -34,8 +35,14 @@ pub view Stage() {
 
 view LivePanel(room: Room) {
   live shown = comic.as_seen(game.evening, game.shown_turn, room)
+  live is_marked = game.mark?.room == room
 
-  <Frame panel={@shown} id={if @shown.light == :watched { "watched" }}>
+  <Frame
+    panel={@shown}
+    class.marked={@is_marked}
+    id={if @shown.light == :watched { "watched" } else if @is_marked { "marked" }}
+  >
+    if @is_marked and game.mark is some(mark) { <LeftHere trace={mark.trace}/> }
     if @shown.light == :open and game.evening.can_watch(room) {
       <button
         class="plain watch"
