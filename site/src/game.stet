@@ -50,7 +50,10 @@ pub fn watch(room: Room) {
   Window.scroll_into_view("watched")
 }
 
-pub fn turn_page() { @saved.change(it => it.turn_page()) }
+pub fn turn_page() {
+  @saved.change(it => it.turn_page())
+  if @evening.owed_apology() is not none { Window.scroll_into_view("apology") }
+}
 
 pub fn begin_word() { @draft = Draft.begun(@choices) }
 

@@ -54,6 +54,9 @@
 
 @media (width < 640px) {
   .sheet :global(.frame) { scroll-margin-bottom: 14rem }
+
+  /* In a low window, the room of an apology leaves only what's spare after its own height. */
+  .sheet :global(.frame):has(.only) { scroll-margin-bottom: min(14rem, 100dvh - 37.5vw - 8px) }
   .narrator { flex-wrap: wrap }
   .narrator > :global(button), .moves { width: 100% }
   .moves > button { flex: 1 }

@@ -36,17 +36,27 @@ pub view Stage() {
 view LivePanel(room: Room) {
   live shown = comic.as_seen(game.evening, game.shown_turn, room)
   live is_marked = game.mark?.room == room
+  live can_watch = @shown.light == :open and game.evening.can_watch(room)
+  live is_only_choice = @can_watch and game.evening.owed_apology() is not none
 
   <Frame
     panel={@shown}
     class.marked={@is_marked}
-    id={if @shown.light == :watched { "watched" } else if @is_marked { "marked" }}
+    id={
+      if @shown.light == :watched {
+        "watched"
+      } else if @is_marked {
+        "marked"
+      } else if @is_only_choice {
+        "apology"
+      }
+    }
   >
     if @is_marked and game.mark is some(mark) { <LeftHere trace={mark.trace}/> }
-    if @shown.light == :open and game.evening.can_watch(room) {
+    if @can_watch {
       <button
         class="plain watch"
-        class.only={game.evening.owed_apology() is not none}
+        class.only={@is_only_choice}
         aria-label="Watch the {room.title}"
         on.click={game.watch(room)}
       >

@@ -1,5 +1,7 @@
 import test_tabs { css, open_tab }
-import ../player { after_looks, open_party, play, show, watching_turn, whereabouts }
+import ../player {
+  after_looks, entry, is_in_full_view, open_party, play, show, watching_turn, whereabouts,
+}
 import ../rules/evening
 import ../rules/party { Party }
 
@@ -190,4 +192,35 @@ test "the narrator's longest words about a first chance leave the watched panel 
   expect tab.count(css(".halo")) == 6 and tab.has_text(css(".narrator p"), narration.first_chance)
   panel = tab.bounding_box(css("[data-light=watched]"))
   expect panel.y > -1.0 and panel.y + panel.height <= tab.bounding_box(css(".narrator")).y
+}
+
+test "on a phone, an apology's room comes into view, and following a trace doesn't excuse it" {
+  set_time_limit(120s)
+  tab = open_party()
+  tab.resize(360, 640)
+  play(tab, "121")
+  show(tab, :augusta, 1)
+  tab.click("Turn the page")
+  expect is_in_full_view(tab, ".library", 640)
+  expect tab.texts(css(".library .only")) == ["Watch this room"]
+  tab.click(entry(1))
+  expect tab.texts(css(".time")) == ["8:00"] and is_in_full_view(tab, ".drawing_room.marked", 640)
+  tab.click("Back to 9:00")
+  expect tab.has_text(css(".narrator p"), "to write Augusta an apology")
+  expect tab.count(css(".watch")) == 1 and tab.count(css(".library .watch")) == 1
+}
+
+test "turning the page after an offense shows the whole room, wherever the page was scrolled" {
+  set_time_limit(120s)
+  (width, height) = each((320, 568), (568, 320), (667, 375), (1366, 500))
+  tab = open_party()
+  tab.set_reduced_motion(true)
+  tab.resize(width, height)
+
+  // The gallery is in the last row, and the narrator has the most to say on page 6.
+  for key in "1n2n3n4n5".chars { tab.press("{key}") }
+  show(tab, :bertie, 2)
+  tab.focus(each("How to play", "Notebook"))
+  tab.press("n")
+  expect tab.count(css(".gallery .only")) == 1 and is_in_full_view(tab, ".gallery", height)
 }
