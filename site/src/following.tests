@@ -209,3 +209,14 @@ test "the names in a marked crowd are large enough to read, and clear of each ot
   expect names.size == 4 and names.all(name => name.height >= 12.0)
   for slot in 1..4 { expect not overlap(names[slot - 1], names[slot]) }
 }
+
+test "the help says how to follow a trace, and that a cold one can't be followed" {
+  tab = open_party()
+  tab.click("How to play")
+  for rule in [
+    "reread the page on which it was left",
+    "can’t follow a trace that was found too late",
+  ] {
+    expect tab.has_text(css("dialog"), rule)
+  }
+}

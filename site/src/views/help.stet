@@ -23,6 +23,10 @@ pub view Help() {
         "Every step leaves one, which you find when you next watch that room. If that’s within two turns, you learn when it was left and who was there."
       </p>
       <p>
+        <b>"Follow a trace back. "</b>
+        "Press one in your notebook to reread the page on which it was left, where its panel has a dashed blue outline. That costs nothing, but you can’t follow a trace that was found too late to date."
+      </p>
+      <p>
         <b>"Mind where you’ve looked. "</b>
         "Only a sweetheart will be in the room that you’ve just watched, and the others stay wary of it for two turns more."
       </p>
