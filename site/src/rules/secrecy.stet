@@ -1,4 +1,5 @@
 // Proofs that a page of the comic shows only what the player knew by then.
+import ./bookmark { Bookmark }
 import ./clues
 import ./comic { as_seen }
 import ./evening { Evening }
@@ -68,6 +69,13 @@ pub proof fn panel_keeps_the_secrets(one: Evening, other: Evening, turn: Turn, r
   prove panel.clues == twin.clues
   prove panel.figures.size == twin.figures.size
   prove every slot in 0..panel.figures.size { panel.figures[slot] == twin.figures[slot] }
+}
+
+// Following a trace tells the player nothing that isn't already in their notebook.
+pub proof fn mark_keeps_the_secrets(one: Evening, other: Evening, followed: Bookmark) {
+  require clues.found(one) == clues.found(other)
+
+  claim followed.mark(one) == followed.mark(other)
 }
 
 // If the player knows the same of two evenings, a word is allowed in both or in neither. Its
