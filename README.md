@@ -44,7 +44,7 @@ After a look, and before turning the page, you may take one guest in the watched
 - The guest may be anyone there but the heir or someone who's already found out. The trace may be any chair, drawer or decoy, fresh or cold, unless its plot is already found out. Teacups are no offense.
 - You may back out for free, but a word once had is final. If another tab changes the save while you're choosing, even by noting a suspicion, no word is had.
 - **If that guest left that trace, they own up, and are found out.** A chair is the fortune hunter's doing. From the next turn their plot takes no steps, and they lie low, though they still count as company. Their earlier steps stand, and those traces can still be found. A plot that already had all its steps is still lost, which you aren't told until midnight. Their true badge replaces your suspicion, can't be changed, and counts as seen through.
-- **Otherwise they're offended.** The word is spent, and you stay to write an apology, so your next look has to be at the same room, which is scrolled into full view when you turn the page. In all else it's an ordinary look. The guest behaves as before, and your suspicion of them stays.
+- **Otherwise they're offended.** The word is spent, and you stay to write an apology, so your next look has to be at the same room, which is scrolled into full view when you turn the page, or come back from following a trace. In all else it's an ordinary look. The guest behaves as before, and your suspicion of them stays.
 - The reply is shown below the panels, and again when you reread that page. The narrator points out your first chance of each evening, and still gives a page's lesson when you owe an apology.
 - At midnight, a plot that was found out has its own ending, which says whether your word came in time. The final comic prints each word under its watched panel, with a link to the step that left the trace, and names the real culprit if the guest was offended.
 - In the revealed panels of later pages, a guest who's found out looks sheepish, and has the panel's line unless someone is taking a step there. In a watched panel they're as innocent as anyone. No later caption credits a look with stopping them.

@@ -52,6 +52,10 @@ pub fn watch(room: Room) {
 
 pub fn turn_page() {
   @saved.change(it => it.turn_page())
+  show_any_apology()
+}
+
+fn show_any_apology() {
   if @evening.owed_apology() is not none { Window.scroll_into_view("apology") }
 }
 
@@ -76,6 +80,9 @@ pub fn have_word(guest: Guest, trace: Int) {
 pub fn show_page(wanted: Turn) {
   // The tab of the page that's already showing leaves its mark in place.
   if wanted == @shown_turn { return }
+
+  // Following a trace may have scrolled away from the one room that can be watched.
+  if @mark is not none and wanted == @turn { show_any_apology() }
   @bookmark = if wanted < @turn { :page(wanted) } else { :present }
 }
 

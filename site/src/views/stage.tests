@@ -208,6 +208,7 @@ test "on a phone, an apology's room comes into view, and following a trace doesn
   tab.click("Back to 9:00")
   expect tab.has_text(css(".narrator p"), "to write Augusta an apology")
   expect tab.count(css(".watch")) == 1 and tab.count(css(".library .watch")) == 1
+  expect is_in_full_view(tab, ".library", 640)
 }
 
 test "turning the page after an offense shows the whole room, wherever the page was scrolled" {
