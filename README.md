@@ -34,7 +34,7 @@ Click a panel to watch it, and then turn the page. The keys 1 to 6 and N do the 
 ## Following a trace
 Before midnight, press a dated trace in the notebook, by mouse or keyboard, to reread the page on which it was left. That spends nothing, and changes no look, word or suspicion.
 
-- The panel where it was left gets the trace's number and a dashed blue outline, and is scrolled into full view. It stays gray, and on a phone it's drawn at full width, below the watched panel. The narrator says where and when the trace was left, in place of that page's report.
+- The panel where it was left gets the trace's number and a dashed blue outline, and is scrolled into full view. It stays gray, and in a window under 480px it's drawn at full width, below the watched panel. The narrator says where and when the trace was left, in place of that page's report.
 - Only the trace that you last pressed is marked. The mark goes when you change to another page or go back to the present, or another tab changes the save. It isn't saved.
 - A cold trace can't be followed. While you're choosing a word, pressing a trace only chooses it.
 
@@ -85,6 +85,10 @@ The proofs cover every party and every choice of looks and words. They stop at t
 
 **Every trace you find corresponds to one recorded event in the final comic.** It's proved that each trace comes from an earlier event in the room where it's found, that no event leaves two, and that watching a room finds all that are there. It's proved that a trace tells its time and who was there just if it's found within two turns. It's proved that a panel of the final comic lists just the events of its own turn and room, once each, and that a trace's number is on its event and no other. It's proved that such a panel has the guests you saw there, in their true roles, and a decoy or an open drawer from the page on which that was left. The link from a trace to its event is only tested.
 
+**A panel is marked as where a trace was left only if it was left in that room, on that page.** It's proved that following a trace gives a mark just if the trace was found within two turns, that the mark has the room and page of the step that left it, and that this is the page to be shown. It's proved that this is never a watched panel or the latest page, and that two evenings with the same notebook give the same marks. It's only tested that an entry follows its own trace, that the mark is drawn on that panel, and that it goes when it should.
+
+**Following a trace spends nothing, and changes no look, word or suspicion.** Those are all in the save, and the compiler checks that the function that follows a trace can't reach the browser's storage. It's only tested that pressing an entry does nothing else, and that no key plays on afterward.
+
 **A panel of the final comic shows just the cups and the moved chair that were lying in that room on that page.** It's proved that it has a pair of cups for each meeting there, and the chair out for any wooing there, from that step's page through the next look at the room. It's proved that the tea steams just if one of those pairs was left on that page or the two before. Which pair the steam is drawn on is only tested.
 
 **A guest owns up just when they left the trace that you show, and their plot never takes another step.** Both are proved. It's proved that the guests and traces to choose from are just those that the rules above allow, that a word is had just when they allow it, and that none is had if the save differs from when you began choosing. It's proved that after an offense, the next look is accepted at that room and no other. It's proved that a guest who has owned up is taken for what they are, whatever you note, and that the final comic marks them as found out from the next page on, and lists no later look as foiling their plot. It's only tested that the page offers no word before a look or while rereading, that it remembers the save from when you began, that a guest who has owned up counts as seen through, and that the ending, the captions, the links and the sheepish looks and lines are right.
@@ -99,19 +103,20 @@ The proofs cover every party and every choice of looks and words. They stop at t
 
 **Watched guests make only small talk.** It's proved that if anyone is in the watched room, someone there speaks, that each line is from the speaker's own small talk, and that everyone there looks innocent. Until the reprint, it's proved that nobody speaks anywhere else, and that no pose or choice of words depends on a role. It's only tested that the small talk includes none of the private lines.
 
-**The five unwatched panels fade to gray.** It's proved that after a look, just those five are marked as hidden. Their color is only tested. Badges and the nook's heart keep theirs.
+**The five unwatched panels fade to gray.** It's proved that after a look, just those five are marked as hidden. Their color is only tested. Badges, the nook's heart and a followed trace's mark keep theirs.
 
 **A save replays your own evening, and a later look or word leaves the earlier pages as they were.** It's proved that a save's JSON reads back the same, and that its evening has your party's number and just your looks, in order. It's proved that the game never makes a save that it would refuse, so each word that you had is replayed, and that a save isn't refused for having no words. It's proved that turning a page or noting a suspicion changes no look or word, that a watched page can always be turned, that a noted suspicion changes only when you note another for that guest before midnight, and that once a page has been played, no later look or word changes any of its panels before the reprint. The notebook and the badges are always up to date, even beside an earlier page. It's only tested that a click or a key makes the right look, and that the browser keeps the save.
 
 ### How the page is tested
 - **Eighteen whole evenings** are played by clicks, and compared with a plain model. Six have words. Eight are chosen, and the rest are random, from fixed seeds. Every panel and the notebook are read before each look, after it, after any word, and again after a reload. Then the verdict and all 72 reprinted panels are read, and every trace's and word's link is followed.
+- **Following** is tried with every dated trace of those evenings. The right panel has to be marked, and the rest of the page's panels have to read as they do by its tab. At five sizes of window, the marked panel has to be in full view, with its number clear of every name.
 - **Spoilers** are sought at 71 parties with no words, and 56 with words had at random. Wherever the player knows the same about a part of the page, its markup has to be the same. That leaves out pages that are being reread, and the words of small talk.
 - **The gray** is read from screenshots of each page of two evenings, one of them at a phone's width.
 - **Balloons** are measured at three widths, with each line of 29 final comics in each place where a line of its kind is said. They have to fit, and to be clear of names and trace numbers, in play and in the final comic.
 - **Trace numbers** have to be clear of names, badges and each other, and no ring may cover a name. That's tried with each name in each place and each count of numbers, in play and in the final comic, at 360, 660 and 1280px.
 - **Motion** is tried on each page of one evening, and with six guests in a room. Guests have to sway until they're watched, and then freeze. With reduced motion, nothing may be animated or come late, from the first page to the final comic.
-- **The watched panel** has to be in full view after every look of an evening, at five sizes of window.
-- **The keyboard** has to reach every control and tooltip outside the dialogs, type every suspicion, and have a word.
+- **The watched panel** has to be in full view after every look of an evening, at five sizes of window. So does the room of an apology once the page is turned, in two evenings.
+- **The keyboard** has to reach every control and tooltip outside the dialogs, type every suspicion, have a word, and follow a trace.
 - **Paper** is tried with one long evening, and three with words. The verdict and each page have to fit letter and A4, either way up.
 - **Examples** cover the narrator's words, the words of the secret steps, the marking of guesses, the keys, two tabs, old saves, invitations and fitting a phone. Whether each plot went your way is proved, and counting the stars is tested.
 - **Bots** show that all 500 parties can be won with four stars by someone who knows the secrets, and that watching at random or just following the heir seldom does that. None of them has a word.
@@ -126,7 +131,7 @@ A save is checked as it's read, and one that makes no sense, or has a word or a 
 | art/ | The SVG drawings |
 | views/ | The panels, the notebook, the quiet word and the ending |
 | game.stet | The state. Only the player's choices are saved, so a change to the rules changes saved evenings too. |
-| onlooker.tests | The eighteen evenings and the model, for before_midnight.tests and after_midnight.tests |
+| onlooker.tests | The eighteen evenings and the model, for before_midnight.tests, after_midnight.tests and following.tests |
 | ../test/ | The tests of spoilers, the gray, the balloons, the trace numbers and motion. They drive Chromium from Python, since a page test can't read pixels or animations, or read and change whole markup. |
 
 The page uses Stet's look, icons, dialog, tabs, toasts, tooltips and shortcuts. It leaves out extra/data_table, since it has no table, and the shortcuts' `Listener`, which ignores plain keys while a `<select>` has the focus.
