@@ -77,35 +77,70 @@ So an aim beats any whim, and three eyes beat the two together. For example, at 
 | Score | **3** | −8 | −9 | 2 | 0 | 0 |
 
 ## The rules, and what's proved
-The proofs cover every party and every choice of looks and words. They stop at the data that the page is drawn from, so all that's on the screen is only tested.
+The proofs cover every party and every choice of looks and words. They stop at the data that the page is drawn from. So for every rule below, what's on the screen is only tested, and so is whether a click or a key makes the right move. That includes the colors, the links, the narrator, the captions and the ending.
 
-**No secret step happens in the watched room.** It's proved that no recorded event is in the room that was watched on its turn, and that everyone who takes part in an event is in its room. It's also proved that in any other room, a plot takes one step just when the table of plots says so, until it has them all or is found out.
+**No secret step happens in the watched room.**
+- Proved: no step is in the room that was watched on its turn, and everyone who takes part in a step is in its room. In any other room, a plot takes one step just when the table of plots says so, until it has them all or is found out.
 
-**Guests choose where to go from their aims and the rooms you have lately favored.** It's proved that each goes to the very room that the scores above pick, whatever the whims are. It's also proved that only a sweetheart enters the room that you've just watched, and that both do if it's their nook. Which whims, roles and nook a party's number gives is only tested.
+**Guests choose where to go from their aims and the rooms you have lately favored.**
+- Proved: each goes to the room that the scores above pick, whatever the whims are. Only a sweetheart enters the room that you've just watched, and both do if it's their nook.
+- Only tested: which whims, roles and nook a party's number gives.
 
-**Every trace you find corresponds to one recorded event in the final comic.** It's proved that each trace comes from an earlier event in the room where it's found, that no event leaves two, and that watching a room finds all that are there. It's proved that a trace tells its time and who was there just if it's found within two turns. It's proved that a panel of the final comic lists just the events of its own turn and room, once each, and that a trace's number is on its event and no other. It's proved that such a panel has the guests you saw there, in their true roles, and a decoy or an open drawer from the page on which that was left. The link from a trace to its event is only tested.
+**Every trace you find corresponds to one recorded event in the final comic.**
+- Proved of traces: each comes from an earlier step in the room where it's found, and no step leaves two. Watching a room finds all that are there. A trace tells its time and who was there just if it's found within two turns.
+- Proved of the final comic: a panel lists just the steps of its own turn and room, once each, and a trace's number is on its own step and no other. A panel has the guests you saw there, in their true roles. It has a decoy or an open drawer from the page on which that was left.
 
-**A panel is marked as where a trace was left only if it was left in that room, on that page.** It's proved that following a trace gives a mark just if the trace was found within two turns, that the mark has the room and page of the step that left it, and that this is the page to be shown. It's proved that this is never a watched panel or the latest page, and that two evenings with the same notebook give the same marks. It's only tested that an entry follows its own trace, that the mark is drawn on that panel, and that it goes when it should.
+**A panel is marked as where a trace was left only if it was left in that room, on that page.**
+- Proved: following a trace gives a mark just if the trace was found within two turns. The mark has the room and page of the step that left it, and that's the page you're turned back to. It's never on a watched panel or the latest page, and tells nothing that isn't in your notebook.
+- Only tested: that the mark goes when it should.
 
-**Following a trace spends nothing, and changes no look, word or suspicion.** Those are all in the save, and the compiler checks that the function that follows a trace can't reach the browser's storage. It's only tested that pressing an entry does nothing else, and that no key plays on afterward.
+**Following a trace spends nothing, and changes no look, word or suspicion.**
+- Checked by the compiler: the code that follows a trace can't reach the save, which holds all of those.
+- Only tested: that no key makes a move while you're rereading.
 
-**A panel of the final comic shows just the cups and the moved chair that were lying in that room on that page.** It's proved that it has a pair of cups for each meeting there, and the chair out for any wooing there, from that step's page through the next look at the room. It's proved that the tea steams just if one of those pairs was left on that page or the two before. Which pair the steam is drawn on is only tested.
+**A panel of the final comic shows just the cups and the moved chair that were lying in that room on that page.**
+- Proved: it has a pair of cups for each meeting there, and the chair out for any wooing there, from that step's page through the next look at the room. The tea steams just if one of those pairs was left on that page or the two before.
 
-**A guest owns up just when they left the trace that you show, and their plot never takes another step.** Both are proved. It's proved that the guests and traces to choose from are just those that the rules above allow, that a word is had just when they allow it, and that none is had if the save differs from when you began choosing. It's proved that after an offense, the next look is accepted at that room and no other. It's proved that a guest who has owned up is taken for what they are, whatever you note, and that the final comic marks them as found out from the next page on, and lists no later look as foiling their plot. It's only tested that the page offers no word before a look or while rereading, that it remembers the save from when you began, that a guest who has owned up counts as seen through, and that the ending, the captions, the links and the sheepish looks and lines are right.
+**A guest owns up just when they left the trace that you show, and their plot never takes another step.**
+- Proved: both parts of that rule. You're offered just the guests and traces that "Having a word" allows, and a word is had just when it's allowed. After an offense, your next look can be at that room and no other.
+- Proved of a guest who has owned up: no suspicion that you note replaces their badge. From the next page on, the final comic has them as found out, and credits no look with stopping them.
+- Only tested: that no word is offered before a look or while rereading, that each role has the right badge, and that a guest who has owned up counts as seen through.
 
-**Before midnight, a word tells you whether that guest left that trace, and nothing more.** It's proved that if you know the same of two evenings, a word is allowed in both or neither, and gets the same answer unless the guest left the trace in just one. It's only tested that the reply, the choices and the notebook draw nothing more.
+**No word is had if another tab plays on while you're choosing.**
+- Proved: a word is refused if the save differs from the one that the page remembers.
+- Only tested: that the page remembers the save from when you began choosing.
 
-**A word changes no earlier page's events, and an evening with no words goes as it always has.** It's proved that a word changes no move, step or trace up to the end of its own page. That evenings with no words are as they were is tested, by a checksum of the moves, steps, traces and stars of one evening at each party.
+**Before midnight, a word tells you whether that guest left that trace, and nothing more.**
+- Proved: whether a word is allowed depends only on what you already know. Its answer depends on just one thing more, which is whether that guest left that trace.
 
-**Nothing that you've played or noted is replaced until you've been asked and have agreed.** It's proved, on Stet's experimental model of a page, that no button, key or link starts a new evening over one that has begun, unless it has asked a question and got a yes. What counts as begun, the question's words, asking again after another tab has played, and that nothing else overwrites the save are only tested.
+**A word changes no earlier page's events, and an evening with no words goes as it always has.**
+- Proved: a word changes no move, step or trace up to the end of its own page.
+- Only tested: that evenings with no words are as they were, by a checksum of one evening at each party.
 
-**Before midnight, the page gives away no step, role or nook that you haven't found.** You may know who the heir is, where everyone goes, and what's in your notebook. It's proved that if two evenings have had the same looks, comings and goings, and notes, then their panels hold the same, whatever their secrets. It's also proved that a panel has a decoy, an open drawer or the nook's mark from the page on which that's found, and no sooner, and has cups or a moved chair only where they're found. The views can still read the whole evening, so it's only tested that they give nothing away, and that goes for the narrator and the badges too. The secrets aren't kept from someone who reads the page's memory.
+**Nothing that you've played or noted is replaced until you've been asked and have agreed.**
+- Proved, on Stet's experimental model of a page: no button, key or link starts a new evening over one that has begun, unless it has asked a question and got a yes.
+- Only tested: what counts as begun, what the question says, asking again after another tab has played, and that nothing else overwrites the save.
+- The exception is a save that makes no sense, or has a word or a look that the rules don't allow. That gives a fresh party, with no warning.
 
-**Watched guests make only small talk.** It's proved that if anyone is in the watched room, someone there speaks, that each line is from the speaker's own small talk, and that everyone there looks innocent. Until the reprint, it's proved that nobody speaks anywhere else, and that no pose or choice of words depends on a role. It's only tested that the small talk includes none of the private lines.
+**Before midnight, the page gives away no step, role or nook that you haven't found.** You may know who the heir is, where everyone goes, and what's in your notebook.
+- Proved: a panel depends only on your looks, the guests' comings and goings, and your notebook. It has a decoy, an open drawer or the nook's heart from the page on which that's found, and no sooner. It has cups or a moved chair only where they're found.
+- Only tested: that nothing else on the screen gives a secret away, since the code that draws it can read the whole evening. The secrets aren't kept from someone who reads the page's memory.
 
-**The five unwatched panels fade to gray.** It's proved that after a look, just those five are marked as hidden. Their color is only tested. Badges, the nook's heart and a followed trace's mark keep theirs.
+**Watched guests make only small talk.**
+- Proved: if anyone is in the watched panel, someone there speaks. Each line is from the speaker's own small talk, and everyone there looks innocent. Until the final comic, nobody speaks in any other panel, and no pose or line depends on a role.
+- Only tested: that the small talk includes none of the private lines.
 
-**A save replays your own evening, and a later look or word leaves the earlier pages as they were.** It's proved that a save's JSON reads back the same, and that its evening has your party's number and just your looks, in order. It's proved that the game never makes a save that it would refuse, so each word that you had is replayed, and that a save isn't refused for having no words. It's proved that turning a page or noting a suspicion changes no look or word, that a watched page can always be turned, that a noted suspicion changes only when you note another for that guest before midnight, and that once a page has been played, no later look or word changes any of its panels before the reprint. The notebook and the badges are always up to date, even beside an earlier page. It's only tested that a click or a key makes the right look, and that the browser keeps the save.
+**The five unwatched panels fade to gray.** Badges, the nook's heart and a followed trace's mark keep their color.
+- Proved: after a look, just those five count as hidden.
+
+**A save replays your own evening.**
+- Proved: a save's JSON reads back the same, and replays your party with just your looks, in order, and each word that you had. Every save that the game makes passes the check for forbidden words and looks, and so does any save with no words.
+- Only tested: that the browser keeps the save, and that the page opens one that passes the check. So getting your evening back after a reload is only tested.
+
+**A later look or word leaves the earlier pages as they were.** The notebook and the badges are always up to date, even beside an earlier page.
+- Proved: once a page has been played, no later look or word changes any of its panels before the final comic. Turning a page or noting a suspicion changes no look or word, and a watched page can always be turned. What you've noted about a guest changes only when you note something else about them, before midnight.
+
+It isn't proved that the page never panics.
 
 ### How the page is tested
 - **Eighteen whole evenings** are played by clicks, and compared with a plain model. Six have words. Eight are chosen, and the rest are random, from fixed seeds. Every panel and the notebook are read before each look, after it, after any word, and again after a reload. Then the verdict and all 72 reprinted panels are read, and every trace's and word's link is followed.
@@ -121,7 +156,7 @@ The proofs cover every party and every choice of looks and words. They stop at t
 - **Examples** cover the narrator's words, the words of the secret steps, the marking of guesses, the keys, two tabs, old saves, invitations and fitting a phone. Whether each plot went your way is proved, and counting the stars is tested.
 - **Bots** show that all 500 parties can be won with four stars by someone who knows the secrets, and that watching at random or just following the heir seldom does that. None of them has a word.
 
-A save is checked as it's read, and one that makes no sense, or has a word or a look that the rules don't allow, gives a fresh party. It isn't proved that the page never panics. How the other animations look is neither proved nor tested.
+How the other animations look is neither proved nor tested.
 
 ## The code
 | In site/src | |
