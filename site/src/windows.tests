@@ -1,0 +1,48 @@
+// The game in the smallest windows that it's meant for.
+import test_tabs { BoundingBox, BrowserTab, css, open_blank_tab }
+import ./player { is_in_full_view }
+
+with test_tabs
+
+fn open_phone(width: Int, height: Int, party: Int = 1) -> BrowserTab {
+  tab = open_blank_tab()
+  tab.add_touch_screen()
+  tab.set_reduced_motion(true)
+  tab.resize(width, height)
+  tab.visit("/?party={party}")
+  tab
+}
+
+fn is_inside(inner: BoundingBox, outer: BoundingBox) -> Bool {
+  inner.x >= outer.x
+    and inner.y >= outer.y
+    and inner.x + inner.width <= outer.x + outer.width
+    and inner.y + inner.height <= outer.y + outer.height
+}
+
+fn is_on_screen(tab: BrowserTab, target: Str, width: Int, height: Int) -> Bool {
+  screen = BoundingBox { x: 0.0, y: 0.0, width: F64(width), height: F64(height) }
+  is_inside(tab.bounding_box(target), screen)
+}
+
+test "on a phone on its side, the whole watched room is above the narrator, by taps or by keys" {
+  set_time_limit(120s)
+  (width, height) =
+    each((568, 320), (560, 280), (600, 400), (639, 360), (639, 480), (1024, 280), (320, 480))
+  tab = open_phone(width, height)
+  if each(false, true) {
+    for key in "1n2".chars { tab.press("{key}") }
+  } else {
+    for label in ["Watch the Library", "Turn the page", "Watch the Drawing Room"] { tab.tap(label) }
+  }
+
+  expect is_in_full_view(tab, ".drawing_room", height)
+  panel = tab.bounding_box(css(".drawing_room"))
+  for part in [".room-name", ".balloon", ".actor", ".name-tag", ".ring.bad_match"] {
+    expect is_inside(tab.bounding_box(css(".drawing_room {part}")), panel)
+  }
+
+  // Its lettering can be read at 640 by 360, where it's this wide.
+  expect panel.width >= 194.0
+  for label in ["Have a word", "Turn the page"] { expect is_on_screen(tab, label, width, height) }
+}
