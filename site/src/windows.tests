@@ -1,6 +1,6 @@
 // The game in the smallest windows that it's meant for.
 import test_tabs { BoundingBox, BrowserTab, css, open_blank_tab }
-import ./player { is_in_full_view }
+import ./player { entry, is_in_full_view, play, show }
 
 with test_tabs
 
@@ -45,4 +45,28 @@ test "on a phone on its side, the whole watched room is above the narrator, by t
   // Its lettering can be read at 640 by 360, where it's this wide.
   expect panel.width >= 194.0
   for label in ["Have a word", "Turn the page"] { expect is_on_screen(tab, label, width, height) }
+}
+
+test "in a low, wide window, the marked panel is in full view" {
+  set_time_limit(120s)
+  (width, height) = each((780, 280), (802, 293), (915, 330))
+  tab = open_phone(width, height)
+  play(tab, "12")
+  tab.click(entry(1))
+  expect tab.texts(css(".time")) == ["8:00"] and is_in_full_view(tab, ".drawing_room", height)
+  expect tab.texts(css(".drawing_room :is(.room-name, .name-tag, .clue-number)"))
+    == ["Drawing Room", "Bertie", "Farida", "1"]
+}
+
+test "in a low, wide window, the room of an apology is in full view, before its look and after" {
+  set_time_limit(120s)
+  (width, height) = each((780, 280), (844, 340), (915, 330))
+  tab = open_phone(width, height)
+  play(tab, "121")
+  show(tab, :augusta, 1)
+  tab.click("Turn the page")
+  expect is_in_full_view(tab, ".library", height)
+  expect tab.texts(css(".library .only")) == ["Watch this room"]
+  tab.click("Watch the Library")
+  expect is_in_full_view(tab, ".library[data-light=watched]", height)
 }
