@@ -119,6 +119,10 @@ class Page:
         size = {"width": width, "height": height, "deviceScaleFactor": 1, "mobile": False}
         self.send("Emulation.setDeviceMetricsOverride", **size)
 
+    def show_scrollbars(self, shown):
+        """A desktop's scrollbar takes some of the window's width, and a phone's takes none."""
+        self.send("Emulation.setScrollbarsHidden", hidden=not shown)
+
     def reduce_motion(self):
         wish = {"name": "prefers-reduced-motion", "value": "reduce"}
         self.send("Emulation.setEmulatedMedia", features=[wish])
