@@ -31,6 +31,11 @@ Click a panel to watch it, and then turn the page. The keys 1 to 6 and N do the 
 - In the final comic, teacups and a moved chair lie in their room from the page where they're left through the page where they're found, or else to the end. Each meeting adds a pair of cups, and the top pair steams on its own page and the next two.
 - There are 500 parties, and `/?party=73` opens one. The same choices always give the same evening. One evening is saved in the browser, and all its tabs share it. Once you've made a look or noted a suspicion, you're asked before another party or another try replaces it, and that goes for its final comic too. If another tab plays on while the question is open, you're asked again.
 
+## Windows
+The game is meant for any window of at least 320 by 480, or at least 560 by 280, with the browser's usual font. In those:
+
+- **A panel that the game scrolls to is wholly in view above the narrator.** That's the watched panel, a marked one, the room of an apology, and a guest's reply. Panels are drawn smaller if the window is too low for them, and so is the narrator in one that's under 480px high.
+
 ## Following a trace
 Before midnight, press a dated trace in the notebook, by mouse or keyboard, to reread the page on which it was left. That spends nothing, and changes no look, word or suspicion.
 
@@ -150,7 +155,7 @@ It isn't proved that the page never panics.
 - **Balloons** are measured at three widths, with each line of 29 final comics in each place where a line of its kind is said. They have to fit, and to be clear of names and trace numbers, in play and in the final comic.
 - **Trace numbers** have to be clear of names, badges and each other, and no ring may cover a name. That's tried with each name in each place and each count of numbers, in play and in the final comic, at 360, 660 and 1280px.
 - **Motion** is tried on each page of one evening, and with six guests in a room. Guests have to sway until they're watched, and then freeze. With reduced motion, nothing may be animated or come late, from the first page to the final comic.
-- **The watched panel** has to be in full view after every look of an evening, at five sizes of window. So does the room of an apology once the page is turned, in two evenings.
+- **The watched panel** has to be in full view after every look of an evening, at five sizes of window. So does the room of an apology once the page is turned, in two evenings. One more evening, with every kind of scroll and the narrator's longest speeches, is played in 44 windows: the smallest, each side of each change of layout, and some at random. The narrator's words have to show in full, and the panel's lettering has to be at least 7px.
 - **The keyboard** has to reach every control and tooltip outside the dialogs, type every suspicion, have a word, and follow a trace.
 - **Paper** is tried with one long evening, and three with words. The verdict and each page have to fit letter and A4, either way up.
 - **Examples** cover the narrator's words, the words of the secret steps, the marking of guesses, the keys, two tabs, old saves, invitations and fitting a phone. Whether each plot went your way is proved, and counting the stars is tested.
@@ -167,6 +172,6 @@ How the other animations look is neither proved nor tested.
 | views/ | The panels, the notebook, the quiet word and the ending |
 | game.stet | The state. Only the player's choices are saved, so a change to the rules changes saved evenings too. |
 | onlooker.tests | The eighteen evenings and the model, for before_midnight.tests, after_midnight.tests and following.tests |
-| ../test/ | The tests of spoilers, the gray, the balloons, the trace numbers and motion. They drive Chromium from Python, since a page test can't read pixels or animations, or read and change whole markup. |
+| ../test/ | The tests of spoilers, the gray, the balloons, the trace numbers, scrolling and motion. They drive Chromium from Python, since a page test can't read pixels or animations, or read and change whole markup. |
 
 The page uses Stet's look, icons, dialog, tabs, toasts, tooltips and shortcuts. It leaves out extra/data_table, since it has no table, and the shortcuts' `Listener`, which ignores plain keys while a `<select>` has the focus.

@@ -44,7 +44,13 @@ dialog p { color: var(--ink) }
 .ink text { fill: var(--ink); stroke: none; font-family: var(--font-lettering); font-weight: 700; text-anchor: middle }
 .emblem { border-radius: 50%; background: #c9dcd6 }
 
-.comic-page { display: grid; grid-template-columns: repeat(3, minmax(0, 1fr)); gap: 10px }
+.comic-page {
+  --across: 3;
+  display: grid;
+  grid-template-columns: repeat(var(--across), minmax(0, var(--widest-panel, 1fr)));
+  justify-content: center;
+  gap: 10px;
+}
 
 .picture { display: block; width: 100%; transition: filter 0.6s, opacity 0.6s }
 .scenery { transition: opacity 0.6s }
@@ -71,14 +77,14 @@ dialog p { color: var(--ink) }
 @keyframes appear { from { opacity: 0 } }
 
 @media screen and (width < 640px) {
-  .comic-page { grid-template-columns: repeat(2, minmax(0, 1fr)); gap: 6px }
-  .comic-page.watching { grid-template-columns: repeat(3, minmax(0, 1fr)) }
+  .comic-page { --across: 2; gap: 6px }
+  .comic-page.watching { --across: 3 }
   .comic-page.watching [data-light="watched"] { grid-column: 1 / -1; order: -2 }
 }
 
 /* A third of a phone's width is too small to show who was there when a trace was left. */
 @media screen and (width < 480px) {
-  .comic-page.watching:has(.marked) { grid-template-columns: repeat(2, minmax(0, 1fr)) }
+  .comic-page.watching:has(.marked) { --across: 2 }
   .comic-page.watching .marked { grid-column: 1 / -1; order: -1 }
 }
 

@@ -76,7 +76,7 @@
 }
 
 /* In a small panel, the names take turns to be high and low, so that they can stay legible. */
-@container (width < 220px) {
-  .name-tag, .name-tag.crowded { font-size: max(4.8cqw, 7px) }
+@container (width < 260px) {
+  .name-tag, .name-tag.crowded { font-size: clamp(7px, 4.8cqw, 10.6px) }
   .name-tag:nth-child(even of .name-tag) { bottom: 10% }
 }
