@@ -27,7 +27,7 @@ test "the watched guests turn angelic, and the other five rooms fade" {
   expect tab.count(css(".watch")) == 6 and tab.count(css("[data-light=hidden]")) == 0
 }
 
-const delay_lesson = "A look only delays a plot. A schemer who’s interrupted tries again on the next turn, while one who has taken a step lies low for a turn."
+const delay_lesson = "A look only delays a plot. A schemer who’s interrupted tries again on the next turn. One who has taken a step lies low for a turn, but still takes another if the chance comes."
 
 test "page 3 says that a look only delays a plot, whether or not one has interrupted anyone" {
   number = each(1, 73)
@@ -52,6 +52,20 @@ test "the help says that a look only delays a plot" {
   tab = open_party()
   tab.click("How to play")
   expect tab.texts(css("dialog p")).has(delay_lesson)
+}
+
+test "the hint allows for Bertie's wooing on two turns running" {
+  set_time_limit(120s)
+  tab = after_looks("66")
+  tab.click("Turn the page")
+  expect tab.texts(css(".narrator p")) == [delay_lesson]
+  play(tab, "6666666666")
+  player.reveal_everything(tab)
+  for (page, time, room) in [(5, "9:20", "music_room"), (6, "9:40", "library")] {
+    expect tab.has_text(css(".page-{page} h3"), time)
+    wooing = css(".page-{page} figure:has(.{room}) .secret.bad_match")
+    expect tab.has_text(wooing, "Bertie") and tab.has_text(wooing, "Farida")
+  }
 }
 
 test "the narrator gives a lesson on each of the first six pages" {
