@@ -25,7 +25,7 @@ Click a panel to watch it, and then turn the page. The keys 1 to 6 and N do the 
 - A trace that's found within two turns tells you when it was left and who was there. The first trace of the sweethearts or the snoop also names the sweethearts' nook.
 - The magpie's swap of treasures for junk is what the spec means by "swap belongings".
 - The fortune hunter always begins beside the heir, which is meant to give a newcomer one easy deduction.
-- A look only delays a plot. A schemer who's interrupted tries again on the next turn, while one who has taken a step lies low for a turn. "How to play" says so, and so does the narrator on page 3.
+- A look only delays a plot. A schemer who's interrupted tries again on the next turn. One who has taken a step lies low for a turn, but still takes another if the chance comes. "How to play" says so, and so does the narrator on page 3.
 - To shelter the good match, watch the nook and then look away.
 - The tabs turn back to earlier pages. Your suspicions are marked at the end, and earn no stars.
 - In the final comic, teacups and a moved chair lie in their room from the page where they're left through the page where they're found, or else to the end. Each meeting adds a pair of cups, and the top pair steams on its own page and the next two.

@@ -18,7 +18,7 @@ fn lesson(party: Party, turn: Turn) -> Text {
   match turn {
     0 => "You’re the chaperone, and someone here is after {heir}’s fortune. Choose a room to watch. Nobody misbehaves there, but the other five rooms are another matter."
     1 => "Schemers avoid the rooms you’ve lately watched, which are marked with eyes. Follow the guests, or look for traces where they’ve just been."
-    2 => "A look only delays a plot. A schemer who’s interrupted tries again on the next turn, while one who has taken a step lies low for a turn."
+    2 => "A look only delays a plot. A schemer who’s interrupted tries again on the next turn. One who has taken a step lies low for a turn, but still takes another if the chance comes."
     3 => "A trace stays fresh for two turns. Find it by then, and you’ll know who was in the room."
     4 => "Who’s up to what? Note your suspicions below, and a badge will follow each guest around the house."
     5 => "The sweethearts have a favorite nook. Watch it to clear everyone else out, then look away, and they’ll have it to themselves."

@@ -16,7 +16,7 @@ pub view Help() {
       </p>
       <p>
         <b>"A look only delays a plot. "</b>
-        "A schemer who’s interrupted tries again on the next turn, while one who has taken a step lies low for a turn."
+        "A schemer who’s interrupted tries again on the next turn. One who has taken a step lies low for a turn, but still takes another if the chance comes."
       </p>
       <p>
         <b>"Read the traces. "</b>
