@@ -70,3 +70,39 @@ test "in a low, wide window, the room of an apology is in full view, before its 
   tab.click("Watch the Library")
   expect is_in_full_view(tab, ".library[data-light=watched]", height)
 }
+
+// All that's laid over a panel's picture, but for what's left out.
+fn labels(tab: BrowserTab, room: Str, but_for: Str) -> List<BoundingBox> {
+  tab.bounding_boxes(css(".{room} :is(.room-name, .name-tag, .token, .meanwhile):not({but_for})"))
+}
+
+test "on a narrow phone, a gray room's name and heart are in their box, and nothing covers them" {
+  set_time_limit(120s)
+  (width, height) = each((320, 568), (360, 640))
+  tab = open_phone(width, height, party: 12)
+  play(tab, "51")
+  expect tab.texts(css(".drawing_room[data-light=hidden] .name-tag")) == ["Bertie", "Ezra"]
+  box = tab.bounding_box(css(".drawing_room .room-name"))
+  expect is_inside(tab.bounding_box(css(".drawing_room .nook svg")), box)
+  expect is_inside(box, tab.bounding_box(css(".drawing_room")))
+  expect not labels(tab, "drawing_room", ".room-name").any(label => label.overlaps(box))
+}
+
+test "on a narrow phone, six names in a gray room are clear of each other, and of their badges" {
+  set_time_limit(120s)
+  (width, height) = each((320, 568), (360, 640))
+  tab = open_phone(width, height, party: 325)
+  play(tab, "6")
+  if each(false, true) {
+    for name in ["Bertie", "Cosmo", "Dolly", "Ezra", "Farida"] {
+      tab.type("Suspect {name}", "Snoop")
+    }
+  }
+
+  expect tab.count(css(".library[data-light=hidden] .name-tag")) == 6
+  for slot in 1..=6 {
+    selector = ".name-tag:nth-child({slot} of .name-tag)"
+    name = tab.bounding_box(css(".library {selector}"))
+    expect not labels(tab, "library", selector).any(label => label.overlaps(name))
+  }
+}
