@@ -75,6 +75,10 @@ const overlap = (one, other) =>
   one.left < other.right && other.left < one.right && one.top < other.bottom && other.top < one.bottom
 """
 
+CROWDS = """() => all(".frame").map(
+  frame => all(".name-tag", frame).map(tag => [tag.className, tag.style.cssText])
+)"""
+
 
 class Page:
     """One tab, which is driven by Chromium's DevTools protocol."""
@@ -133,6 +137,14 @@ class Page:
             pass
         self.call("appears", ".watch")
         assert self.call("() => all('.issue')[0].textContent") == f"Party No. {number}"
+
+    def gather_crowds(self):
+        """Gives the class and the style of each name in a crowd, by the crowd's size."""
+        crowds = {}
+        for party in [1, 2, 39, 73]:  # Between them, these begin with a crowd of each size.
+            self.open_party(party)
+            crowds.update((len(places), places) for places in self.call(CROWDS))
+        return crowds
 
 
 class QuietHandler(http.server.SimpleHTTPRequestHandler):

@@ -9,10 +9,6 @@ from chromium import open_page
 # A match may take all its steps in one room, and the other plots only one.
 MOST_TRACES = {"love_match": 6, "bad_match": 5, "snooping": 1, "swapping": 1}
 
-CROWDS = """() => all(".frame").map(
-  frame => all(".name-tag", frame).map(tag => [tag.className, tag.style.cssText])
-)"""
-
 REDRAW = """(places, counts) => {
   const frame = all(".frame:has(.ring.bad_match):has(.token)")[0]
   const [tag] = all(".name-tag:has(.token)", frame), [ring] = all(".ring.bad_match", frame)
@@ -79,13 +75,7 @@ def expect_all_readable(page, crowds, moment):
 
 with open_page() as page:
     page.reduce_motion()
-
-    # Between them, these parties begin with a crowd of each size.
-    crowds = {}
-    for party in [1, 2, 39, 73]:
-        page.open_party(party)
-        crowds.update((len(places), places) for places in page.call(CROWDS))
-
+    crowds = page.gather_crowds()
     page.open_party(139)
     page.call("play", "253355446123")
     page.call("reveal")
