@@ -82,9 +82,9 @@ dialog p { color: var(--ink) }
   .comic-page.watching [data-light="watched"] { grid-column: 1 / -1; order: -2 }
 }
 
-/* A third of a phone's width is too small to show who was there when a trace was left. */
+/* A third of a phone's width is too small for a panel's labels, and a marked one gets all of it. */
 @media screen and (width < 480px) {
-  .comic-page.watching:has(.marked) { --across: 2 }
+  .comic-page.watching { --across: 2 }
   .comic-page.watching .marked { grid-column: 1 / -1; order: -1 }
 }
 

@@ -24,6 +24,7 @@
   font-size: var(--room-name-size);
   letter-spacing: 0.05em;
   text-transform: uppercase;
+  white-space: nowrap;
 }
 
 .name-tag {
@@ -78,5 +79,14 @@
 /* In a small panel, the names take turns to be high and low, so that they can stay legible. */
 @container (width < 260px) {
   .name-tag, .name-tag.crowded { font-size: clamp(7px, 4.8cqw, 10.6px) }
-  .name-tag:nth-child(even of .name-tag) { bottom: 10% }
+  .name-tag:nth-child(even of .name-tag) { bottom: calc(1.2% + 1.3em + 1px) }
+
+  /* Among four or more, a low name's badge goes above the high names on each side of it. */
+  .frame:has(> :nth-child(4 of .name-tag)) .name-tag:nth-child(odd of .name-tag) :global(.token) { bottom: calc(205% + 1px) }
+
+  /* The first badge in a crowd then has to step aside for the chair's numbers. */
+  [data-light="watched"] .crowded:nth-child(1 of .name-tag) :global(.token) { margin-left: 2.8cqw }
 }
+
+/* Three eyes in a row would reach the end of the room's name. */
+@container (width < 170px) { .favor { flex-direction: column; padding-inline: 0.25em } }

@@ -35,10 +35,11 @@ figcaption :global(.reply) { --face-width: 22%; border-top: 0; font-size: 0.9em 
 }
 
 @media screen and (width < 640px) {
-  .comic-page { grid-template-columns: repeat(3, minmax(0, 1fr)) }
   figure { grid-column: 1 / -1 }
   .deserted { grid-column: auto; order: 1 }
 }
+
+@media screen and (480px <= width < 640px) { .comic-page { --across: 3 } }
 
 @media print {
   figcaption { font-size: 0.7rem }
