@@ -106,3 +106,24 @@ test "on a narrow phone, six names in a gray room are clear of each other, and o
     expect not labels(tab, "library", selector).any(label => label.overlaps(name))
   }
 }
+
+test "the warning that the evening can't be saved leaves the narrator's buttons clear" {
+  set_time_limit(120s)
+  tab = open_phone(360, 560)
+  tab.set_dark_mode(each(false, true))
+  tab.set_storage_full(true)
+  play(tab, "1")
+  for key in "n2".chars { tab.press("{key}") }
+  expect tab.is_visible("Your changes couldn't be saved on this device.")
+  warning = tab.bounding_box(css("#notices"))
+  for label in ["Have a word", "Turn the page"] {
+    expect is_on_screen(tab, label, 360, 560) and not tab.bounding_box(label).overlaps(warning)
+  }
+
+  tab.tap("Have a word")
+  tab.tap("Never mind")
+  tab.tap("Turn the page")
+  expect tab.texts(css(".time")) == ["8:40"]
+  tab.tap("Dismiss")
+  expect not tab.is_visible("Your changes couldn't be saved on this device.")
+}
