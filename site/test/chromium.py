@@ -64,6 +64,10 @@ async function reread(turn) {
   await appears(`[aria-selected=true]:nth-child(${turn + 1} of [role=tab])`)
 }
 
+function fillStorage() {
+  Storage.prototype.setItem = () => { throw new DOMException("It's full", "QuotaExceededError") }
+}
+
 // The box around the first words of a label, without its padding or its badge.
 function letters(label) {
   const range = document.createRange()
@@ -123,9 +127,10 @@ class Page:
         size = {"width": width, "height": height, "deviceScaleFactor": 1, "mobile": False}
         self.send("Emulation.setDeviceMetricsOverride", **size)
 
-    def show_scrollbars(self, shown):
-        """A desktop's scrollbar takes some of the window's width, and a phone's takes none."""
-        self.send("Emulation.setScrollbarsHidden", hidden=not shown)
+    def set_phone(self, is_phone):
+        """A phone has taller buttons, and no scrollbar to take some of the window's width."""
+        self.send("Emulation.setTouchEmulationEnabled", enabled=is_phone)
+        self.send("Emulation.setScrollbarsHidden", hidden=is_phone)
 
     def reduce_motion(self):
         wish = {"name": "prefers-reduced-motion", "value": "reduce"}

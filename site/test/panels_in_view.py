@@ -2,7 +2,8 @@
 """In any window that the game is meant for, a panel that it scrolls to is wholly above the narrator.
 
 It tries the smallest windows, each side of each width and height at which the layout changes, and
-others at random. One evening has every kind of scroll, and the narrator's longest speeches.
+others at random. One evening has every kind of scroll, and the narrator's longest speeches. In
+some windows it can't be saved, and the warning has to leave the panel and the narrator clear.
 """
 import random
 
@@ -10,7 +11,8 @@ from chromium import open_page
 
 WIDTHS = [320, 479, 480, 559, 560, 639, 640, 859, 860, 1099, 1100, 1920]
 
-PLAY = """async () => {
+PLAY = """async isStorageFull => {
+  if (isStorageFull) fillStorage()
   const faults = []
   const box = selector => all(selector)[0].getBoundingClientRect()
 
@@ -31,6 +33,12 @@ PLAY = """async () => {
       part => part.getBoundingClientRect().bottom <= Math.min(narrator.bottom, innerHeight)
     )
     if (!isOnScreen || speech.scrollHeight > speech.clientHeight + 1) fault("has the narrator cut off")
+    if (isStorageFull) {
+      const warning = box("#notices"), [text] = all("#notices")
+      if (overlap(warning, panel) || overlap(warning, narrator)) fault("or the narrator is under the warning")
+      if (text.scrollHeight > text.clientHeight || !all("#notices button")[0]) fault("has the warning cut off")
+    }
+
     for (const label of all(`${selector} :is(.room-name, .name-tag, .balloon)`)) {
       if (parseFloat(getComputedStyle(label).fontSize) < 7) fault("has lettering under 7px")
     }
@@ -62,21 +70,28 @@ PLAY = """async () => {
 
 
 def windows():
+    """Gives each one's width and height, whether it's a phone's, and whether its storage is full."""
     for width in WIDTHS:
-        yield from ((width, height) for height in ([280, 479, 480] if width >= 560 else [480]))
+        for height in [280, 479, 480] if width >= 560 else [480]:
+            yield width, height, width % 2 == 1, False
+
+    for width, height in [(320, 480), (560, 280), (640, 280), (640, 480)]:
+        yield from ((width, height, is_phone, True) for is_phone in [False, True])
 
     draw = random.Random(1)
-    for _ in range(8):
-        yield draw.randint(320, 1400), draw.randint(480, 700)
-        yield draw.randint(560, 1400), draw.randint(280, 479)
+    for index in range(8):
+        kind = index % 2 == 1, index >= 4
+        yield draw.randint(320, 1400), draw.randint(480, 700), *kind
+        yield draw.randint(560, 1400), draw.randint(280, 479), *kind
 
 
 with open_page() as page:
     page.reduce_motion()
     faults = []
-    for index, (width, height) in enumerate(windows()):
+    for width, height, is_phone, is_storage_full in windows():
         page.resize(width, height)
-        page.show_scrollbars(index % 2 == 0)
+        page.set_phone(is_phone)
         page.open_party(193)
-        faults += [f"In {width} by {height}, {fault}" for fault in page.call(PLAY)]
+        found = page.call(PLAY, is_storage_full)
+        faults += [f"In {width} by {height}, {fault}" for fault in found]
     assert not faults, "\n".join(faults)
