@@ -36,6 +36,7 @@ The game is meant for any window of at least 320 by 480, or at least 560 by 280,
 
 - **A panel that the game scrolls to is wholly in view above the narrator.** That's the watched panel, a marked one, the room of an apology, and a guest's reply. Panels are drawn smaller if the window is too low for them, and so is the narrator in one that's under 480px high.
 - **No label or badge covers a room's name, a guest's name or the nook's heart,** in play or in the final comic. So a window under 480px wide has two small panels to a row, and not three.
+- **If the evening can't be saved, a warning says so** along the window's foot, below the narrator, until it's dismissed or a save works.
 
 ## Following a trace
 Before midnight, press a dated trace in the notebook, by mouse or keyboard, to reread the page on which it was left. That spends nothing, and changes no look, word or suspicion.
@@ -157,8 +158,9 @@ It isn't proved that the page never panics.
 - **Trace numbers** have to be clear of names, badges and each other, and no ring may cover a name. That's tried with each name in each place and each count of numbers, in play and in the final comic, at 360, 660 and 1280px.
 - **Labels** of every kind have to be clear of every name and heart, and a room's name and heart have to be in their box. That's tried with a crowd of each size in each room, all with badges, before a look, after it, beside a mark and in the final comic, in 15 windows.
 - **Motion** is tried on each page of one evening, and with six guests in a room. Guests have to sway until they're watched, and then freeze. With reduced motion, nothing may be animated or come late, from the first page to the final comic.
-- **The watched panel** has to be in full view after every look of an evening, at five sizes of window. So does the room of an apology once the page is turned, in two evenings. One more evening, with every kind of scroll and the narrator's longest speeches, is played in 44 windows: the smallest, each side of each change of layout, and some at random. The narrator's words have to show in full, and the panel's lettering has to be at least 7px.
+- **The watched panel** has to be in full view after every look of an evening, at five sizes of window. So does the room of an apology once the page is turned, in two evenings. One more evening, with every kind of scroll and the narrator's longest speeches, is played in 52 windows: the smallest, each side of each change of layout, and some at random. In 16 of them the storage fills, and the warning has to leave the panel and the narrator clear. The narrator's words have to show in full, and the panel's lettering has to be at least 7px.
 - **The keyboard** has to reach every control and tooltip outside the dialogs, type every suspicion, have a word, and follow a trace.
+- **Buttons** have to have letters that stand out, from the first page to the final comic, in light mode and dark.
 - **Paper** is tried with one long evening, and three with words. The verdict and each page have to fit letter and A4, either way up.
 - **Examples** cover the narrator's words, the words of the secret steps, the marking of guesses, the keys, two tabs, old saves, invitations and fitting a phone. Whether each plot went your way is proved, and counting the stars is tested.
 - **Bots** show that all 500 parties can be won with four stars by someone who knows the secrets, and that watching at random or just following the heir seldom does that. None of them has a word.
@@ -174,6 +176,6 @@ How the other animations look is neither proved nor tested.
 | views/ | The panels, the notebook, the quiet word and the ending |
 | game.stet | The state. Only the player's choices are saved, so a change to the rules changes saved evenings too. |
 | onlooker.tests | The eighteen evenings and the model, for before_midnight.tests, after_midnight.tests and following.tests |
-| ../test/ | The tests of spoilers, the gray, the balloons, the trace numbers, labels, scrolling and motion. They drive Chromium from Python, since a page test can't read pixels or animations, or read and change whole markup. |
+| ../test/ | The tests of spoilers, the gray, the balloons, the trace numbers, labels, buttons, scrolling and motion. They drive Chromium from Python, since a page test can't read pixels or animations, or read and change whole markup. |
 
-The page uses Stet's look, icons, dialog, tabs, toasts, tooltips and shortcuts. It leaves out extra/data_table, since it has no table, and the shortcuts' `Listener`, which ignores plain keys while a `<select>` has the focus.
+The page uses Stet's look, icons, dialog, tabs, toasts, tooltips and shortcuts. It leaves out extra/data_table, since it has no table, and the shortcuts' `Listener`, which ignores plain keys while a `<select>` has the focus. It draws the warning about saving itself, since Stet's `Notices` comes after the scroll that has to leave room for it.

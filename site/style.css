@@ -29,12 +29,12 @@ button:not(.plain, .ghost, [role="tab"]) {
   font: 700 0.9rem var(--font-lettering);
 }
 
-button:not(.plain, .ghost, .primary, [role="tab"]) { background: var(--card-paper) }
+button:not(.plain, .ghost, .primary, [role="tab"]) { background: var(--card-paper); color: var(--ink) }
 button:not(.plain, .ghost, .primary, [role="tab"]):hover { background: white }
 
 dialog { width: min(40rem, 100vw - 20px); max-width: none; border: 3px solid var(--ink); background: var(--paper); box-shadow: 6px 6px var(--ink) }
 dialog h2 { font-size: 1.7rem; font-style: italic; font-weight: 700 }
-dialog p { color: var(--ink) }
+dialog p:where(:not(#notices p)) { color: var(--ink) }
 .midnight { --lineup-columns: 3 }
 
 /* Every drawing is outlined with the same pen. */

@@ -8,6 +8,7 @@ import ./views/ending { Ending }
 import ./views/help { Help }
 import ./views/notebook { Notebook }
 import ./views/stage { Stage }
+import ./views/unsaved { Unsaved }
 import ./views/word { WordDialog }
 
 // Nothing that the player has done is replaced until they've been asked, and have agreed.
@@ -29,6 +30,7 @@ view Page() {
         <Notebook evening={game.evening}/>
       </div>
     }
+    if game.is_unsaved { <Unsaved/> }
     <WordDialog/>
     <dialog.ConfirmDialog/>
     <toasts.ToastList/>

@@ -7,8 +7,13 @@ import ./rules/session { Session }
 import ./rules/suspicions { Suspicion }
 import ./rules/words { Options }
 
-live saved =
-  storage.slot("session", Session(1), from_text: session.read_save, on.outside_change: catch_up())
+live saved = storage.slot(
+  "session",
+  Session(1),
+  from_text: session.read_save,
+  shows_notice: false,
+  on.outside_change: catch_up(),
+)
 
 // Where the player has turned back to, which isn't saved.
 var bookmark = Bookmark.present
@@ -18,6 +23,7 @@ pub type Draft = begun(Session) | overtaken
 
 pub var draft: Draft? = none
 
+pub live is_unsaved = @saved.has_failed
 pub live choices = @saved.value
 pub live evening = @saved.value.evening()
 pub live phase = @saved.value.phase

@@ -115,7 +115,7 @@ test "the warning that the evening can't be saved leaves the narrator's buttons 
   play(tab, "1")
   for key in "n2".chars { tab.press("{key}") }
   expect tab.is_visible("Your changes couldn't be saved on this device.")
-  warning = tab.bounding_box(css("#notices"))
+  warning = tab.bounding_box(css(".unsaved"))
   for label in ["Have a word", "Turn the page"] {
     expect is_on_screen(tab, label, 360, 560) and not tab.bounding_box(label).overlaps(warning)
   }

@@ -40,7 +40,7 @@ TOUR = """async () => {
   read()
   fillStorage()
   await play("12")
-  await appears("#notices button")
+  await appears("[role=alert] button")
   await readDialog("How to play", "Back to the party")
   await readDialog("New party", "Stay")
   await readDialog("Have a word", "Never mind")

@@ -12,12 +12,11 @@ from chromium import open_page
 WIDTHS = [320, 479, 480, 559, 560, 639, 640, 859, 860, 1099, 1100, 1920]
 
 PLAY = """async isStorageFull => {
-  if (isStorageFull) fillStorage()
   const faults = []
   const box = selector => all(selector)[0].getBoundingClientRect()
 
   // Takes a step from the top or the foot of the page, by turns.
-  let steps = 0
+  let steps = 1, isWarned = false
   async function expectInView(selector, step) {
     scrollTo(0, steps++ % 2 * document.body.scrollHeight)
     await step()
@@ -33,10 +32,10 @@ PLAY = """async isStorageFull => {
       part => part.getBoundingClientRect().bottom <= Math.min(narrator.bottom, innerHeight)
     )
     if (!isOnScreen || speech.scrollHeight > speech.clientHeight + 1) fault("has the narrator cut off")
-    if (isStorageFull) {
-      const warning = box("#notices"), [text] = all("#notices")
-      if (overlap(warning, panel) || overlap(warning, narrator)) fault("or the narrator is under the warning")
-      if (text.scrollHeight > text.clientHeight || !all("#notices button")[0]) fault("has the warning cut off")
+    if (isWarned) {
+      const [warning] = all(".unsaved"), strip = box(".unsaved")
+      if (overlap(strip, panel) || overlap(strip, narrator)) fault("or the narrator is under the warning")
+      if (warning.scrollHeight > warning.clientHeight) fault("has the warning cut off")
     }
 
     for (const label of all(`${selector} :is(.room-name, .name-tag, .balloon)`)) {
@@ -44,8 +43,9 @@ PLAY = """async isStorageFull => {
     }
   }
 
-  async function look(room) {
+  async function look(room, fillsStorage) {
     await turnPage()
+    if (fillsStorage) fillStorage(), (isWarned = true)
     await expectInView("#watched", () => watch(room))
   }
 
@@ -60,7 +60,7 @@ PLAY = """async isStorageFull => {
 
   // The second look finds six guests and a decoy, and pages 3 and 6 have the longest lessons.
   await expectInView("#watched", () => watch(0))
-  await look(1)
+  await look(1, isStorageFull)
   await offendAndApologize("bertie", 1)
   await look(3)
   await look(4)

@@ -26,7 +26,7 @@
 
 .narrator {
   position: sticky;
-  bottom: 6px;
+  bottom: calc(var(--warning-height) + 6px);
   z-index: 2;
   display: grid;
   grid-template: minmax(0, 1fr) / auto minmax(0, 1fr);
@@ -50,7 +50,7 @@
 @media screen {
   .stage {
     --tallest-narrator: 8.25rem;
-    --below-panel: calc(var(--tallest-narrator) + 10px);
+    --below-panel: calc(var(--tallest-narrator) + var(--warning-height) + 10px);
     --widest-panel: max(180px, (100svh - var(--below-panel) - 4px) * 4 / 3 - 2px);
   }
 
