@@ -68,6 +68,15 @@ PLAY = """async isStorageFull => {
   return [...new Set(faults)]
 }"""
 
+# At party 1, Bertie's confession is the longest reply.
+IS_CONFESSION_IN_VIEW = """async () => {
+  fillStorage()
+  await play("12", [[2, "bertie", 1]])
+  await new Promise(requestAnimationFrame)
+  const [reply, narrator] = all(".reply, .narrator").map(part => part.getBoundingClientRect())
+  return reply.top > -1 && reply.bottom <= narrator.top
+}"""
+
 
 def windows():
     """Gives each one's width and height, whether it's a phone's, and whether its storage is full."""
@@ -95,3 +104,9 @@ with open_page() as page:
         found = page.call(PLAY, is_storage_full)
         faults += [f"In {width} by {height}, {fault}" for fault in found]
     assert not faults, "\n".join(faults)
+
+    page.set_phone(False)
+    for width, height in [(320, 480), (560, 280)]:
+        page.resize(width, height)
+        page.open_party(1)
+        assert page.call(IS_CONFESSION_IN_VIEW), f"In {width} by {height}, a confession is cut off"

@@ -56,6 +56,7 @@
 
   .sheet :global(:is(.frame, .reply)) { scroll-margin: 4px 0 var(--below-panel) }
   .sheet :global(.frame) { width: 100%; max-width: var(--widest-panel); margin-inline: auto }
+  .sheet :global(.reply) { --face-width: min(96px, var(--widest-panel) / 4) }
 }
 
 @media (width < 860px) {
