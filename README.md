@@ -9,9 +9,6 @@ Chaperone a house party in a living comic. Six rooms are six panels, and on each
 
 It's HTML and SVG, written in Stet. Stet's pages are experimental, and this one has only been tried in Chromium.
 
-## Open question
-Should pressing a *cold* trace do anything? The ticket has a trace turn back to the page on which it was left, but one that's "too late to date" would then give away its time and who was there, which only a trace found within two turns may tell. That rule is kept, so a cold trace can't be pressed. It could turn back to the page where it was *found* instead, which would give nothing away.
-
 ## Playing
 Click a panel to watch it, and then turn the page. The keys 1 to 6 and N do the same, except for an N in a word that you're typing in a menu. The watched panel is scrolled into view. You're told who has a fortune, and have to work out the rest from where people go and what they leave behind. Each plot that ends your way earns a star.
 
@@ -32,18 +29,25 @@ Click a panel to watch it, and then turn the page. The keys 1 to 6 and N do the 
 - There are 500 parties, and `/?party=73` opens one. The same choices always give the same evening. One evening is saved in the browser, and all its tabs share it. Once you've made a look or noted a suspicion, you're asked before another party or another try replaces it, and that goes for its final comic too. If another tab plays on while the question is open, you're asked again.
 
 ## Windows
-The game is meant for any window of at least 320 by 480, or at least 560 by 280, with the browser's usual font. In those:
+The game is meant for any window of at least 320 by 480, or at least 560 by 280, with the browser's usual font. These rules hold in those windows. They're tested, and not proved.
 
-- **A panel that the game scrolls to is wholly in view above the narrator.** That's the watched panel, a marked one, the room of an apology, and a guest's reply. Panels are drawn smaller if the window is too low for them, and so is the narrator in one that's under 480px high.
+- **A panel that the game scrolls to is wholly in view above the narrator.** That's the watched panel, a marked one, the room of an apology, and a guest's reply. The final comic has no narrator, and its links go to a step's caption. Panels are drawn smaller if the window is too low for them, and so is the narrator in one that's under 480px high.
 - **No label or badge covers a room's name, a guest's name or the nook's heart,** in play or in the final comic. So a window under 480px wide has two small panels to a row, and not three.
 - **If the evening can't be saved, a warning says so** along the window's foot, below the narrator, until it's dismissed or a save works.
+
+## Limits
+- Smaller windows and larger fonts may not fit. With a 24px font at 360px wide, "Turn the page" can run off the edge, and the tabs' times run together.
+- The room of an apology isn't scrolled to when you open the game afresh, or come back to the present from another page's tab. Nor is any panel when the window changes size.
+- In a window from 480 to 639px wide, a marked panel isn't enlarged, and its names can be as small as 7px.
+- A save that can't be read gives party 1 without a word, and the next look takes its place. A change to the rules could do that to an evening that has a word.
+- With forced colors, the notebook's pips all look empty, and only the chosen tab has its little map.
 
 ## Following a trace
 Before midnight, press a dated trace in the notebook, by mouse or keyboard, to reread the page on which it was left. That spends nothing, and changes no look, word or suspicion.
 
 - The panel where it was left gets the trace's number and a dashed blue outline, and is scrolled into full view. It stays gray, and in a window under 480px it's drawn at full width, below the watched panel. The narrator says where and when the trace was left, in place of that page's report.
 - Only the trace that you last pressed is marked. The mark goes when you change to another page or go back to the present, or another tab changes the save. It isn't saved.
-- A cold trace can't be followed. While you're choosing a word, pressing a trace only chooses it.
+- A cold trace can't be pressed, since turning back to its page would date it. While you're choosing a word, pressing a trace only chooses it.
 
 ## Having a word
 After a look, and before turning the page, you may take one guest in the watched room aside, and show them one trace from your notebook. You have two words an evening, one a page at most, on pages 1 to 11, and none while rereading.
@@ -175,6 +179,7 @@ How the other animations look is neither proved nor tested.
 | art/ | The SVG drawings |
 | views/ | The panels, the notebook, the quiet word and the ending |
 | game.stet | The state. Only the player's choices are saved, so a change to the rules changes saved evenings too. |
+| windows.tests | Examples of play in the smallest windows |
 | onlooker.tests | The eighteen evenings and the model, for before_midnight.tests, after_midnight.tests and following.tests |
 | ../test/ | The tests of spoilers, the gray, the balloons, the trace numbers, labels, buttons, scrolling and motion. They drive Chromium from Python, since a page test can't read pixels or animations, or read and change whole markup. |
 
