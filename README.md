@@ -36,8 +36,8 @@ The game is meant for any window of at least 320 by 480, or at least 560 by 280,
 - **If the evening can't be saved, a warning says so** along the window's foot, below the narrator, until it's dismissed or a save works.
 
 ## Limits
-- Smaller windows and larger fonts may not fit. With a 24px font at 360px wide, "Turn the page" can run off the edge, and the tabs' times run together.
-- The room of an apology isn't scrolled to when you open the game afresh, or come back to the present from another page's tab. Nor is any panel when the window changes size.
+- Smaller windows and larger fonts may not fit. With a 24px font at 360px wide, "Turn the page" can run off the edge, and the tabs' times run together. At 320px wide, the times from 10:00 run together even with the usual font.
+- The room of an apology isn't scrolled to when you open the game afresh, or come back to the present from another page's tab. Nor is any panel when the window changes size, or when you dismiss the warning about saving.
 - In a window from 480 to 639px wide, a marked panel isn't enlarged, and its names can be as small as 7px.
 - A save that can't be read gives party 1 without a word, and the next look takes its place. A change to the rules could do that to an evening that has a word.
 - With forced colors, the notebook's pips all look empty, and only the chosen tab has its little map.
