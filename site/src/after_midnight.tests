@@ -1,11 +1,12 @@
 // Plays whole evenings, and reads back the verdict and every panel of the final comic.
-import test_tabs { BrowserTab, css, open_tab }
+import test_tabs { BrowserTab, css }
 import ./onlooker { Drawn, Finding, findings, names_in, roles_in }
-import ./player
+import ./player { at_midnight }
 import ./rules/evening { Evening }
 import ./rules/house { Room }
 import ./rules/party { Party }
 import ./rules/plots { Event, Plot }
+import ./rules/tour
 import ./script/secrets
 
 with test_tabs
@@ -13,7 +14,7 @@ with test_tabs
 test "every trace links to its own event, from the panel where it was found" {
   set_time_limit(120s)
   played = onlooker.sample_evening(each(0..onlooker.sample_count))
-  tab = at_the_end_of(played)
+  tab = play_through(played)
   found = findings(played, 12)
   expect tab.count(css(".reprint a")) == found.size + played.words().size
   for finding in found {
@@ -33,7 +34,7 @@ test "every trace links to its own event, from the panel where it was found" {
 test "the ending tells all that happened, and nothing else" {
   set_time_limit(120s)
   played = onlooker.sample_evening(each(0..onlooker.sample_count))
-  tab = at_the_end_of(played)
+  tab = play_through(played)
   found = findings(played, 12)
   expect_verdict(tab, played.events, found.size)
   expect_words(tab, played)
@@ -52,7 +53,7 @@ test "the verdict and each page of the comic fit a sheet of paper, either way up
 
   // Every step is taken in the first evening, so it has many captions. The others have words.
   sample = if each(false, true) { onlooker.first_with_words + each(0..3) } else { 0 }
-  tab = at_the_end_of(onlooker.sample_evening(sample))
+  tab = play_through(onlooker.sample_evening(sample))
   tab.set_printing(true)
   expect tab.texts(css("button")) == []
 
@@ -68,19 +69,8 @@ test "the verdict and each page of the comic fit a sheet of paper, either way up
   }
 }
 
-fn at_the_end_of(played: Evening) -> BrowserTab {
-  tab = open_tab("/?party={played.party.number}")
-  for turn, room in played.watches() {
-    if turn > 0 { tab.click("Turn the page") }
-    tab.click("Watch the {room.title}")
-    if onlooker.talk_on(played, turn) is some(talk) {
-      player.show(tab, talk.word.guest, talk.word.trace)
-    }
-  }
-
-  tab.click("Let midnight strike")
-  tab.click("Reveal everything")
-  tab
+fn play_through(played: Evening) -> BrowserTab {
+  at_midnight(tour.keys_of(played.watches()), party: played.party.number, words: played.words())
 }
 
 fn panel_at(turn: Int, room: Room) -> Text { ".page-{turn + 1} figure:nth-child({Int(room) + 1})" }

@@ -1,5 +1,5 @@
 import test_tabs { css }
-import ./player { at_midnight, open_party, watching_turn }
+import ./player { after_looks, at_midnight, open_party }
 
 with test_tabs
 
@@ -14,7 +14,7 @@ test "a whole evening can be played by keys, and extra presses do nothing" {
 }
 
 test "keys don't play behind the help, or while an earlier page is showing" {
-  tab = watching_turn(0)
+  tab = after_looks("1")
   tab.click("Turn the page")
   tab.click("How to play")
   tab.press("3")
@@ -43,12 +43,12 @@ test "a new evening begins at the top of a phone's screen" {
 
 test "the game and its ending fit a phone" {
   set_time_limit(120s)
-  tab = if each(false, true) { at_midnight() } else { watching_turn(6) }
+  tab = if each(false, true) { at_midnight() } else { after_looks("1234561") }
   tab.resize(360, 740)
   expect not tab.overflows_horizontally(css("html"))
 }
 
 test "clicking at random breaks nothing" {
   set_time_limit(120s)
-  watching_turn(each(0, 10)).run_random_steps(60)
+  after_looks(each("1", "12345612345")).run_random_steps(60)
 }

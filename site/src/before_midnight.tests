@@ -1,7 +1,7 @@
 // Plays whole evenings, and reads back every page before the look, after it, and when it's reread.
-import test_tabs { BrowserTab, css, open_tab }
+import test_tabs { BrowserTab, css }
 import ./onlooker { Drawn, Finding, findings, names_in, roles_in, times }
-import ./player
+import ./player { open_party, show }
 import ./rules/evening { Evening }
 import ./rules/house { Room }
 import ./rules/party { Role }
@@ -12,7 +12,7 @@ with test_tabs
 test "every page shows all that the player knows, and no more" {
   set_time_limit(120s)
   played = onlooker.sample_evening(each(0..onlooker.sample_count))
-  tab = open_tab("/?party={played.party.number}")
+  tab = open_party(played.party.number)
   for turn, room in played.watches() {
     if turn > 0 { tab.click("Turn the page") }
     expect_page(tab, played, turn, looks: turn, talked: turn)
@@ -20,7 +20,7 @@ test "every page shows all that the player knows, and no more" {
     expect_page(tab, played, turn, looks: turn + 1, talked: turn)
     if onlooker.talk_on(played, turn) is some(talk) {
       expect_choices(tab, played, turn)
-      player.show(tab, talk.word.guest, talk.word.trace)
+      show(tab, talk.word.guest, talk.word.trace)
       expect_page(tab, played, turn, looks: turn + 1, talked: turn + 1)
     }
   }

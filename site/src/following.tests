@@ -1,16 +1,15 @@
 // Turning back from a trace in the notebook to where it was left.
-import json
-import test_tabs { BoundingBox, BrowserTab, css }
+import test_tabs { BrowserTab, css }
 import ./onlooker { times }
-import ./player { after_looks, entry, is_in_full_view, open_party, play, show, whereabouts }
-import ./rules/evening { Evening }
+import ./player {
+  after_looks, entry, is_in_full_view, narrator, open_party, play, press_each, resume, show,
+  whereabouts,
+}
 import ./rules/house { Room }
 
 with test_tabs
 
 fn page(tab: BrowserTab) -> Text { tab.texts(css(".time, [aria-selected=true]")).join(" ") }
-
-fn narrator(tab: BrowserTab) -> Text { tab.texts(css(".narrator p")).join(" ") }
 
 // Each marked panel's room, with its numbers.
 fn marks(tab: BrowserTab) -> List<Text> {
@@ -46,14 +45,14 @@ test "a cold trace can't be followed, since that would date it" {
 test "a trace can be followed by keys alone, and then no key plays on" {
   set_time_limit(120s)
   tab = open_party()
-  for key in "1n2".chars { tab.press("{key}") }
+  press_each(tab, "1n2")
   save = tab.stored(:local, "session")
 
   // Tab passes five suspicions, the notebook and its four duties.
   for _ in 0..11 { tab.press("tab") }
   expect tab.is_focused(entry(1))
   tab.press(each("enter", "space"))
-  for key in "123456n1".chars { tab.press("{key}") }
+  press_each(tab, "123456n1")
   expect narrator(tab) == "Trace 1 was left in the drawing room at 8:00."
   expect tab.stored(:local, "session") == save
   tab.press_in("Back to 8:20", "enter")
@@ -137,19 +136,6 @@ test "a mark doesn't come back at the next party" {
   expect page(tab) == "9:40 9:40" and marks(tab) == []
 }
 
-// Opens an evening just after its last look.
-fn resume(played: Evening) -> BrowserTab {
-  tab = open_party()
-  choices = "\"watches\":{json.encode(played.watches())},\"words\":{json.encode(played.words())}"
-  tab.store(
-    :local,
-    "session",
-    "\{\"number\":{played.party.number},{choices},\"phase\":\"watching\"}",
-  )
-  tab.reload()
-  tab
-}
-
 test "in any evening, each fresh trace marks the panel of its own step, and shows nothing more" {
   set_time_limit(120s)
   played = onlooker.sample_evening(each(0..onlooker.sample_count))
@@ -174,13 +160,6 @@ test "in any evening, each fresh trace marks the panel of its own step, and show
   expect tab.stored(:local, "session") == save
 }
 
-fn overlap(one: BoundingBox, other: BoundingBox) -> Bool {
-  one.x < other.x + other.width
-    and other.x < one.x + one.width
-    and one.y < other.y + other.height
-    and other.y < one.y + one.height
-}
-
 test "the marked panel comes into full view, and its number covers no name" {
   set_time_limit(120s)
   (width, height) = each((320, 568), (360, 640), (480, 320), (667, 375), (1280, 500))
@@ -194,7 +173,7 @@ test "the marked panel comes into full view, and its number covers no name" {
     expect is_in_full_view(tab, ".marked", height)
     number = tab.bounding_box(css(".left-here"))
     names = tab.bounding_boxes(css(".marked :is(.room-name, .name-tag, .token)"))
-    expect names.size >= 2 and not names.any(name => overlap(name, number))
+    expect names.size >= 2 and not names.any(name => name.overlaps(number))
   }
 
   expect not tab.overflows_horizontally(css("html"))
@@ -207,7 +186,7 @@ test "the names in a marked crowd are large enough to read, and clear of each ot
   tab.click(entry(1))
   names = tab.bounding_boxes(css(".marked .name-tag"))
   expect names.size == 4 and names.all(name => name.height >= 12.0)
-  for slot in 1..4 { expect not overlap(names[slot - 1], names[slot]) }
+  for slot in 1..4 { expect not names[slot - 1].overlaps(names[slot]) }
 }
 
 test "the help says how to follow a trace, and that a cold one can't be followed" {

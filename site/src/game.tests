@@ -1,10 +1,10 @@
 import test_tabs { css, open_tab, role }
-import ./player { open_party, play, show, watching_turn }
+import ./player { after_looks, open_party, play, show }
 
 with test_tabs
 
 test "a reload comes back to the same moment" {
-  tab = watching_turn(4)
+  tab = after_looks("12345")
   tab.type("Suspect Cosmo", "Snoop")
   tab.reload()
   expect tab.texts(css(".time")) == ["9:20"] and tab.count(css(".entry")) == 2

@@ -1,10 +1,10 @@
 import test_tabs { BrowserTab, css, open_tab }
-import ./player { at_midnight, open_party, watching_turn, whereabouts }
+import ./player { after_looks, at_midnight, open_party, reveal_everything, whereabouts }
 
 with test_tabs
 
 test "an evening that's under way is only abandoned on purpose" {
-  tab = watching_turn(2)
+  tab = after_looks("123")
   tab.click("8:20")
   tab.click("New party")
   tab.click("Stay")
@@ -27,8 +27,8 @@ type Progress = suspected | looked | turned_page | looked_last | finished
 fn played_until(progress: Progress) -> BrowserTab {
   tab = match progress {
     :suspected => open_party()
-    :looked | :turned_page => watching_turn(0)
-    :looked_last => watching_turn(11)
+    :looked | :turned_page => after_looks("1")
+    :looked_last => after_looks("123456123456")
     :finished => at_midnight()
   }
 
@@ -74,10 +74,9 @@ test "no button on the ending changes the save at one press" {
 }
 
 fn finished_with_a_guess() -> BrowserTab {
-  tab = watching_turn(11)
+  tab = after_looks("123456123456")
   tab.type("Suspect Cosmo", "Snoop")
-  tab.click("Let midnight strike")
-  tab.click("Reveal everything")
+  reveal_everything(tab)
   tab
 }
 
@@ -140,7 +139,7 @@ test "a friend's link asks before it replaces the final comic" {
 }
 
 test "agreeing to lose one party doesn't lose another that a second tab has begun since" {
-  asking = watching_turn(0)
+  asking = after_looks("1")
   asking.click("New party")
   other = open_tab("/?party=78")
   other.click("Leave")
@@ -154,7 +153,7 @@ test "agreeing to lose one party doesn't lose another that a second tab has begu
 
 test "whatever a second tab does while the question is open, it's asked again" {
   set_time_limit(120s)
-  asking = watching_turn(0)
+  asking = after_looks("1")
   other = open_party()
   if each(false, true) { asking.visit("/?party=78") } else { asking.click("New party") }
   for move in ["Turn the page", "Watch the Gallery", "Suspect Ezra"] {

@@ -1,14 +1,14 @@
 import test_tabs { css, wait }
-import ./player { at_midnight, open_party, watching_turn }
+import ./player { after_looks, at_midnight, open_party, press_each }
 import ./rules/suspicions { Suspicion }
 
 with test_tabs
 
 test "typing snoop in a suspicion's menu doesn't turn the page" {
   set_time_limit(120s)
-  tab = watching_turn(0)
+  tab = after_looks("1")
   tab.focus("Suspect Ezra")
-  for letter in "snoop".chars { tab.press("{letter}") }
+  press_each(tab, "snoop")
   expect (tab.texts(css(".time")), tab.value("Suspect Ezra")) == (["8:00"], "snoop")
 }
 
@@ -16,13 +16,10 @@ test "any suspicion can be typed in full, before a look or after it, and makes n
   set_time_limit(120s)
   choices = Suspicion.all.filter(choice => choice != :heir)
   choice = choices[each(0..choices.size)]
-  tab = if each(false, true) { watching_turn(0) } else { open_party() }
+  tab = if each(false, true) { after_looks("1") } else { open_party() }
   narration = tab.texts(css(".narrator"))
   tab.focus("Suspect Ezra")
-  for letter in choice.label.lower_ascii().chars {
-    tab.press(if letter == ' ' { "space" } else { "{letter}" })
-  }
-
+  press_each(tab, choice.label.lower_ascii())
   expect tab.value("Suspect Ezra") == choice.name
   expect tab.texts(css(".narrator")) == narration
 }
@@ -43,7 +40,7 @@ test "Tab reaches all that a mouse can press or rest on" {
   set_time_limit(120s)
   tab = match each(0..3) {
     0 => open_party()
-    1 => watching_turn(6)
+    1 => after_looks("1234561")
     else => at_midnight()
   }
 

@@ -7,7 +7,7 @@ import ./rules/evening { Evening }
 import ./rules/house { Room }
 import ./rules/party { Guest, Party, PartyNumber, Role }
 import ./rules/plots { Event, Plot }
-import ./rules/tour { word }
+import ./rules/tour { after_keys, word }
 import ./rules/words { Word }
 import ./script/small_talk
 
@@ -35,9 +35,7 @@ pub const sample_count = 18
 // evening, which is too slow for generated parameters.
 pub fn sample_evening(index: Int) -> Evening {
   if index >= first_with_words { return evening_with_words(index - first_with_words) }
-  if extremes.get(index) is some((number, keys)) {
-    return evening.replay(Party(number), keys.bytes.map(key => Room.all[key - '1']))
-  }
+  if extremes.get(index) is some((number, keys)) { return after_keys(keys, party: number) }
 
   var dice = random.new(index)
   evening.replay(Party(dice.below(500) + 1), List.filled_by(12, _ => Room.all[dice.below(6)]))
@@ -46,7 +44,7 @@ pub fn sample_evening(index: Int) -> Evening {
 // The random ones have one word that's right and one that's wrong, in either order.
 fn evening_with_words(index: Int) -> Evening {
   if extremes_with_words.get(index) is some((number, keys, chosen)) {
-    played = evening.replay(Party(number), keys.bytes.map(key => Room.all[key - '1']), chosen)
+    played = after_keys(keys, chosen, party: number)
     expect played.words() == chosen
     return played
   }

@@ -1,58 +1,63 @@
-// Steps for the page tests. They play the evening that rules/tour.tests sets out.
+// What a player does and sees, for the page tests.
+//
+// Looks are given as the keys 1 to 6, so "12" is the library and then the drawing room. Pages count
+// from 1, as in the comic. The party is No. 1, which rules/tour.tests sets out, unless another is
+// named.
+import json
 import test_tabs { BrowserTab, css, open_tab }
+import ./rules/evening { Evening }
 import ./rules/house { Room }
 import ./rules/party { Guest }
+import ./rules/tour
 import ./rules/words { Word }
 
-pub fn open_party() -> BrowserTab { open_tab("/") }
+pub fn open_party(party: Int = 1) -> BrowserTab { open_tab("/?party={party}") }
 
-// Plays up to a turn, and stops while its room is being watched.
-pub fn watching_turn(last: Int) -> BrowserTab {
-  tab = open_party()
-  for turn in 0..=last {
-    if turn > 0 { tab.click("Turn the page") }
-    tab.click("Watch the {Room.all[turn % 6].title}")
+// Plays an evening by clicks, with each word on its page, and stops before the last page is turned.
+pub fn after_looks(keys: Str, party: Int = 1, words: [Word] = []) -> BrowserTab {
+  tab = open_party(party)
+  for turn in 0..keys.size {
+    play(tab, keys[turn..turn + 1])
+    for word in words {
+      if word.turn == turn { show(tab, word.guest, word.trace) }
+    }
   }
 
   tab
 }
 
-pub fn at_midnight() -> BrowserTab {
-  tab = watching_turn(11)
+// Plays all twelve looks, and goes on to the verdict and the final comic.
+pub fn at_midnight(keys: Str = tour.keys, party: Int = 1, words: [Word] = []) -> BrowserTab {
+  tab = after_looks(keys, party: party, words: words)
   reveal_everything(tab)
   tab
 }
 
-// The names in each of the six panels.
-pub fn whereabouts(tab: BrowserTab) -> List<Text> {
-  Room.all.map(room => tab.texts(css(".live .{room.name} .name-tag")).join(" "))
-}
-
-// Whether a panel is wholly on the screen, and clear of the narrator.
-pub fn is_in_full_view(tab: BrowserTab, selector: Str, height: Int) -> Bool {
-  panel = tab.bounding_box(css(selector))
-  narrator = tab.bounding_box(css(".narrator"))
-
-  // A browser scrolls by whole pixels.
-  panel.y > -1.0 and panel.y + panel.height <= min(narrator.y, F64(height))
-}
-
-// Makes these looks, which are given as the keys 1 to 6, and stops while the last is being watched.
-pub fn play(tab: BrowserTab, keys: Str) {
-  for key in keys.bytes {
-    if tab.is_visible("Turn the page") { tab.click("Turn the page") }
-    tab.click("Watch the {Room.all[key - '1'].title}")
-  }
-}
-
-pub fn after_looks(keys: Str) -> BrowserTab {
+// Opens an evening from a save, just after its latest look. That's much quicker than playing it.
+pub fn resume(played: Evening) -> BrowserTab {
   tab = open_party()
-  play(tab, keys)
+  choices = "\"watches\":{json.encode(played.watches())},\"words\":{json.encode(played.words())}"
+  tab.store(
+    :local,
+    "session",
+    "\{\"number\":{played.party.number},{choices},\"phase\":\"watching\"}",
+  )
+  tab.reload()
   tab
 }
 
-// A trace's entry in the notebook, if it can be pressed.
-pub fn entry(trace: Int) -> Text { css(".notebook button:has([aria-label='Trace {trace}'])") }
+// Makes more looks, and turns the page before each if need be.
+pub fn play(tab: BrowserTab, keys: Str) {
+  for room in tour.rooms(keys) {
+    if tab.is_visible("Turn the page") { tab.click("Turn the page") }
+    tab.click("Watch the {room.title}")
+  }
+}
+
+// Presses each key in turn. This is for a test in which it matters that the keyboard is used.
+pub fn press_each(tab: BrowserTab, keys: Str) {
+  for key in keys.chars { tab.press(if key == ' ' { "space" } else { "{key}" }) }
+}
 
 pub fn begin_word(tab: BrowserTab, guest: Guest, trace: Int) {
   tab.click("Have a word")
@@ -71,16 +76,22 @@ pub fn reveal_everything(tab: BrowserTab) {
   tab.click("Reveal everything")
 }
 
-// Plays a whole evening, and has each word on its page.
-pub fn at_the_end_of(keys: Str, words: [Word]) -> BrowserTab {
-  tab = open_party()
-  for turn in 0..12 {
-    play(tab, keys[turn..turn + 1])
-    for word in words {
-      if word.turn == turn { show(tab, word.guest, word.trace) }
-    }
-  }
+// A trace's entry in the notebook, if it can be pressed.
+pub fn entry(trace: Int) -> Text { css(".notebook button:has([aria-label='Trace {trace}'])") }
 
-  reveal_everything(tab)
-  tab
+// What the narrator is saying.
+pub fn narrator(tab: BrowserTab) -> Text { tab.texts(css(".narrator p")).join(" ") }
+
+// The names in each of the six panels.
+pub fn whereabouts(tab: BrowserTab) -> List<Text> {
+  Room.all.map(room => tab.texts(css(".live .{room.name} .name-tag")).join(" "))
+}
+
+// Whether a panel is wholly on the screen, and clear of the narrator.
+pub fn is_in_full_view(tab: BrowserTab, selector: Str, height: Int) -> Bool {
+  panel = tab.bounding_box(css(selector))
+  narrator = tab.bounding_box(css(".narrator"))
+
+  // A browser scrolls by whole pixels.
+  panel.y > -1.0 and panel.y + panel.height <= min(narrator.y, F64(height))
 }

@@ -1,6 +1,6 @@
 // The game in the smallest windows that it's meant for.
 import test_tabs { BoundingBox, BrowserTab, css, open_blank_tab }
-import ./player { entry, is_in_full_view, play, show }
+import ./player { entry, is_in_full_view, play, press_each, show }
 
 with test_tabs
 
@@ -31,7 +31,7 @@ test "on a phone on its side, the whole watched room is above the narrator, by t
     each((568, 320), (560, 280), (600, 400), (639, 360), (639, 480), (1024, 280), (320, 480))
   tab = open_phone(width, height)
   if each(false, true) {
-    for key in "1n2".chars { tab.press("{key}") }
+    press_each(tab, "1n2")
   } else {
     for label in ["Watch the Library", "Turn the page", "Watch the Drawing Room"] { tab.tap(label) }
   }
@@ -113,7 +113,7 @@ test "the warning that the evening can't be saved leaves the narrator's buttons 
   tab.set_dark_mode(each(false, true))
   tab.set_storage_full(true)
   play(tab, "1")
-  for key in "n2".chars { tab.press("{key}") }
+  press_each(tab, "n2")
   expect tab.is_visible("Your changes couldn't be saved on this device.")
   warning = tab.bounding_box(css(".unsaved"))
   for label in ["Have a word", "Turn the page"] {

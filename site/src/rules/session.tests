@@ -42,7 +42,7 @@ test "a look at another room is refused while an apology is owed" {
 }
 
 fn can_read(keys: Str, words: [Word]) -> Bool {
-  watches = json.encode(keys.bytes.map(key => Room.all[key - '1']))
+  watches = json.encode(tour.rooms(keys))
   save = `{"number":1,"watches":` + watches + `,"words":` + json.encode(words.map(it => it)) + `}`
   read_save(save) is not none
 }

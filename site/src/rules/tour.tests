@@ -6,21 +6,26 @@ import random
 import ./clues
 import ./evening { Evening }
 import ./house { Room }
-import ./party { Guest, Party }
+import ./party { Guest, Party, PartyNumber }
 import ./verdict
 import ./words { Word }
 
-pub fn after_turns(turns: Size) -> Evening {
-  evening.replay(Party(1), List.filled_by(turns, turn => Room.all[turn % 6]))
-}
+// The tests give looks as the keys 1 to 6, and these are the tour's.
+pub const keys = "123456123456"
+
+pub fn rooms(looks: Str) -> List<Room> { looks.bytes.map(key => Room.all[key - '1']) }
+
+pub fn keys_of(looks: [Room]) -> Text { looks.map(room => "{Int(room) + 1}").join("") }
 
 // A word on a page, counting from 1 as the comic does.
 pub fn word(page: Int, guest: Guest, trace: Int) -> Word { Word { turn: page - 1, guest, trace } }
 
-// Party 1 with other looks, which are given as the keys 1 to 6.
-pub fn after_keys(keys: Str, words: [Word] = []) -> Evening {
-  evening.replay(Party(1), keys.bytes.map(key => Room.all[key - '1']), words)
+pub fn after_keys(looks: Str, words: [Word] = [], party: PartyNumber = 1) -> Evening {
+  evening.replay(Party(party), rooms(looks), words)
 }
+
+// The tour's first few turns.
+pub fn after_turns(turns: Size) -> Evening { after_keys(keys[..turns]) }
 
 // If this changes, so does every saved evening and every shared link. The other tests' answers
 // were worked out from it by hand.

@@ -1,7 +1,5 @@
-import test_tabs { css, open_tab }
-import ../player {
-  after_looks, at_midnight, at_the_end_of, open_party, play, reveal_everything, show, watching_turn,
-}
+import test_tabs { css }
+import ../player { after_looks, at_midnight, play, show }
 import ../rules/tour { word }
 
 with test_tabs
@@ -21,7 +19,7 @@ test "the verdict gives each plot's outcome" {
 }
 
 test "guesses are marked, including one that's changed at the last moment" {
-  tab = watching_turn(11)
+  tab = after_looks("123456123456")
   tab.type("Suspect Dolly", "Sweetheart")
   tab.type("Suspect Bertie", "Magpie")
   tab.type("Suspect Ezra", "Snoop")
@@ -35,22 +33,13 @@ test "guesses are marked, including one that's changed at the last moment" {
 }
 
 test "clearing the nook and looking away gets the sweethearts engaged, as the narrator says" {
-  tab = open_party()
-  for turn in 0..12 {
-    tab.click(if turn % 2 == 0 { "Watch the Library" } else { "Watch the Terrace" })
-    tab.click(if turn < 11 { "Turn the page" } else { "Let midnight strike" })
-  }
-
-  tab.click("Reveal everything")
+  tab = at_midnight("161616161616")
   expect tab.is_visible("Augusta and Dolly are engaged! You saw nothing, beautifully.")
   expect tab.count(css(".secret.love_match")) == 6
 }
 
 test "a chaperone who stays out on the terrace loses to the hunter and the magpie" {
-  tab = open_tab("/?party=73")
-  for key in "2n3n5n6n6n6n6n6n6n6n6n6".chars { tab.press("{key}") }
-  tab.click("Let midnight strike")
-  tab.click("Reveal everything")
+  tab = at_midnight("235666666666", party: 73)
   expect tab.count(css(".earned")) == 1 and tab.is_visible("You Meant Well")
   expect tab.count(css(".secret.bad_match")) == 5 and tab.count(css(".secret.swapping")) == 4
   expect tab.is_visible("Dolly is to marry Cosmo, who is already pricing the furniture.")
@@ -85,7 +74,7 @@ test "a guest who owns up counts as seen through, and another try has both words
 
 test "each plot that was found out has its own ending, and the others have their usual ones" {
   set_time_limit(120s)
-  tab = at_the_end_of("121564341524", [word(2, :bertie, 1), word(7, :cosmo, 3)])
+  tab = at_midnight("121564341524", words: [word(2, :bertie, 1), word(7, :cosmo, 3)])
   expect tab.count(css(".earned")) == 4
   expect tab.texts(css(".story")) == [
     "Augusta and Dolly are engaged! You saw nothing, beautifully.",
@@ -102,6 +91,6 @@ test "the ending says whether a word came in time" {
     (4, 2, "Your word came in time. Ezra turns out the sack, and asks to have the groceries back."),
   )
 
-  tab = at_the_end_of("233163361123", [word(page, :ezra, 1)])
+  tab = at_midnight("233163361123", words: [word(page, :ezra, 1)])
   expect tab.count(css(".earned")) == stars and tab.texts(css(".story"))[3] == story
 }

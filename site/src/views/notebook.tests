@@ -1,5 +1,5 @@
 import test_tabs { css, role, wait }
-import ../player { after_looks, open_party, play, show, watching_turn }
+import ../player { after_looks, open_party, play, show }
 
 with test_tabs
 
@@ -11,7 +11,7 @@ test "the notebook begins with the heir's name and no traces" {
 }
 
 test "the notebook lists the traces, newest first, and counts only those" {
-  tab = watching_turn(6)
+  tab = after_looks("1234561")
   expect tab.texts(css(".entry .clue-number")) == ["6", "5", "4", "3", "2", "1"]
   expect tab.texts(css(".entry b"))[..2]
     == ["That’s a cabbage, where the antique globe should be.", "Two teacups, stone cold."]
@@ -29,7 +29,7 @@ test "the notebook lists the traces, newest first, and counts only those" {
 }
 
 test "the nook is marked once the love note has been found" {
-  tab = watching_turn(3)
+  tab = after_looks("1234")
   expect tab.count(css(".love-note, .nook")) == 0
   tab.click("Turn the page")
   tab.click("Watch the Gallery")
@@ -39,7 +39,7 @@ test "the nook is marked once the love note has been found" {
 
 test "the keyboard can find out what a duty's dots mean" {
   set_time_limit(120s)
-  tab = watching_turn(1)
+  tab = after_looks("12")
   tab.press_in("Notebook", "tab")
   tab.press("tab")
   wait(1s)

@@ -1,11 +1,11 @@
-import test_tabs { BrowserTab, css, open_tab }
-import ../player { at_midnight, at_the_end_of, watching_turn }
+import test_tabs { BrowserTab, css }
+import ../player { after_looks, at_midnight }
 import ../rules/tour { word }
 
 with test_tabs
 
 test "nothing is revealed until the player is ready" {
-  tab = watching_turn(11)
+  tab = after_looks("123456123456")
   tab.click("Let midnight strike")
   tab.click("Let me think")
   expect tab.count(css(".reprint, dialog")) == 0
@@ -80,10 +80,7 @@ test "teacups and moved chairs stay where they were left until they're found" {
 
 test "traces that are never found stay to the end, and six pairs of cups fit their panel" {
   set_time_limit(120s)
-  tab = open_tab("/?party=51")
-  for key in "6n4n5n3n1n4n4n3n2n1n3n3".chars { tab.press("{key}") }
-  tab.click("Let midnight strike")
-  tab.click("Reveal everything")
+  tab = at_midnight("645314432133", party: 51)
   expect count_by_page(tab, ".terrace .teacups") == [0, 1, 2, 3, 3, 3, 4, 4, 5, 5, 6, 6]
   expect pages_with(tab, ".terrace .moved-chair") == [5, 6, 7, 8, 9, 10, 11, 12]
   expect pages_with(tab, ".drawing_room .moved-chair") == [3, 4, 5, 6, 7, 8, 9]
@@ -103,10 +100,7 @@ test "traces that are never found stay to the end, and six pairs of cups fit the
 
 test "the heir's answer fits its panel when all six guests are in the room" {
   set_time_limit(120s)
-  tab = open_tab("/?party=56")
-  for key in "4n2n4n1n2n2n5n4n2n3n2n6".chars { tab.press("{key}") }
-  tab.click("Let midnight strike")
-  tab.click("Reveal everything")
+  tab = at_midnight("424122542326", party: 56)
   expect tab.count(css(".page-7 .conservatory .name-tag")) == 6
   panel = tab.bounding_box(css(".page-7 .conservatory"))
   answer = css(".page-7 .conservatory .rightward")
@@ -129,7 +123,7 @@ test "Bertie's balloon leaves the library's name clear" {
 
 test "an offense is printed under its watched panel, names the culprit and links to the step" {
   set_time_limit(120s)
-  tab = at_the_end_of("123336123456", [word(3, :ezra, 1), word(4, :augusta, 1)])
+  tab = at_midnight("123336123456", words: [word(3, :ezra, 1), word(4, :augusta, 1)])
   expect pages_with(tab, "figure:has([data-light=watched]) .reply") == [3, 4]
   expect tab.texts(css(".reply")) == [
     "Ezra: A baseless conjecture! I shall refute it in a very long footnote. You show Ezra trace 1. Ezra is offended. It was Bertie who left it. See the step",
@@ -144,7 +138,7 @@ test "an offense is printed under its watched panel, names the culprit and links
 
 test "after his confession, Bertie is sheepish unless he's watched, and no look stops him" {
   set_time_limit(120s)
-  tab = at_the_end_of("123456123456", [word(2, :bertie, 1)])
+  tab = at_midnight("123456123456", words: [word(2, :bertie, 1)])
   expect tab.texts(css(".page-2 .upshot"))
     == ["You show Bertie trace 1. Bertie owns up to being the fortune hunter. See the step"]
   expect tab.texts(css(".page-4 .gallery .name-tag")) == ["Bertie", "Ezra"]

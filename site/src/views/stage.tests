@@ -1,6 +1,7 @@
-import test_tabs { css, open_tab }
+import test_tabs { css }
 import ../player {
-  after_looks, entry, is_in_full_view, open_party, play, show, watching_turn, whereabouts,
+  after_looks, entry, is_in_full_view, narrator, open_party, play, press_each, reveal_everything,
+  show, whereabouts,
 }
 import ../rules/evening
 import ../rules/party { Party }
@@ -18,7 +19,7 @@ test "the guests stand in their rooms, and move when the page is turned" {
 }
 
 test "the watched guests turn angelic, and the other five rooms fade" {
-  tab = watching_turn(0)
+  tab = after_looks("1")
   expect tab.attribute(css(".library"), "data-light") == "watched"
   expect tab.count(css("[data-light=hidden]")) == 5
   expect tab.count(css(".library .halo")) == 4 and tab.count(css(".halo")) == 4
@@ -32,7 +33,7 @@ const delay_lesson = "A look only delays a plot. A schemer who’s interrupted t
 test "page 3 says that a look only delays a plot, whether or not one has interrupted anyone" {
   number = each(1, 73)
   interrupts = each(false, true)
-  tab = open_tab("/?party={number}")
+  tab = open_party(number)
   var played = evening.replay(Party(number), [])
   for turn in 0..2 {
     room = Room.all.first_where(room => {
@@ -45,7 +46,7 @@ test "page 3 says that a look only delays a plot, whether or not one has interru
     tab.click("Turn the page")
   }
 
-  expect tab.texts(css(".narrator p")) == [delay_lesson]
+  expect narrator(tab) == delay_lesson
 }
 
 test "the help says that a look only delays a plot" {
@@ -58,9 +59,9 @@ test "the hint allows for Bertie's wooing on two turns running" {
   set_time_limit(120s)
   tab = after_looks("66")
   tab.click("Turn the page")
-  expect tab.texts(css(".narrator p")) == [delay_lesson]
+  expect narrator(tab) == delay_lesson
   play(tab, "6666666666")
-  player.reveal_everything(tab)
+  reveal_everything(tab)
   for (page, time, room) in [(5, "9:20", "music_room"), (6, "9:40", "library")] {
     expect tab.has_text(css(".page-{page} h3"), time)
     wooing = css(".page-{page} figure:has(.{room}) .secret.bad_match")
@@ -78,16 +79,16 @@ test "the narrator gives a lesson on each of the first six pages" {
     "Note your suspicions below",
     "The sweethearts have a favorite nook",
   ] {
-    expect tab.has_text(css(".narrator p"), lesson)
+    expect narrator(tab).contains(lesson)
     tab.click("Watch the Library")
     tab.click("Turn the page")
   }
 }
 
 test "the narrator counts the looks that are left" {
-  tab = watching_turn(8)
+  tab = after_looks("123456123")
   tab.click("Turn the page")
-  expect tab.has_text(css(".narrator p"), "You have 3 looks left.")
+  expect narrator(tab).contains("You have 3 looks left.")
 }
 
 test "a double click spends one turn" {
@@ -98,7 +99,7 @@ test "a double click spends one turn" {
 }
 
 test "only the watched guests make small talk" {
-  tab = watching_turn(0)
+  tab = after_looks("1")
   expect tab.texts(css(".balloon"))
     == ["Cosmo: Nothing to report. Carry on.", "Dolly: Darling, do go on."]
   tab.click("Turn the page")
@@ -127,11 +128,8 @@ test "each look shows the whole watched panel, above the narrator, wherever the 
     tab.press("n")
     tab.focus(if turn % 4 < 2 { "Notebook" } else { "How to play" })
     if turn % 2 == 0 { tab.press("{Int(room) + 1}") } else { tab.click("Watch the {room.title}") }
-    panel = tab.bounding_box(css(".{room.name}[data-light=watched]"))
+    expect is_in_full_view(tab, ".{room.name}[data-light=watched]", height)
     narrator = tab.bounding_box(css(".narrator"))
-
-    // A browser scrolls by whole pixels.
-    expect panel.y > -1.0 and panel.y + panel.height <= narrator.y
     expect narrator.y + narrator.height <= F64(height)
   }
 }
@@ -143,7 +141,7 @@ test "while an apology is owed, the other five panels and their keys do nothing"
   tab.click("Turn the page")
   if each(false, true) { tab.reload() }
   save = tab.stored(:local, "session")
-  for key in "12456".chars { tab.press("{key}") }
+  press_each(tab, "12456")
   for room in ["library", "drawing_room", "conservatory", "gallery", "terrace"] {
     tab.click(css(".{room}"))
   }
@@ -152,29 +150,27 @@ test "while an apology is owed, the other five panels and their keys do nothing"
   tab.click("Watch the Music Room")
   show(tab, :augusta, 1)
   tab.click("Turn the page")
-  expect tab.has_text(css(".narrator p"), "to write Augusta an apology")
+  expect narrator(tab).contains("to write Augusta an apology")
   expect tab.count(css(".watch")) == 1
   tab.press("3")
   tab.click("Turn the page")
-  expect tab.count(css(".watch")) == 6 and not tab.has_text(css(".narrator p"), "apology")
+  expect tab.count(css(".watch")) == 6 and not narrator(tab).contains("apology")
 }
 
 test "the narrator says why only one room can be watched, and still gives the page's lesson" {
   tab = after_looks("123")
   show(tab, :ezra, 1)
   tab.click("Turn the page")
-  expect tab.texts(css(".narrator p")) == [
-    "You stay in the music room to write Ezra an apology, so you can watch no other room. A trace stays fresh for two turns. Find it by then, and you’ll know who was in the room.",
-  ]
+  expect narrator(tab)
+    == "You stay in the music room to write Ezra an apology, so you can watch no other room. A trace stays fresh for two turns. Find it by then, and you’ll know who was in the room."
 }
 
 test "an offense on page 11 keeps the last look in the gallery" {
-  tab = watching_turn(10)
+  tab = after_looks("12345612345")
   show(tab, :ezra, 1)
   tab.click("Turn the page")
-  expect tab.texts(css(".narrator p")) == [
-    "You stay in the gallery to write Ezra an apology, so you can watch no other room. There’s time for one last look before midnight.",
-  ]
+  expect narrator(tab)
+    == "You stay in the gallery to write Ezra an apology, so you can watch no other room. There’s time for one last look before midnight."
 
   expect tab.count(css(".watch")) == 1 and tab.count(css(".gallery .watch")) == 1
 }
@@ -184,7 +180,7 @@ test "the narrator points out the first chance of a word, and no later one" {
   tab = open_party()
   for page in 1..=keys.size {
     play(tab, keys[page - 1..page])
-    expect (page, tab.has_text(css(".narrator p"), narration.first_chance)) == (page, page == first)
+    expect (page, narrator(tab).contains(narration.first_chance)) == (page, page == first)
   }
 }
 
@@ -199,13 +195,12 @@ test "the help gives the rules of a word" {
 test "the narrator's longest words about a first chance leave the watched panel in view" {
   set_time_limit(120s)
   (width, height) = each((320, 568), (667, 375), (870, 400))
-  tab = open_tab("/?party=193")
+  tab = open_party(193)
   tab.set_reduced_motion(true)
   tab.resize(width, height)
-  for key in "1n2".chars { tab.press("{key}") }
-  expect tab.count(css(".halo")) == 6 and tab.has_text(css(".narrator p"), narration.first_chance)
-  panel = tab.bounding_box(css("[data-light=watched]"))
-  expect panel.y > -1.0 and panel.y + panel.height <= tab.bounding_box(css(".narrator")).y
+  press_each(tab, "1n2")
+  expect tab.count(css(".halo")) == 6 and narrator(tab).contains(narration.first_chance)
+  expect is_in_full_view(tab, "[data-light=watched]", height)
 }
 
 test "on a phone, an apology's room comes into view, and following a trace doesn't excuse it" {
@@ -220,7 +215,7 @@ test "on a phone, an apology's room comes into view, and following a trace doesn
   tab.click(entry(1))
   expect tab.texts(css(".time")) == ["8:00"] and is_in_full_view(tab, ".drawing_room.marked", 640)
   tab.click("Back to 9:00")
-  expect tab.has_text(css(".narrator p"), "to write Augusta an apology")
+  expect narrator(tab).contains("to write Augusta an apology")
   expect tab.count(css(".watch")) == 1 and tab.count(css(".library .watch")) == 1
   expect is_in_full_view(tab, ".library", 640)
 }
@@ -233,7 +228,7 @@ test "turning the page after an offense shows the whole room, wherever the page 
   tab.resize(width, height)
 
   // The gallery is in the last row, and the narrator has the most to say on page 6.
-  for key in "1n2n3n4n5".chars { tab.press("{key}") }
+  press_each(tab, "1n2n3n4n5")
   show(tab, :bertie, 2)
   tab.focus(each("How to play", "Notebook"))
   tab.press("n")

@@ -1,10 +1,10 @@
 import test_tabs { css }
-import ../player { watching_turn, whereabouts }
+import ../player { after_looks, whereabouts }
 
 with test_tabs
 
 test "an earlier page can be reread, but not replayed" {
-  tab = watching_turn(2)
+  tab = after_looks("123")
   tab.click("Turn the page")
   tab.click("8:20")
   expect whereabouts(tab) == ["Augusta Dolly", "Bertie", "", "Cosmo Farida", "", "Ezra"]
@@ -16,7 +16,7 @@ test "an earlier page can be reread, but not replayed" {
 }
 
 test "each tab's map marks the room that was watched" {
-  tab = watching_turn(2)
+  tab = after_looks("123")
   expect tab.count(css(".seen")) == 3
   expect tab.count(css("[aria-selected=true] .seen:nth-child(3)")) == 1
 }

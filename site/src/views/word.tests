@@ -1,5 +1,5 @@
 import test_tabs { BrowserTab, css }
-import ../player { after_looks, begin_word, open_party, play, show }
+import ../player { after_looks, begin_word, is_in_full_view, open_party, play, press_each, show }
 
 with test_tabs
 
@@ -50,7 +50,7 @@ test "keys don't play on while a word is being chosen, and backing out is free" 
   tab = after_looks("1234561")
   save = tab.stored(:local, "session")
   begin_word(tab, :bertie, 1)
-  for key in "123456n1".chars { tab.press("{key}") }
+  press_each(tab, "123456n1")
   if each(false, true) { tab.press("escape") } else { tab.click("Never mind") }
   expect tab.count(css("dialog")) == 0 and tab.stored(:local, "session") == save
 
@@ -75,7 +75,7 @@ test "a confession is shown apart from the panels, which stay as they were, and 
 test "a word can be had by keys alone" {
   set_time_limit(120s)
   tab = open_party()
-  for key in "1n2n3".chars { tab.press("{key}") }
+  press_each(tab, "1n2n3")
   for key in ["shift+tab", "enter", "tab", "down", "tab", "space", "tab", "tab", "enter"] {
     tab.press(key)
   }
@@ -119,7 +119,8 @@ test "of two tabs that are both choosing, only the first to answer has its word"
 test "on a phone, the choices fit, and the reply comes into view above the narrator" {
   set_time_limit(120s)
   tab = after_looks("1234561")
-  tab.resize(360, each(568, 740))
+  height = each(568, 740)
+  tab.resize(360, height)
   begin_word(tab, :bertie, each(1, 2))
   box = tab.bounding_box(css("dialog"))
   expect box.x >= 0.0
@@ -128,7 +129,6 @@ test "on a phone, the choices fit, and the reply comes into view above the narra
 
   // The second click mustn't turn the page, which would hide the reply.
   tab.double_click("Show the trace")
-  reply = tab.bounding_box(css(".reply"))
-  expect reply.y >= 0.0 and reply.y + reply.height <= tab.bounding_box(css(".narrator")).y
+  expect is_in_full_view(tab, ".reply", height) and tab.bounding_box(css(".reply")).y >= 0.0
   expect not tab.overflows_horizontally(css("html"))
 }
