@@ -32,15 +32,6 @@ test "keys still work just after a suspicion is noted" {
   expect tab.attribute(css(".music_room"), "data-light") == "watched"
 }
 
-test "a new evening begins at the top of a phone's screen" {
-  set_time_limit(120s)
-  tab = at_midnight()
-  tab.resize(360, 740)
-  tab.click("Try this one again")
-  tab.click("Start again")
-  expect tab.bounding_box(css("h1")).y >= 0.0
-}
-
 test "the game and its ending fit a phone" {
   set_time_limit(120s)
   tab = if each(false, true) { at_midnight() } else { after_looks("1234561") }

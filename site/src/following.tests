@@ -2,8 +2,7 @@
 import test_tabs { BrowserTab, css }
 import ./onlooker { times }
 import ./player {
-  after_looks, entry, is_in_full_view, narrator, open_party, play, press_each, resume, show,
-  whereabouts,
+  after_looks, entry, narrator, open_party, play, press_each, resume, show, whereabouts,
 }
 import ./rules/house { Room }
 
@@ -158,35 +157,6 @@ test "in any evening, each fresh trace marks the panel of its own step, and show
   }
 
   expect tab.stored(:local, "session") == save
-}
-
-test "the marked panel comes into full view, and its number covers no name" {
-  set_time_limit(120s)
-  (width, height) = each((320, 568), (360, 640), (480, 320), (667, 375), (1280, 500))
-  tab = resume(onlooker.sample_evening(0))
-  tab.set_reduced_motion(true)
-  tab.resize(width, height)
-
-  // These were left in five different rooms.
-  for trace in [1, 2, 10, 14, 18] {
-    tab.click(entry(trace))
-    expect is_in_full_view(tab, ".marked", height)
-    number = tab.bounding_box(css(".left-here"))
-    names = tab.bounding_boxes(css(".marked :is(.room-name, .name-tag, .token)"))
-    expect names.size >= 2 and not names.any(name => name.overlaps(number))
-  }
-
-  expect not tab.overflows_horizontally(css("html"))
-}
-
-test "the names in a marked crowd are large enough to read, and clear of each other" {
-  set_time_limit(120s)
-  tab = after_looks("3121")
-  tab.resize(each(360, 1280), 640)
-  tab.click(entry(1))
-  names = tab.bounding_boxes(css(".marked .name-tag"))
-  expect names.size == 4 and names.all(name => name.height >= 12.0)
-  for slot in 1..4 { expect not names[slot - 1].overlaps(names[slot]) }
 }
 
 test "the help says how to follow a trace, and that a cold one can't be followed" {

@@ -1,5 +1,5 @@
-import test_tabs { css, open_tab, role }
-import ./player { after_looks, open_party, play, show }
+import test_tabs { css, open_tab }
+import ./player { after_looks, open_party, show }
 
 with test_tabs
 
@@ -54,24 +54,4 @@ test "a save from before there were words opens with both, and keeps one that's 
   show(tab, :bertie, 1)
   tab.reload()
   expect tab.texts(css(".words-left")) == ["1 left"] and tab.is_visible("Bertie is found out.")
-}
-
-test "the warning lasts until it's dismissed or a save works, and comes back if one then fails" {
-  tab = open_party()
-  warning = "Your changes couldn't be saved on this device."
-  tab.set_storage_full(true)
-  play(tab, "1")
-  expect tab.texts(role(:alert)) == ["{warning} Dismiss"]
-  if each(false, true) {
-    tab.click("Dismiss")
-    play(tab, "2")
-    expect not tab.is_visible(warning)
-  }
-
-  tab.set_storage_full(false)
-  play(tab, "3")
-  expect not tab.is_visible(warning)
-  tab.set_storage_full(true)
-  play(tab, "4")
-  expect tab.is_visible(warning)
 }

@@ -4,7 +4,7 @@
 // from 1, as in the comic. The party is No. 1, which rules/tour.tests sets out, unless another is
 // named.
 import json
-import test_tabs { BrowserTab, css, open_tab }
+import test_tabs { BoundingBox, BrowserTab, css, open_blank_tab, open_tab }
 import ./rules/evening { Evening }
 import ./rules/house { Room }
 import ./rules/party { Guest }
@@ -12,6 +12,16 @@ import ./rules/tour
 import ./rules/words { Word }
 
 pub fn open_party(party: Int = 1) -> BrowserTab { open_tab("/?party={party}") }
+
+// A phone has a touch screen, on which buttons are taller.
+pub fn open_phone(width: Int, height: Int, party: Int = 1) -> BrowserTab {
+  tab = open_blank_tab()
+  tab.add_touch_screen()
+  tab.set_reduced_motion(true)
+  tab.resize(width, height)
+  tab.visit("/?party={party}")
+  tab
+}
 
 // Plays an evening by clicks, with each word on its page, and stops before the last page is turned.
 pub fn after_looks(keys: Str, party: Int = 1, words: [Word] = []) -> BrowserTab {
@@ -56,7 +66,9 @@ pub fn play(tab: BrowserTab, keys: Str) {
 
 // Presses each key in turn. This is for a test in which it matters that the keyboard is used.
 pub fn press_each(tab: BrowserTab, keys: Str) {
-  for key in keys.chars { tab.press(if key == ' ' { "space" } else { "{key}" }) }
+  for key in keys.chars {
+    tab.press(if key == ' ' { "space" } else { "{key}" })
+  }
 }
 
 pub fn begin_word(tab: BrowserTab, guest: Guest, trace: Int) {
@@ -94,4 +106,16 @@ pub fn is_in_full_view(tab: BrowserTab, selector: Str, height: Int) -> Bool {
 
   // A browser scrolls by whole pixels.
   panel.y > -1.0 and panel.y + panel.height <= min(narrator.y, F64(height))
+}
+
+pub fn is_inside(inner: BoundingBox, outer: BoundingBox) -> Bool {
+  inner.x >= outer.x
+    and inner.y >= outer.y
+    and inner.x + inner.width <= outer.x + outer.width
+    and inner.y + inner.height <= outer.y + outer.height
+}
+
+pub fn is_on_screen(tab: BrowserTab, target: Str, width: Int, height: Int) -> Bool {
+  screen = BoundingBox { x: 0.0, y: 0.0, width: F64(width), height: F64(height) }
+  is_inside(tab.bounding_box(target), screen)
 }

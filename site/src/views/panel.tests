@@ -1,6 +1,6 @@
-import test_tabs { css }
+import test_tabs { BoundingBox, BrowserTab, css }
 import ../onlooker { times }
-import ../player { after_looks, narrator, open_party, play }
+import ../player { after_looks, entry, is_inside, narrator, open_party, open_phone, play }
 
 with test_tabs
 
@@ -69,4 +69,50 @@ test "eyes mark the last three rooms that were watched" {
   rooms = ["library", "drawing_room", "music_room", "conservatory", "gallery"]
   expect rooms.map(room => tab.count(css(".{room} .favor svg"))) == [0, 1, 2, 3, 0]
   expect tab.attribute(css(".conservatory .favor"), "aria-label") == "Watched 1 turn ago"
+}
+
+test "the names in a marked crowd are large enough to read, and clear of each other" {
+  set_time_limit(120s)
+  tab = after_looks("3121")
+  tab.resize(each(360, 1280), 640)
+  tab.click(entry(1))
+  names = tab.bounding_boxes(css(".marked .name-tag"))
+  expect names.size == 4 and names.all(name => name.height >= 12.0)
+  for slot in 1..4 { expect not names[slot - 1].overlaps(names[slot]) }
+}
+
+// All that's laid over a panel's picture, but for what's left out.
+fn labels(tab: BrowserTab, room: Str, but_for: Str) -> List<BoundingBox> {
+  tab.bounding_boxes(css(".{room} :is(.room-name, .name-tag, .token, .meanwhile):not({but_for})"))
+}
+
+test "on a narrow phone, a gray room's name and heart are in their box, and nothing covers them" {
+  set_time_limit(120s)
+  (width, height) = each((320, 568), (360, 640))
+  tab = open_phone(width, height, party: 12)
+  play(tab, "51")
+  expect tab.texts(css(".drawing_room[data-light=hidden] .name-tag")) == ["Bertie", "Ezra"]
+  box = tab.bounding_box(css(".drawing_room .room-name"))
+  expect is_inside(tab.bounding_box(css(".drawing_room .nook svg")), box)
+  expect is_inside(box, tab.bounding_box(css(".drawing_room")))
+  expect not labels(tab, "drawing_room", ".room-name").any(label => label.overlaps(box))
+}
+
+test "on a narrow phone, six names in a gray room are clear of each other, and of their badges" {
+  set_time_limit(120s)
+  (width, height) = each((320, 568), (360, 640))
+  tab = open_phone(width, height, party: 325)
+  play(tab, "6")
+  if each(false, true) {
+    for name in ["Bertie", "Cosmo", "Dolly", "Ezra", "Farida"] {
+      tab.type("Suspect {name}", "Snoop")
+    }
+  }
+
+  expect tab.count(css(".library[data-light=hidden] .name-tag")) == 6
+  for slot in 1..=6 {
+    selector = ".name-tag:nth-child({slot} of .name-tag)"
+    name = tab.bounding_box(css(".library {selector}"))
+    expect not labels(tab, "library", selector).any(label => label.overlaps(name))
+  }
 }

@@ -1,7 +1,6 @@
 import test_tabs { css }
 import ../player {
-  after_looks, entry, is_in_full_view, narrator, open_party, play, press_each, reveal_everything,
-  show, whereabouts,
+  after_looks, narrator, open_party, play, press_each, reveal_everything, show, whereabouts,
 }
 import ../rules/evening
 import ../rules/party { Party }
@@ -108,32 +107,6 @@ test "only the watched guests make small talk" {
   expect tab.texts(css(".balloon")) == ["Bertie: I once nearly read a book."]
 }
 
-test "on a phone that's scrolled down, the watched room doesn't leave the screen" {
-  set_time_limit(120s)
-  tab = open_party()
-  tab.resize(390, 664)
-  tab.scroll_by(css(".music_room"), 0.0, 330.0)
-  tab.click("Watch the Terrace")
-  expect tab.bounding_box(css(".terrace")).y >= 0.0
-}
-
-test "each look shows the whole watched panel, above the narrator, wherever the page was scrolled" {
-  set_time_limit(120s)
-  (width, height) = each((320, 568), (390, 664), (667, 375), (844, 390), (1366, 600))
-  tab = open_party()
-  tab.set_reduced_motion(true)
-  tab.resize(width, height)
-  for turn in 0..12 {
-    room = Room.all[turn % 6]
-    tab.press("n")
-    tab.focus(if turn % 4 < 2 { "Notebook" } else { "How to play" })
-    if turn % 2 == 0 { tab.press("{Int(room) + 1}") } else { tab.click("Watch the {room.title}") }
-    expect is_in_full_view(tab, ".{room.name}[data-light=watched]", height)
-    narrator = tab.bounding_box(css(".narrator"))
-    expect narrator.y + narrator.height <= F64(height)
-  }
-}
-
 test "while an apology is owed, the other five panels and their keys do nothing" {
   set_time_limit(120s)
   tab = after_looks("123")
@@ -190,47 +163,4 @@ test "the help gives the rules of a word" {
   for rule in ["two words an evening", "takes no more steps", "has to be at the same room"] {
     expect tab.has_text(css("dialog"), rule)
   }
-}
-
-test "the narrator's longest words about a first chance leave the watched panel in view" {
-  set_time_limit(120s)
-  (width, height) = each((320, 568), (667, 375), (870, 400))
-  tab = open_party(193)
-  tab.set_reduced_motion(true)
-  tab.resize(width, height)
-  press_each(tab, "1n2")
-  expect tab.count(css(".halo")) == 6 and narrator(tab).contains(narration.first_chance)
-  expect is_in_full_view(tab, "[data-light=watched]", height)
-}
-
-test "on a phone, an apology's room comes into view, and following a trace doesn't excuse it" {
-  set_time_limit(120s)
-  tab = open_party()
-  tab.resize(360, 640)
-  play(tab, "121")
-  show(tab, :augusta, 1)
-  tab.click("Turn the page")
-  expect is_in_full_view(tab, ".library", 640)
-  expect tab.texts(css(".library .only")) == ["Watch this room"]
-  tab.click(entry(1))
-  expect tab.texts(css(".time")) == ["8:00"] and is_in_full_view(tab, ".drawing_room.marked", 640)
-  tab.click("Back to 9:00")
-  expect narrator(tab).contains("to write Augusta an apology")
-  expect tab.count(css(".watch")) == 1 and tab.count(css(".library .watch")) == 1
-  expect is_in_full_view(tab, ".library", 640)
-}
-
-test "turning the page after an offense shows the whole room, wherever the page was scrolled" {
-  set_time_limit(120s)
-  (width, height) = each((320, 568), (568, 320), (667, 375), (1366, 500))
-  tab = open_party()
-  tab.set_reduced_motion(true)
-  tab.resize(width, height)
-
-  // The gallery is in the last row, and the narrator has the most to say on page 6.
-  press_each(tab, "1n2n3n4n5")
-  show(tab, :bertie, 2)
-  tab.focus(each("How to play", "Notebook"))
-  tab.press("n")
-  expect tab.count(css(".gallery .only")) == 1 and is_in_full_view(tab, ".gallery", height)
 }

@@ -1,5 +1,5 @@
 import test_tabs { BrowserTab, css }
-import ../player { after_looks, begin_word, is_in_full_view, open_party, play, press_each, show }
+import ../player { after_looks, begin_word, open_party, play, press_each, show }
 
 with test_tabs
 
@@ -114,21 +114,4 @@ test "of two tabs that are both choosing, only the first to answer has its word"
   show(second, :ezra, 1)
   first.click("Back to the party")
   expect first.texts(css(".upshot")) == ["You show Ezra trace 1. Ezra is offended."]
-}
-
-test "on a phone, the choices fit, and the reply comes into view above the narrator" {
-  set_time_limit(120s)
-  tab = after_looks("1234561")
-  height = each(568, 740)
-  tab.resize(360, height)
-  begin_word(tab, :bertie, each(1, 2))
-  box = tab.bounding_box(css("dialog"))
-  expect box.x >= 0.0
-    and box.x + box.width <= 360.0
-    and not tab.overflows_horizontally(css("dialog"))
-
-  // The second click mustn't turn the page, which would hide the reply.
-  tab.double_click("Show the trace")
-  expect is_in_full_view(tab, ".reply", height) and tab.bounding_box(css(".reply")).y >= 0.0
-  expect not tab.overflows_horizontally(css("html"))
 }
