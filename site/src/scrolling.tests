@@ -11,15 +11,6 @@ import ./script/narration
 
 with test_tabs
 
-test "on a phone that's scrolled down, the watched room doesn't leave the screen" {
-  set_time_limit(120s)
-  tab = open_party()
-  tab.resize(390, 664)
-  tab.scroll_by(css(".music_room"), 0.0, 330.0)
-  tab.click("Watch the Terrace")
-  expect tab.bounding_box(css(".terrace")).y >= 0.0
-}
-
 test "each look shows the whole watched panel, above the narrator, wherever the page was scrolled" {
   set_time_limit(120s)
   (width, height) = each((320, 568), (390, 664), (667, 375), (844, 390), (1366, 600))

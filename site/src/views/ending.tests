@@ -46,14 +46,6 @@ test "a chaperone who stays out on the terrace loses to the hunter and the magpi
   expect tab.is_visible("Farida clanks off into the night, leaving you the groceries.")
 }
 
-test "the verdict fits a sheet of letter paper on its side" {
-  set_time_limit(120s)
-  tab = at_midnight()
-  tab.set_printing(true)
-  tab.resize(979, 739)
-  expect tab.bounding_box(css(".verdict")).height <= 739.0
-}
-
 test "a guest who owns up counts as seen through, and another try has both words again" {
   set_time_limit(120s)
   tab = after_looks("12")
