@@ -1,9 +1,7 @@
 // Turning back from a trace in the notebook to where it was left.
 import test_tabs { BrowserTab, css }
 import ./onlooker { times }
-import ./player {
-  after_looks, entry, narrator, open_party, play, press_each, resume, show, whereabouts,
-}
+import ./player { after_looks, entry, narrator, open_party, play, press_each, resume, show, whereabouts }
 import ./rules/house { Room }
 
 with test_tabs
@@ -157,15 +155,4 @@ test "in any evening, each fresh trace marks the panel of its own step, and show
   }
 
   expect tab.stored(:local, "session") == save
-}
-
-test "the help says how to follow a trace, and that a cold one can't be followed" {
-  tab = open_party()
-  tab.click("How to play")
-  for rule in [
-    "reread the page on which it was left",
-    "can’t follow a trace that was found too late",
-  ] {
-    expect tab.has_text(css("dialog"), rule)
-  }
 }

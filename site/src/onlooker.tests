@@ -219,3 +219,31 @@ pub fn expect_small_talk(balloons: [Text], present: [Text]) {
     )
   }
 }
+
+fn steps_on_two_turns_running(played: Evening) -> Bool {
+  played.events.any(step => {
+    played.events.any(next => next.plot == step.plot and next.turn == step.turn + 1)
+  })
+}
+
+fn steps_after_owning_up(played: Evening) -> Bool {
+  played.exchanges.any(exchange => {
+    played.events.any(step => exchange.confession == step.plot and step.turn > exchange.word.turn)
+  })
+}
+
+// "Lying low" sounds like a rest, and only one of its two kinds is. So a passage that tells of it
+// has to say whether the plot can go on, as that's seen in the sample evenings.
+pub fn expect_true_of_lying_low(passage: Str) {
+  evenings = List.filled_by(sample_count, index => sample_evening(index))
+  goes_on = if passage.contains("found out") {
+    evenings.any(steps_after_owning_up)
+  } else {
+    evenings.any(steps_on_two_turns_running)
+  }
+
+  expect passage.contains(if goes_on { "still takes another" } else { "takes no more steps" })
+}
+
+// The narrator and the help both give this hint.
+pub const delay_lesson = "A look only delays a plot. A schemer who’s interrupted tries again on the next turn. One who has taken a step lies low for a turn, but still takes another if the chance comes."

@@ -1,0 +1,38 @@
+import test_tabs { css }
+import ../onlooker { delay_lesson }
+import ../player { open_party }
+
+with test_tabs
+
+test "the help says that a look only delays a plot" {
+  tab = open_party()
+  tab.click("How to play")
+  expect tab.texts(css("dialog p")).has(delay_lesson)
+}
+
+test "the help says how to follow a trace, and that a cold one can't be followed" {
+  tab = open_party()
+  tab.click("How to play")
+  for rule in [
+    "reread the page on which it was left",
+    "can’t follow a trace that was found too late",
+  ] {
+    expect tab.has_text(css("dialog"), rule)
+  }
+}
+
+test "the help gives the rules of a word" {
+  tab = open_party()
+  tab.click("How to play")
+  for rule in ["two words an evening", "takes no more steps", "has to be at the same room"] {
+    expect tab.has_text(css("dialog"), rule)
+  }
+}
+
+test "whatever the help says of lying low is borne out in play" {
+  tab = open_party()
+  tab.click("How to play")
+  passages = tab.texts(css("dialog p")).filter(passage => passage.contains(" low"))
+  expect passages.size == 2
+  for passage in passages { onlooker.expect_true_of_lying_low(passage) }
+}
