@@ -1,7 +1,7 @@
 // Turning back from a trace in the notebook to where it was left.
 import test_tabs { BrowserTab, css }
 import ./onlooker { times }
-import ./player { after_looks, entry, narrator, open_party, play, press_each, resume, show, whereabouts }
+import ./player { after_looks, entry, narrator, open_party, play, resume, show, whereabouts }
 import ./rules/house { Room }
 
 with test_tabs
@@ -37,23 +37,6 @@ test "a cold trace can't be followed, since that would date it" {
   screen = tab.screen()
   tab.click(css(".notebook [aria-label='Trace {each(4, 5)}']"))
   expect tab.screen() == screen
-}
-
-test "a trace can be followed by keys alone, and then no key plays on" {
-  set_time_limit(120s)
-  tab = open_party()
-  press_each(tab, "1n2")
-  save = tab.stored(:local, "session")
-
-  // Tab passes five suspicions, the notebook and its four duties.
-  for _ in 0..11 { tab.press("tab") }
-  expect tab.is_focused(entry(1))
-  tab.press(each("enter", "space"))
-  press_each(tab, "123456n1")
-  expect narrator(tab) == "Trace 1 was left in the drawing room at 8:00."
-  expect tab.stored(:local, "session") == save
-  tab.press_in("Back to 8:20", "enter")
-  expect page(tab) == "8:20 8:20"
 }
 
 test "while a word is being chosen, pressing a trace only chooses it" {

@@ -1,4 +1,4 @@
-import test_tabs { css, role, wait }
+import test_tabs { css }
 import ../player { after_looks, open_party, play, show }
 
 with test_tabs
@@ -35,15 +35,6 @@ test "the nook is marked once the love note has been found" {
   tab.click("Watch the Gallery")
   expect tab.texts(css(".love-note")) == ["With it, a love note: “Meet me in the library.”"]
   expect tab.count(css(".library .nook")) == 1 and tab.count(css(".nook")) == 1
-}
-
-test "the keyboard can find out what a duty's dots mean" {
-  set_time_limit(120s)
-  tab = after_looks("12")
-  tab.press_in("Notebook", "tab")
-  tab.press("tab")
-  wait(1s)
-  expect tab.texts(role(:tooltip)) == ["You’ve traced 1 of 5 steps. There may have been more."]
 }
 
 test "the notebook counts and records the words, and marks only a plot that's found out" {

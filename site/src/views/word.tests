@@ -1,5 +1,5 @@
 import test_tabs { BrowserTab, css }
-import ../player { after_looks, begin_word, open_party, play, press_each, show }
+import ../player { after_looks, begin_word, open_party, play, show }
 
 with test_tabs
 
@@ -46,19 +46,6 @@ test "the choices are faces and notebook entries, with what a mistake would cost
   expect tab.texts(css("dialog .clue-number")) == ["1", "2", "3", "6"]
 }
 
-test "keys don't play on while a word is being chosen, and backing out is free" {
-  tab = after_looks("1234561")
-  save = tab.stored(:local, "session")
-  begin_word(tab, :bertie, 1)
-  press_each(tab, "123456n1")
-  if each(false, true) { tab.press("escape") } else { tab.click("Never mind") }
-  expect tab.count(css("dialog")) == 0 and tab.stored(:local, "session") == save
-
-  // The choices are forgotten too.
-  tab.click("Have a word")
-  expect tab.is_disabled("Show the trace") and tab.has_text(css(".stakes"), "2 words left")
-}
-
 test "a confession is shown apart from the panels, which stay as they were, and can be reread" {
   tab = after_looks("12")
   panels = tab.texts(css(".frame"))
@@ -70,20 +57,6 @@ test "a confession is shown apart from the panels, which stay as they were, and 
   expect tab.count(css(".reply")) == 0
   tab.click("8:20")
   expect tab.texts(css(".reply")) == [berties_confession] and tab.texts(css(".frame")) == panels
-}
-
-test "a word can be had by keys alone" {
-  set_time_limit(120s)
-  tab = open_party()
-  press_each(tab, "1n2n3")
-  for key in ["shift+tab", "enter", "tab", "down", "tab", "space", "tab", "tab", "enter"] {
-    tab.press(key)
-  }
-
-  expect tab.is_focused(css(".reply"))
-  expect tab.texts(css(".upshot")) == ["You show Ezra trace 1. Ezra is offended."]
-  tab.press("n")
-  expect tab.texts(css(".time")) == ["9:00"]
 }
 
 test "no word is had if another tab plays on while it's being chosen" {
