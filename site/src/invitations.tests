@@ -96,6 +96,18 @@ test "the ending's buttons ask first, and staying keeps the comic and the guesse
   }
 }
 
+test "the ending's question says whether it's this party again, or another" {
+  tab = at_midnight()
+  for (button, question) in [
+    ("Try this one again", "Start this party again?"),
+    ("Chaperone another party", "Leave for another party?"),
+  ] {
+    tab.click(button)
+    expect tab.texts(css("dialog h2")) == [question]
+    tab.click("Stay")
+  }
+}
+
 test "leaving the ending opens a different party" {
   tab = at_midnight()
   tab.click(each("New party", "Chaperone another party"))

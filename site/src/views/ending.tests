@@ -1,5 +1,5 @@
 import test_tabs { css }
-import ../player { after_looks, at_midnight, play, show }
+import ../player { after_looks, at_midnight, play, reveal_everything, show }
 import ../rules/tour { word }
 
 with test_tabs
@@ -85,4 +85,30 @@ test "the ending says whether a word came in time" {
 
   tab = at_midnight("233163361123", words: [word(page, :ezra, 1)])
   expect tab.count(css(".earned")) == stars and tab.texts(css(".story"))[3] == story
+}
+
+test "two words that come too late earn no stars" {
+  set_time_limit(120s)
+  tab = after_looks("5111111145", words: [word(10, :cosmo, 2)])
+  expect tab.texts(css(".speech"))
+    == ["Cosmo: All right, I opened the drawer. I only wanted one tiny scandal!"]
+  play(tab, "3")
+  show(tab, :bertie, 3)
+  play(tab, "1")
+  reveal_everything(tab)
+  expect tab.count(css(".earned")) == 0 and tab.is_visible("The Scandal of the Season")
+  expect tab.texts(css(".story"))[1..3] == [
+    "Your word came too late. Bertie is very sorry, and is marrying Farida in June.",
+    "Your word came too late. Cosmo is very sorry, as you can read in the morning papers.",
+  ]
+}
+
+test "four stars make the perfect chaperone" {
+  tab = at_midnight("635143122253", party: 50)
+  expect tab.count(css(".earned")) == 4 and tab.is_visible("The Perfect Chaperone")
+}
+
+test "a snoop who isn't thwarted sells the story" {
+  expect at_midnight("155242232323", party: 205).texts(css(".story"))[2]
+    == "Augusta has sold the family’s secrets to the morning papers."
 }

@@ -36,3 +36,22 @@ test "whatever the help says of lying low is borne out in play" {
   expect passages.size == 2
   for passage in passages { onlooker.expect_true_of_lying_low(passage) }
 }
+
+test "the help lists the seven keys, on a phone too" {
+  set_time_limit(120s)
+  (width, height) = each((360, 740), (1280, 900))
+  tab = open_party()
+  tab.resize(width, height)
+  tab.click("How to play")
+  expect tab.texts(css(".keys > div")) == [
+    "Watch the Library 1",
+    "Watch the Drawing Room 2",
+    "Watch the Music Room 3",
+    "Watch the Conservatory 4",
+    "Watch the Gallery 5",
+    "Watch the Terrace 6",
+    "Turn the page N",
+  ]
+
+  expect tab.bounding_boxes(css(".keys > div")).count(row => row.height > 0.0) == 7
+}

@@ -5,6 +5,7 @@ import ../rules/comic
 import ../rules/evening
 import ../rules/house { Room, Turn }
 import ../rules/party { Party }
+import ../rules/tour
 import ../script/narration
 
 with test_tabs
@@ -96,4 +97,28 @@ test "the narrator points out the first chance of a word, and no later one" {
     play(tab, keys[page - 1..page])
     expect (page, narrator(tab).contains(narration.first_chance)) == (page, page == first)
   }
+}
+
+test "each page's prompt asks for a look in its own way" {
+  tab = open_party()
+  var on_page = Map<Int, Text>()
+  for page in 1..=12 {
+    if page > 1 { tab.click("Turn the page") }
+    on_page[page] = narrator(tab)
+    play(tab, tour.keys[page - 1..page])
+  }
+
+  expect on_page[4].ends_with("you’ll know who was in the room. Where next?")
+  expect on_page[5].ends_with("around the house. Then choose a room.")
+  expect on_page[6].ends_with("they’ll have it to themselves.")
+  expect on_page[7] == "The guests drift about. Choose a room to watch. You have 6 looks left."
+  expect on_page[12] == "There’s time for one last look before midnight. Choose a room."
+}
+
+test "the narrator reports an empty room, and a guest who's alone" {
+  tab = after_looks("1234")
+  expect narrator(tab) == "There’s nobody in the conservatory. You find no new traces."
+  play(tab, "56123")
+  expect narrator(tab)
+    == "Ezra is the picture of innocence. But look! A drawer, thoroughly rummaged."
 }

@@ -157,3 +157,18 @@ test "after his confession, Bertie is sheepish unless he's watched, and no look 
   expect not said.is_empty()
     and said.all(line => [0, 1, 2].any(cue => secrets.regret(:hunter, cue) == line))
 }
+
+test "sweethearts who aren't alone wish that they were" {
+  tab = at_midnight()
+  expect tab.texts(css(".page-6 .library .balloon")) == ["Augusta: If only we were alone…"]
+  expect tab.texts(css(".page-11 .library .balloon")) == ["Dolly: If only we were alone…"]
+}
+
+test "a caption tells of each look that stopped someone, even the sweethearts" {
+  tab = at_midnight("455152116624")
+  expect pages_with(tab, ".foiled") == [2, 8]
+  expect tab.texts(css(".foiled")) == [
+    "You kept Cosmo out of the drawers.",
+    "Oh dear. You spoiled a moment for Augusta and Dolly.",
+  ]
+}

@@ -1,5 +1,6 @@
 import test_tabs { BrowserTab, css }
 import ../player { after_looks, begin_word, open_party, play, show }
+import ../rules/tour { word }
 
 with test_tabs
 
@@ -87,4 +88,17 @@ test "of two tabs that are both choosing, only the first to answer has its word"
   show(second, :ezra, 1)
   first.click("Back to the party")
   expect first.texts(css(".upshot")) == ["You show Ezra trace 1. Ezra is offended."]
+}
+
+test "an offended guest protests in their own way" {
+  (keys, had, protest) = each(
+    (
+      "12345",
+      word(5, :bertie, 2),
+      "Bertie: I say, steady on! A chap has feelings, what? Somewhere.",
+    ),
+    ("121", word(3, :dolly, 1), "Dolly: Me? Darling, I have never had such a beastly review!"),
+  )
+
+  expect after_looks(keys, words: [had]).texts(css(".speech")) == [protest]
 }
