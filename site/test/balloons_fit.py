@@ -25,8 +25,6 @@ CONFESSIONS = [
 # The lines are tried on the terrace, where this evening's last look finds six pairs of cups.
 MANY_TRACES = (51, "645314432136")
 
-ROOMS = ["Library", "Drawing Room", "Music Room", "Conservatory", "Gallery", "Terrace"]
-
 PLAY = """async (keys, words) => {
   document.body.style.display = "none"  // Drawing the page would take most of the time.
   await play(keys, words)
@@ -39,12 +37,12 @@ PLAY = """async (keys, words) => {
   })
 }"""
 
-MISFITS = """(occasion, classes, places, lines, rooms) => {
+MISFITS = """(occasion, classes, places, lines) => {
   const frame = all(".terrace:has(.ring.love_match)")[0], panel = frame.getBoundingClientRect()
   const [balloon] = all(".balloon", frame), [roomName] = all(".room-name", frame)
   const numbers = occasion == "watched" ? all(".clue-number", frame) : []
   const toRead = [
-    ...rooms.map(room => ((roomName.firstChild.data = room), letters(roomName))),
+    ...ROOMS.map(room => ((roomName.firstChild.data = room), letters(roomName))),
     ...all(".name-tag", frame).map(letters),
     ...numbers.map(number => number.getBoundingClientRect()),
   ]
@@ -66,7 +64,7 @@ def expect_fit(page, moment, kinds):
         page.resize(width, 900)
         misfits = []
         for kind in kinds:
-            misfits += page.call(MISFITS, *kind, sorted(places[kind]), sorted(lines[kind]), ROOMS)
+            misfits += page.call(MISFITS, *kind, sorted(places[kind]), sorted(lines[kind]))
         assert not misfits, f"{moment} at {width}px, these don't fit: {misfits}"
 
 

@@ -28,13 +28,10 @@ TOUR = """async () => {
     }
   }
 
-  const press = label => all("button").find(button => button.textContent == label).click()
   async function readDialog(opener, closer) {
-    press(opener)
-    await appears("dialog[open] button")
+    await openDialog(opener)
     read()
-    press(closer)
-    await appears("main:not(:has(dialog[open]))")
+    await closeDialog(closer)
   }
 
   read()
@@ -56,9 +53,7 @@ TOUR = """async () => {
 
 with open_page() as page:
     for mode in ["light", "dark"]:
-        wishes = {"prefers-color-scheme": mode, "prefers-reduced-motion": "reduce"}
-        features = [{"name": name, "value": value} for name, value in wishes.items()]
-        page.send("Emulation.setEmulatedMedia", features=features)
+        page.reduce_motion(color_scheme=mode)
         page.open_party(1)
         contrasts = page.call(TOUR)
         assert {"Dismiss", "Turn the page", "Stay"} <= {label for label, _ in contrasts}

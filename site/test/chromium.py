@@ -4,79 +4,20 @@ import functools
 import http.server
 import json
 import os
+import pathlib
 import shutil
 import subprocess
 import tempfile
 import threading
 
-# These are defined in every page that's opened.
-PLAYER = """
-const all = (selector, within = document) => [...within.querySelectorAll(selector)]
+NAMES = ["Augusta", "Bertie", "Cosmo", "Dolly", "Ezra", "Farida"]
+ROOMS = ["Library", "Drawing Room", "Music Room", "Conservatory", "Gallery", "Terrace"]
 
-async function appears(selector) {
-  for (const deadline = Date.now() + 60_000; Date.now() < deadline; ) {
-    if (all(selector).length > 0) return all(selector)[0]
-    await new Promise(resolve => setTimeout(resolve))
-  }
-  throw new Error(`${selector} never appeared`)
-}
-
-async function watch(room) {
-  all(".watch", all(".frame")[room])[0].click()
-  await appears("[data-light=watched]")
-}
-
-async function turnPage() {
-  all(".narrator .primary")[0].click()
-  await appears(".watch")
-}
-
-// Has the word whose dialog is opening.
-async function answer(guest, trace) {
-  for (const choice of [`[name=guest][value=${guest}]`, `[name=trace][value="${trace}"]`]) {
-    (await appears(choice)).click()
-  }
-  const button = await appears("dialog .primary:enabled")
-  button.click()
-  await appears(".reply")
-}
-
-async function play(keys, words = []) {
-  for (const [turn, key] of [...keys].entries()) {
-    if (turn > 0) await turnPage()
-    await watch(key - 1)
-    for (const [_, guest, trace] of words.filter(([page]) => page == turn + 1)) {
-      all(".moves button")[0].click()
-      await answer(guest, trace)
-    }
-  }
-}
-
-async function reveal() {
-  all(".narrator button")[0].click()
-  const button = await appears(".midnight .primary")
-  button.click()
-  await appears(".reprint")
-}
-
-async function reread(turn) {
-  all("[role=tab]")[turn].click()
-  await appears(`[aria-selected=true]:nth-child(${turn + 1} of [role=tab])`)
-}
-
-function fillStorage() {
-  Storage.prototype.setItem = () => { throw new DOMException("It's full", "QuotaExceededError") }
-}
-
-// The box around the first words of a label, without its padding or its badge.
-function letters(label) {
-  const range = document.createRange()
-  range.selectNode(label.firstChild)
-  return range.getBoundingClientRect()
-}
-
-const overlap = (one, other) =>
-  one.left < other.right && other.left < one.right && one.top < other.bottom && other.top < one.bottom
+# This runs first in each page that's opened. With no save, a party opens without a question.
+PRELUDE = f"""
+localStorage.clear()
+const ROOMS = {json.dumps(ROOMS)}
+{pathlib.Path(__file__).with_name("player.js").read_text()}
 """
 
 CROWDS = """() => all(".frame").map(
@@ -93,7 +34,7 @@ class Page:
         target = self.send("Target.createTarget", url="about:blank")
         self.session = self.send("Target.attachToTarget", flatten=True, **target)
         self.send("Page.enable")
-        self.send("Page.addScriptToEvaluateOnNewDocument", source="localStorage.clear();" + PLAYER)
+        self.send("Page.addScriptToEvaluateOnNewDocument", source=PRELUDE)
 
     def send(self, method, **params):
         self.last_id += 1
@@ -132,9 +73,11 @@ class Page:
         self.send("Emulation.setTouchEmulationEnabled", enabled=is_phone)
         self.send("Emulation.setScrollbarsHidden", hidden=is_phone)
 
-    def reduce_motion(self):
-        wish = {"name": "prefers-reduced-motion", "value": "reduce"}
-        self.send("Emulation.setEmulatedMedia", features=[wish])
+    def reduce_motion(self, color_scheme="light"):
+        """Chromium takes both wishes in one call, which replaces any earlier ones."""
+        wishes = {"prefers-reduced-motion": "reduce", "prefers-color-scheme": color_scheme}
+        features = [{"name": name, "value": value} for name, value in wishes.items()]
+        self.send("Emulation.setEmulatedMedia", features=features)
 
     def open_party(self, number):
         self.send("Page.navigate", url=f"{self.origin}/?party={number}")

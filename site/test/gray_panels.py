@@ -36,8 +36,7 @@ FINISH_FADING = """() => {
 
 # Follows a trace, and gives the outlines of the marked panel and the watched one.
 OUTLINES = """async () => {
-  all(".follow")[0].click()
-  return [await appears(".marked"), all("#watched")[0]].map(panel => {
+  return [await followLatestTrace(), all("#watched")[0]].map(panel => {
     const { outlineStyle, outlineColor, boxShadow } = getComputedStyle(panel)
     return outlineStyle == "none" ? boxShadow : `${outlineStyle} ${outlineColor}`
   })

@@ -4,22 +4,21 @@
 Labels seldom all meet in one panel. So in each state of the page, this gives every room the heart,
 and every open one three eyes. Then it tries a crowd of each size in each room, all with badges.
 """
-from chromium import open_page
+from chromium import NAMES, open_page
 
 # A panel is at its smallest just after a change of layout, or in the lowest window.
 WINDOWS = [(width, 900) for width in [320, 360, 400, 479, 480, 560, 639, 640, 860, 880, 1100, 1280]]
 WINDOWS += [(320, 480), (560, 280), (1920, 280)]
 
 # The longest name stands beside each of the next longest, and next but one to them.
+BY_INITIAL = {name[0]: name for name in NAMES}
 ORDERS = [
-    ["Augusta", "Bertie", "Cosmo", "Dolly", "Ezra", "Farida"],
-    ["Cosmo", "Augusta", "Farida", "Bertie", "Dolly", "Ezra"],
-    ["Ezra", "Bertie", "Farida", "Cosmo", "Dolly", "Augusta"],
-    ["Cosmo", "Farida", "Augusta", "Bertie", "Ezra", "Dolly"],
-    ["Farida", "Augusta", "Cosmo", "Bertie", "Dolly", "Ezra"],
+    [BY_INITIAL[initial] for initial in order]
+    for order in ["ABCDEF", "CAFBDE", "EBFCDA", "CFABED", "FACBDE"]
 ]
 
-# At party 12, the second look finds the love note. Each state goes on from there.
+# At party 12, the second look finds the love note. Each state goes on from there, and has
+# copies of that page's heart and of a name with a badge.
 BEGIN = """async () => {
   await play("51")
   window.heart = all(".nook")[0]
@@ -29,7 +28,7 @@ BEGIN = """async () => {
 STATES = {
     "After a look": "() => {}",
     "Before a look": "turnPage",
-    "Following a trace": "async () => { all('.follow')[0].click(); await appears('.marked') }",
+    "Following a trace": "async () => { await followLatestTrace() }",
     "In the final comic": "async () => { await turnPage(); await play('2346512346'); await reveal() }",
 }
 
@@ -72,14 +71,9 @@ FAULTS = """(crowds, orders) => {
   }
 
   for (const places of crowds) {
+    for (const frame of all(".frame")) drawCrowd(frame, sampleTag, places)
     for (const names of orders) {
-      for (const frame of all(".frame")) {
-        all(".name-tag", frame).forEach(tag => tag.remove())
-        for (const [slot, [className, style]] of places.entries()) {
-          frame.append(Object.assign(sampleTag.cloneNode(true), { className, style }))
-          frame.lastChild.firstChild.data = names[slot]
-        }
-      }
+      for (const frame of all(".frame")) nameCrowd(frame, names)
       all(".frame").forEach(check)
     }
   }

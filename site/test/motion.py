@@ -37,32 +37,28 @@ TOUR = """async () => {
 
   for (let turn = 0; turn < 12; turn += 1) {
     if (turn > 0) await turnPage()
-    all(".watch")[turn % 6].focus()
+    findButton(`Watch the ${ROOMS[turn % 6]}`).focus()
     await look()
     await watch(turn % 6)
     await look()
     if (turn == 6) {
-      all(".moves button")[0].click()
-      await appears(".guests")
+      await openDialog("Have a word")
       await look()
-      await answer("bertie", 1)
+      await show("bertie", 1)
       await look()
     }
   }
 
-  all(".narrator button")[0].click()
-  const revealButton = await appears(".midnight .primary")
+  await openDialog("Let midnight strike")
   await look()
-  revealButton.click()
+  press("Reveal everything")
   await appears(".reprint")
   await look()
 
-  for (const label of ["How to play", "Try this one again"]) {
-    all("button").find(button => button.textContent == label).click()
-    const closeButton = await appears("dialog[open] button")
+  for (const [opener, closer] of [["How to play", "Back to the party"], ["Try this one again", "Stay"]]) {
+    await openDialog(opener)
     await look()
-    closeButton.click()
-    await appears("main:not(:has(dialog[open]))")
+    await closeDialog(closer)
     await look()
   }
   return [[...animated], shown]

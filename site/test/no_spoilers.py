@@ -14,10 +14,9 @@ import difflib
 import random
 import re
 
-from chromium import open_page
+from chromium import NAMES, ROOMS, open_page
 
-ROOMS = ["library", "drawing room", "music room", "conservatory", "gallery", "terrace"]
-NAMES = ["Augusta", "Bertie", "Cosmo", "Dolly", "Ezra", "Farida"]
+# Each plot's trace has one of these in its entry in the notebook.
 SIGNS = ["teacups", "A chair", "A drawer", "should be"]
 
 PLAY = """async (looks, picks) => {
@@ -57,16 +56,15 @@ PLAY = """async (looks, picks) => {
   await appears(".frame .token:not(.heir)")
 
   async function haveWord(turn, room, pick) {
-    all(".moves button")[0].click()
-    const dialog = await appears("dialog:has(.guests)")
+    const dialog = await openDialog("Have a word")
     choices.push([words.length, dialog.cloneNode(true)])
     const [guest, trace] = [".guests input", ".traces input"].map((kind, index) => {
       const input = all(kind)[pick[index] % all(kind).length]
       return input.click(), input
     })
     const name = guest.parentNode.textContent, note = trace.parentNode.textContent
-    const button = await appears("dialog .primary:enabled")
-    button.click()
+    await appears("dialog .primary:enabled")
+    press("Show the trace")
     words.push({ turn, room, name, note, ownsUp: !(await appears(".reply")).matches(".offended") })
   }
 
@@ -78,7 +76,7 @@ PLAY = """async (looks, picks) => {
     moments.push([turn, turn, read()])
     await watch(looks[turn])
     moments.push([turn, turn + 1, read()])
-    if (picks[turn] && all(".moves button").length == 2) {
+    if (picks[turn] && findButton("Have a word")) {
       await haveWord(turn, looks[turn], picks[turn])
       moments.push([turn, turn + 1, read()])
     }
@@ -90,8 +88,7 @@ PLAY = """async (looks, picks) => {
     [had, dialog.outerHTML],
   ])
 
-  all(".narrator button")[0].click()
-  return [looks, moments, offers, (await appears(".midnight")).outerHTML]
+  return [looks, moments, offers, (await openDialog("Let midnight strike")).outerHTML]
 }"""
 
 
@@ -122,13 +119,13 @@ def can_have_word(now, turn, watched):
 
 
 def known_of_panel(room, now, last_page, looks, watched):
-    guests = now["guests"][room]
-    notes = [note for note in now["notes"] if f"the {ROOMS[room]} at" in note]
+    title, guests = ROOMS[room].lower(), now["guests"][room]
+    notes = [note for note in now["notes"] if f"the {title} at" in note]
     came_from = {name: at for at, names in enumerate(last_page["guests"]) for name in names}
     lately = looks[::-1][:3]
     owed = apology(now, len(looks)) if watched is None else None
     return {
-        "room": ROOMS[room],
+        "room": title,
         "light": "open" if watched is None else "watched" if watched == room else "hidden",
         "guests": [(name, came_from.get(name), name == now["heir"]) for name in guests],
         "owned up": [confessions(now).get(name) for name in guests],
@@ -136,7 +133,7 @@ def known_of_panel(room, now, last_page, looks, watched):
         "eyes": 3 - lately.index(room) if watched is None and room in lately else 0,
         "drawer": any("A drawer" in note for note in notes),
         "decoy": any("should be" in note for note in notes),
-        "nook": any(f"the {ROOMS[room]}.”" in note for note in now["notes"]),
+        "nook": any(f"the {title}.”" in note for note in now["notes"]),
         "just found": [note for note in notes if note not in last_page["notes"]],
     }
 

@@ -4,7 +4,7 @@
 Many traces are seldom found in a crowd. So this gathers the places where a crowd of each size
 stands, and then tries each name in each place, beside each count of numbers.
 """
-from chromium import open_page
+from chromium import NAMES, open_page
 
 # A match may take all its steps in one room, and the other plots only one.
 MOST_TRACES = {"love_match": 6, "bad_match": 5, "snooping": 1, "swapping": 1}
@@ -12,10 +12,8 @@ MOST_TRACES = {"love_match": 6, "bad_match": 5, "snooping": 1, "swapping": 1}
 REDRAW = """(places, counts) => {
   const frame = all(".frame:has(.ring.bad_match):has(.token)")[0]
   const [tag] = all(".name-tag:has(.token)", frame), [ring] = all(".ring.bad_match", frame)
-  for (const part of all(".name-tag, .ring, .balloon", frame)) part.remove()
-  for (const [className, style] of places) {
-    frame.append(Object.assign(tag.cloneNode(true), { className, style }))
-  }
+  for (const part of all(".ring, .balloon", frame)) part.remove()
+  drawCrowd(frame, tag, places)
 
   for (const [plot, count] of Object.entries(counts)) {
     frame.append(ring.cloneNode(true))
@@ -30,7 +28,7 @@ REDRAW = """(places, counts) => {
 
 FAULTS = """names => {
   const frame = all("#redrawn")[0], panel = frame.getBoundingClientRect(), faults = []
-  for (const [slot, tag] of all(".name-tag", frame).entries()) tag.firstChild.data = names[slot]
+  nameCrowd(frame, names)
 
   for (const number of all(".clue-number", frame)) {
     const box = number.getBoundingClientRect()
@@ -55,8 +53,6 @@ FAULTS = """names => {
   }
   return faults
 }"""
-
-NAMES = ["Augusta", "Bertie", "Cosmo", "Dolly", "Ezra", "Farida"]
 
 
 def expect_all_readable(page, crowds, moment):

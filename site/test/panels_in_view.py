@@ -9,7 +9,10 @@ import random
 
 from chromium import open_page
 
-WIDTHS = [320, 479, 480, 559, 560, 639, 640, 859, 860, 1099, 1100, 1920]
+# Trying each width both ways would take twice as long. A scrollbar matters most at a layout's least
+# width, so those windows have one. Its greatest width is a phone's, which has taller buttons.
+DESKTOP_WIDTHS = [320, 480, 560, 640, 860, 1100, 1920]
+PHONE_WIDTHS = [479, 559, 639, 859, 1099]
 
 PLAY = """async isStorageFull => {
   const faults = []
@@ -50,11 +53,11 @@ PLAY = """async isStorageFull => {
   }
 
   async function offendAndApologize(guest, room) {
-    all(".moves button")[0].click()
-    await expectInView(".offended", () => answer(guest, 1))
+    await openDialog("Have a word")
+    await expectInView(".offended", () => show(guest, 1))
     await expectInView("#apology", turnPage)
-    await expectInView("#marked", () => all(".follow")[0].click())
-    await expectInView("#apology", () => all(".narrator button")[0].click())
+    await expectInView("#marked", followLatestTrace)
+    await expectInView("#apology", backToPresent)
     await expectInView("#watched", () => watch(room))
   }
 
@@ -80,18 +83,18 @@ IS_CONFESSION_IN_VIEW = """async () => {
 
 def windows():
     """Gives each one's width and height, whether it's a phone's, and whether its storage is full."""
-    for width in WIDTHS:
+    for width in sorted(DESKTOP_WIDTHS + PHONE_WIDTHS):
         for height in [280, 479, 480] if width >= 560 else [480]:
-            yield width, height, width % 2 == 1, False
+            yield width, height, width in PHONE_WIDTHS, False
 
     for width, height in [(320, 480), (560, 280), (640, 280), (640, 480)]:
         yield from ((width, height, is_phone, True) for is_phone in [False, True])
 
     draw = random.Random(1)
-    for index in range(8):
-        kind = index % 2 == 1, index >= 4
-        yield draw.randint(320, 1400), draw.randint(480, 700), *kind
-        yield draw.randint(560, 1400), draw.randint(280, 479), *kind
+    for is_storage_full in [False, True]:
+        for is_phone in [False, True] * 2:
+            yield draw.randint(320, 1400), draw.randint(480, 700), is_phone, is_storage_full
+            yield draw.randint(560, 1400), draw.randint(280, 479), is_phone, is_storage_full
 
 
 with open_page() as page:
