@@ -2,10 +2,10 @@
 import storage
 import ./rules/bookmark { Bookmark }
 import ./rules/house { Room, Turn }
+import ./rules/offers { Options }
 import ./rules/party { Guest, PartyNumber }
 import ./rules/session { Session }
 import ./rules/suspicions { Suspicion }
-import ./rules/words { Options }
 
 live saved = storage.slot(
   "session",
@@ -35,7 +35,7 @@ pub live is_looking_back = @shown_turn < @turn
 pub live right_guesses = @saved.value.suspicions.right_count(@evening)
 
 pub live word_options: Options? = if @phase == :watching and not @is_looking_back {
-  words.options(@evening)
+  offers.options(@evening)
 } else {
   none
 }

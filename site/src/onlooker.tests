@@ -7,6 +7,7 @@ import ./rules/evening { Evening }
 import ./rules/house { Room }
 import ./rules/party { Guest, Party, PartyNumber, Role }
 import ./rules/plots { Event, Plot }
+import ./rules/replay { replay }
 import ./rules/tour { after_keys, word }
 import ./rules/words { Word }
 import ./script/small_talk
@@ -38,7 +39,7 @@ pub fn sample_evening(index: Int) -> Evening {
   if extremes.get(index) is some((number, keys)) { return after_keys(keys, party: number) }
 
   var dice = random.new(index)
-  evening.replay(Party(dice.below(500) + 1), List.filled_by(12, _ => Room.all[dice.below(6)]))
+  replay(Party(dice.below(500) + 1), List.filled_by(12, _ => Room.all[dice.below(6)]))
 }
 
 // The random ones have one word that's right and one that's wrong, in either order.

@@ -1,3 +1,4 @@
+import ./replay { replay }
 import ./tour
 
 test "a fresh trace tells when it was left and who was there, and a cold one doesn't" {
@@ -12,7 +13,7 @@ test "a fresh trace tells when it was left and who was there, and a cold one doe
 }
 
 test "a trace goes cold on its third turn" {
-  late = evening.replay(Party(1), [:library, :library, :library, :drawing_room])
+  late = replay(Party(1), [:library, :library, :library, :drawing_room])
   expect found(late).first_where(it => it.plot == :bad_match) is some(Clue { left_on: none, .. })
 }
 

@@ -1,10 +1,12 @@
-// The record of one evening. Only `watch` and `have_word` can add to it, so its claims hold
-// whatever the page does.
+// The record of one evening, and what a look adds to it. Only `watch`, and `have_word` in
+// word_rules.stet, can add to the record, so its claims hold whatever the page does.
 import ./house { Room, Turn, turn_count }
 import ./movement { Situation }
 import ./party { Guest, Party, Role }
 import ./plots { Event, Places, Plot, plot_of, secret_step }
-import ./words { Exchange, Word, words_per_evening }
+import ./words { Exchange, Word }
+
+part word_rules
 
 // One turn that has been played.
 pub data Scene { places: Places, watched: Room }
@@ -94,32 +96,6 @@ pub fn Evening.watches(self) -> List<Room> {
   @scenes.map(scene => scene.watched)
 }
 
-pub fn Evening.words(self) -> List<Word> { @exchanges.map(exchange => exchange.word) }
-
-pub fn Evening.words_left(self) -> Int { words_per_evening - @exchanges.size }
-
-pub fn Evening.exchange_on(self, turn: Int) -> Exchange? {
-  @exchanges.first_where(exchange => exchange.word.turn == turn)
-}
-
-// The plots that were confessed on earlier pages.
-pub fn Evening.found_out_before(self, turn: Turn) -> List<Plot> {
-  claim every plot: Plot {
-    result.has(plot)
-      == any exchange in @exchanges { exchange.confession == plot and exchange.word.turn < turn }
-  }
-
-  @exchanges.filter(exchange => exchange.word.turn < turn).filter_map(it => it.confession)
-}
-
-pub fn Evening.found_out(self) -> List<Plot> { @found_out_before(@turn()) }
-
-pub fn Evening.owned_up_before(self, turn: Turn, guest: Guest) -> Bool {
-  @exchanges.any(it => it.word.guest == guest and it.confession is not none and it.word.turn < turn)
-}
-
-pub fn Evening.is_found_out(self, guest: Guest) -> Bool { @owned_up_before(@turn(), guest) }
-
 // Where the guests have gone for the turn that's waiting to be played.
 pub fn Evening.places(self) -> Places {
   // Each goes to the room that scores best, given the looks, steps and confessions so far.
@@ -153,12 +129,6 @@ pub fn Evening.places(self) -> Places {
     events: @events,
     found_out: @found_out(),
   }.places()
-}
-
-// The guest who took offense at a word on the latest page that was played.
-pub fn Evening.owed_apology(self) -> Guest? {
-  exchange = try @exchange_on(@turn() - 1)
-  if exchange.confession is none { exchange.word.guest } else { none }
 }
 
 pub fn Evening.can_watch(self, room: Room) -> Bool {
@@ -236,195 +206,4 @@ fn secret_steps(
   claim every plot: Plot { result.count(event => event.plot == plot) <= 1 }
 
   Plot.all.filter_map(plot => secret_step(plot, turn, places, watched, events, found_out))
-}
-
-// The plot that left the trace with this number.
-pub fn Evening.plot_behind(self, trace: Int) -> Plot { @events[@traces[trace - 1].event].plot }
-
-// Whether there's a word to spare for the latest page that was played.
-pub fn Evening.has_time_for_word(self) -> Bool {
-  @words_left() > 0 and 1 <= @turn() < turn_count and @exchange_on(@turn() - 1) is none
-}
-
-pub fn Evening.can_take_aside(self, guest: Guest) -> Bool {
-  scene = @scenes.last() else return false
-  role = @party.role(guest)
-  scene.places.room_of(role) == scene.watched and role != :heir and not @is_found_out(guest)
-}
-
-pub fn Evening.can_show(self, trace: Int) -> Bool {
-  if not (1 <= trace <= @traces.size) { return false }
-  plot = @plot_behind(trace)
-  plot != :love_match and not @found_out().has(plot)
-}
-
-pub fn Evening.allows(self, word: Word) -> Bool {
-  // These are the rules as README.md gives them.
-  claim result
-    == (word.turn + 1 == @scenes.size
-      and word.turn + 1 <= 11
-      and @exchanges.size < 2
-      and @scenes[word.turn].places.room_of(@party.role(word.guest)) == @scenes[word.turn].watched
-      and @party.role(word.guest) != :heir
-      and 1 <= word.trace <= @traces.size
-      and @events[@traces[word.trace - 1].event].plot is :bad_match | :snooping | :swapping
-      and every earlier in @exchanges {
-        earlier.word.turn != word.turn
-          and (earlier.confession is none or earlier.word.guest != word.guest)
-          and earlier.confession != @events[@traces[word.trace - 1].event].plot
-      })
-
-  word.turn + 1 == @turn()
-    and @has_time_for_word()
-    and @can_take_aside(word.guest)
-    and @can_show(word.trace)
-}
-
-// Has a word on the latest page that was played, if it's allowed.
-pub fn Evening.have_word(edit self, word: Word) {
-  claim if (old self).allows(word) {
-    @words() == (old self).words() + [word]
-  } else {
-    identical(self, old self)
-  }
-
-  // It changes nothing that has happened or been found.
-  claim identical(self, Evening { ..old self, exchanges: @exchanges })
-
-  if not @allows(word) { return }
-  plot = @plot_behind(word.trace)
-  owns_up = word.guest == @party.guest(plot.lead)
-  @exchanges.push(Exchange { word, confession: if owns_up { plot } else { none } })
-}
-
-// A claim can't call `watch` or `have_word`, which edit. The results are optional so that a proof
-// needn't show that the calls return.
-fn after_look(evening: Evening, room: Room) -> Evening? {
-  var next = evening
-  next.watch(room)
-  next
-}
-
-pub fn after_word(evening: Evening, word: Word?) -> Evening? {
-  var next = evening
-  if word is some(had) { next.have_word(had) }
-  next
-}
-
-fn word_on(words: [Word], turn: Int) -> Word? { words.first_where(word => word.turn == turn) }
-
-spec fn page_by_page(party: Party, watches: [Room], words: [Word]) -> Evening? {
-  latest = watches.last() else return Evening(party)
-  turn = watches.size - 1
-  looked = try after_look(try page_by_page(party, watches[..turn], words), latest)
-  after_word(looked, word_on(words, turn))
-}
-
-// A word that the rules don't allow is left out.
-pub fn replay(party: Party, watches: [Room], words: [Word] = []) -> Evening {
-  // The evening has just these looks, in order, up to midnight.
-  claim result.party == party
-  claim result.watches() == watches[..min(watches.size, 12)]
-  claim page_by_page(party, watches, words) == result
-  claim if words.is_empty() { result.exchanges.is_empty() }
-
-  var evening = Evening(party)
-  for turn, room in watches {
-    invariant page_by_page(party, watches[..turn], words) == evening
-
-    evening.watch(room)
-    if word_on(words, turn) is some(word) { evening.have_word(word) }
-  }
-
-  evening
-}
-
-// The longer play has the same looks and words as far as the shorter one goes, except that it may
-// add a word on that one's last page.
-pub spec fn plays_on(
-  watches: [Room],
-  words: [Word],
-  more_watches: [Room],
-  more_words: [Word],
-) -> Bool {
-  watches.is_prefix_of(more_watches)
-    and words.is_prefix_of(more_words)
-    and every word in words { word.turn < watches.size }
-    and every index in words.size..more_words.size { more_words[index].turn + 1 >= watches.size }
-}
-
-// The page replays the whole evening after each look or word, and gets the same past again.
-pub proof fn replay_keeps_the_past(
-  party: Party,
-  watches: [Room],
-  words: [Word],
-  more_watches: [Room],
-  more_words: [Word],
-) {
-  require plays_on(watches, words, more_watches, more_words)
-
-  claim if replay(party, watches, words) returns earlier
-      and replay(party, more_watches, more_words) returns later {
-    earlier.leads_to(later)
-  }
-
-  pages_keep_the_past(party, watches, words, more_watches, more_words)
-}
-
-proof fn pages_keep_the_past(
-  party: Party,
-  watches: [Room],
-  words: [Word],
-  more_watches: [Room],
-  more_words: [Word],
-) {
-  require plays_on(watches, words, more_watches, more_words)
-
-  claim if page_by_page(party, watches, words) is some(earlier)
-      and page_by_page(party, more_watches, more_words) is some(later) {
-    earlier.leads_to(later)
-  }
-
-  if watches.size < more_watches.size {
-    pages_keep_the_past(party, watches, words, more_watches[..more_watches.size - 1], more_words)
-  } else if watches.size > 0 {
-    // The looks are the same, so the two can differ only by a word on the last page.
-    later_words_wait(party, watches[..watches.size - 1], words, more_words)
-  }
-}
-
-// Replaying with one more word, on the latest page, is the same as having that word now.
-pub proof fn replay_adds_the_word(
-  party: Party,
-  watches: [Room],
-  words: [Word],
-  more_words: [Word],
-) {
-  require more_words.size == words.size + 1 and words.is_prefix_of(more_words)
-
-  spec word = more_words[words.size]
-
-  require word.turn + 1 == watches.size
-  require every earlier in words { earlier.turn < word.turn }
-
-  claim if replay(party, watches, words) returns before
-      and replay(party, watches, more_words) returns after {
-    after_word(before, word) == after
-  }
-
-  later_words_wait(party, watches[..word.turn], words, more_words)
-  prove word_on(words, word.turn) is none
-  prove word_on(more_words, word.turn) == word
-}
-
-// Words on later pages make no difference to these ones.
-proof fn later_words_wait(party: Party, watches: [Room], words: [Word], more_words: [Word]) {
-  require words.is_prefix_of(more_words)
-  require every index in words.size..more_words.size { more_words[index].turn >= watches.size }
-
-  claim page_by_page(party, watches, words) == page_by_page(party, watches, more_words)
-
-  if watches.size > 0 {
-    later_words_wait(party, watches[..watches.size - 1], words, more_words)
-  }
 }

@@ -1,4 +1,5 @@
 import ./party { PartyNumber }
+import ./replay { replay }
 
 test "the party ends after twelve turns" {
   evening = replay(Party(1), List.filled(20, Room.library))

@@ -6,6 +6,7 @@ import ./evening { Evening }
 import ./house { Room, Turn }
 import ./party { Guest, Party }
 import ./plots { Places }
+import ./replay { after_word, replay_keeps_the_past }
 import ./session { Session }
 import ./words { Word }
 
@@ -86,8 +87,7 @@ pub proof fn word_keeps_the_secrets(one: Evening, other: Evening, word: Word) {
   require (one.party.role(word.guest) == :heir) == (other.party.role(word.guest) == :heir)
 
   claim one.allows(word) == other.allows(word)
-  claim if evening.after_word(one, word) is some(told)
-      and evening.after_word(other, word) is some(twin) {
+  claim if after_word(one, word) is some(told) and after_word(other, word) is some(twin) {
     not one.allows(word)
       or left_it(one, word) != left_it(other, word)
       or told.exchanges == twin.exchanges
@@ -133,7 +133,7 @@ pub proof fn earlier_pages_stay(earlier: Session, later: Session, turn: Turn, ro
 
   claim as_seen(earlier.evening(), turn, room) == as_seen(later.evening(), turn, room)
 
-  evening.replay_keeps_the_past(
+  replay_keeps_the_past(
     Party(earlier.number),
     earlier.watches,
     earlier.words,

@@ -3,6 +3,7 @@ import json { Json }
 import ./evening { Evening }
 import ./house { Room, turn_count }
 import ./party { Guest, Party, PartyNumber }
+import ./replay { replay, replay_adds_the_word }
 import ./suspicions { Suspicion, Suspicions }
 import ./words { Word }
 
@@ -76,7 +77,7 @@ pub fn Session.evening(self) -> Evening {
   // It's the player's party, with just the player's looks, in order.
   claim result.party.number == @number and result.watches() == @watches
 
-  evening.replay(Party(@number), @watches, @words)
+  replay(Party(@number), @watches, @words)
 }
 
 // The latest page of the comic that the player has reached.
@@ -112,7 +113,7 @@ pub fn Session.have_word(edit self, begun: Session, guest: Guest, trace: Int) ->
   @words.push(word)
   prove stays_fair(begun, self) by {
     if begun.is_fair() returns true {
-      evening.replay_adds_the_word(Party(@number), @watches, begun.words, @words)
+      replay_adds_the_word(Party(@number), @watches, begun.words, @words)
     }
   }
 

@@ -7,6 +7,7 @@ import ./clues
 import ./evening { Evening }
 import ./house { Room }
 import ./party { Guest, Party, PartyNumber }
+import ./replay { replay }
 import ./verdict
 import ./words { Word }
 
@@ -21,7 +22,7 @@ pub fn keys_of(looks: [Room]) -> Text { looks.map(room => "{Int(room) + 1}").joi
 pub fn word(page: Int, guest: Guest, trace: Int) -> Word { Word { turn: page - 1, guest, trace } }
 
 pub fn after_keys(looks: Str, words: [Word] = [], party: PartyNumber = 1) -> Evening {
-  evening.replay(Party(party), rooms(looks), words)
+  replay(Party(party), rooms(looks), words)
 }
 
 // The tour's first few turns.
@@ -62,7 +63,7 @@ test "the other parties go as they always have" {
   watches = after_turns(12).watches()
   var checksum = 0
   for number in 1..=500 {
-    played = evening.replay(Party(number), watches)
+    played = replay(Party(number), watches)
     for scene in played.scenes {
       for guest in Guest.all {
         room = scene.places.room_of(played.party.role(guest))
@@ -78,7 +79,7 @@ test "the other parties go as they always have" {
 test "with no words, every party has the moves, steps, traces and stars that it always had" {
   var dice = random.new(14), checksum = 0
   for number in 1..=500 {
-    played = evening.replay(Party(number), List.filled_by(12, _ => Room.all[dice.below(6)]))
+    played = replay(Party(number), List.filled_by(12, _ => Room.all[dice.below(6)]))
     facts = played.scenes.flat_map(scene => scene.places.rooms.map(room => Int(room)))
       + played.events.flat_map(event => [Int(event.turn), Int(event.room), Int(event.plot)])
       + played.traces.flat_map(trace => [Int(trace.event), Int(trace.found_on)])

@@ -1,17 +1,17 @@
 import ../art/staging
 import ../onlooker
 import ../rules/comic { Secret }
-import ../rules/evening
 import ../rules/house { Room, turn_count }
 import ../rules/party { PartyNumber, Role }
 import ../rules/plots { Plot }
+import ../rules/replay { replay }
 
 // Balloons are laid out on the assumption that two speakers stand next to each other.
 test "in any final comic, the speakers are in their panel, side by side" (
   number: PartyNumber,
   watches: [Room; 12],
 ) {
-  played = evening.replay(Party(number), watches)
+  played = replay(Party(number), watches)
   for turn in 0..turn_count {
     for room in Room.all {
       panel = comic.reprinted(played, turn, room)

@@ -5,6 +5,7 @@ import ../rules/comic
 import ../rules/evening
 import ../rules/house { Room, Turn }
 import ../rules/party { Party }
+import ../rules/replay { replay }
 import ../rules/tour
 import ../script/narration
 
@@ -36,10 +37,10 @@ test "page 3 says that a look only delays a plot, whether or not one has interru
   number = each(1, 73)
   interrupts = each(false, true)
   tab = open_party(number)
-  var played = evening.replay(Party(number), [])
+  var played = replay(Party(number), [])
   for turn in 0..2 {
     room = Room.all.first_where(room => {
-      next = evening.replay(played.party, played.watches() + [room])
+      next = replay(played.party, played.watches() + [room])
       comic.reprinted(next, turn, room).foiled.is_empty() != interrupts
     }) else panic("no look does that")
 

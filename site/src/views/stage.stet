@@ -9,7 +9,7 @@ import ./word { Reply }
 import ../game
 import ../rules/comic
 import ../rules/house { Room, clock_time }
-import ../rules/words
+import ../rules/offers
 import ../script/narration
 import ../script/replies
 
@@ -74,7 +74,7 @@ view Narrator() {
         {narration.where_left(mark)}
       } else if game.evening.scenes.get(game.shown_turn) is some(scene) {
         {narration.report(comic.as_seen(game.evening, game.shown_turn, scene.watched))}
-        if game.word_options is not none and words.is_first_chance(game.evening) {
+        if game.word_options is not none and offers.is_first_chance(game.evening) {
           <b>" {narration.first_chance}"</b>
         }
       } else if game.evening.owed_apology() is some(guest)

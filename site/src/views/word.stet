@@ -4,8 +4,9 @@ import ./lineup { Badge }
 import ./notebook { Entry }
 import ../art/heads { Portrait }
 import ../game
+import ../rules/offers { Options }
 import ../rules/party { Guest }
-import ../rules/words { Exchange, Options }
+import ../rules/words { Exchange }
 import ../script/replies
 
 pub view WordDialog() {

@@ -1,3 +1,4 @@
+import ./clues
 import ./house { Room }
 import ./tour { after_keys, word }
 import ./verdict { stars }
