@@ -5,28 +5,28 @@ import ./player { at_midnight }
 import ./rules/evening { Evening }
 import ./rules/house { Room }
 import ./rules/party { Party }
-import ./rules/plots { Event, Plot }
+import ./rules/plots { Plot, Step }
 import ./rules/tour
 import ./script/secrets
 
 with test_tabs
 
-test "every trace links to its own event, from the panel where it was found" {
+test "every trace links to its own step, from the panel where it was found" {
   set_time_limit(120s)
   played = onlooker.sample_evening(each(0..onlooker.sample_count))
   tab = play_through(played)
   found = findings(played, 12)
   expect tab.count(css(".reprint a")) == found.size + played.words().size
   for finding in found {
-    event = finding.event
-    tab.click(css("{panel_at(finding.found_on, event.room)} a", text: "trace {finding.number}"))
-    caption = "{panel_at(event.turn, event.room)} .secret.{event.plot.name}"
+    step = finding.step
+    tab.click(css("{panel_at(finding.found_on, step.room)} a", text: "trace {finding.number}"))
+    caption = "{panel_at(step.turn, step.room)} .step.{step.plot.name}"
     expect tab.texts(css("{caption}:target .clue-number")) == ["{finding.number}"]
   }
 
   for talk in onlooker.talks(played, 12) {
     tab.click(css(".page-{talk.word.turn + 1} .reply a"))
-    caption = "{panel_at(talk.step.turn, talk.step.room)} .secret.{talk.step.plot.name}"
+    caption = "{panel_at(talk.step.turn, talk.step.room)} .step.{talk.step.plot.name}"
     expect tab.texts(css("{caption}:target .clue-number")) == ["{talk.word.trace}"]
   }
 }
@@ -36,7 +36,7 @@ test "the ending tells all that happened, and nothing else" {
   played = onlooker.sample_evening(each(0..onlooker.sample_count))
   tab = play_through(played)
   found = findings(played, 12)
-  expect_verdict(tab, played.events, found.size)
+  expect_verdict(tab, played.steps, found.size)
   expect_words(tab, played)
   for turn in 0..12 {
     for room in Room.all {
@@ -75,8 +75,8 @@ fn play_through(played: Evening) -> BrowserTab {
 
 fn panel_at(turn: Int, room: Room) -> Text { ".page-{turn + 1} figure:nth-child({Int(room) + 1})" }
 
-fn expect_verdict(tab: BrowserTab, events: [Event], traced: Int) {
-  counts = Plot.all.map(plot => events.count(event => event.plot == plot))
+fn expect_verdict(tab: BrowserTab, steps: [Step], traced: Int) {
+  counts = Plot.all.map(plot => steps.count(step => step.plot == plot))
   [meetings, wooings, searches, swaps] = counts[..] else panic("there are four plots")
   expect tab.texts(css(".steps")) == [
     "{meetings} of 6 steps taken",
@@ -88,7 +88,7 @@ fn expect_verdict(tab: BrowserTab, events: [Event], traced: Int) {
   went_well = [meetings == 6, wooings < 5, searches < 4, swaps < 4]
   expect tab.texts(css(".grade")).map(grade => grade == "Done") == went_well
   expect tab.count(css(".earned")) == went_well.count(it => it)
-  expect tab.has_text(css(".tally"), "traced {traced} of {events.size} secret step")
+  expect tab.has_text(css(".tally"), "traced {traced} of {steps.size} secret step")
 }
 
 fn expect_words(tab: BrowserTab, played: Evening) {
@@ -104,7 +104,7 @@ fn expect_words(tab: BrowserTab, played: Evening) {
   expect tab.has_text(css(".tally"), "You saw through {found_out.size} of 5")
   for index, story in tab.texts(css(".story")) {
     plot = Plot.all[index]
-    is_lost = played.events.count(event => event.plot == plot) == plot.goal
+    is_lost = played.steps.count(step => step.plot == plot) == plot.goal
     expect story.starts_with("Your word came in time.") == (found_out.has(plot) and not is_lost)
     expect story.starts_with("Your word came too late.") == (found_out.has(plot) and is_lost)
   }
@@ -123,23 +123,23 @@ fn expect_picture(tab: BrowserTab, played: Evening, turn: Int, room: Room, found
   }
 
   // Teacups and chairs are cleared after the page where they're found. Drawers and decoys stay.
-  so_far = played.events.filter(event => event.room == room and event.turn <= turn)
-  steps = so_far.filter(event => event.turn == turn).map(event => event.plot)
-  lying = so_far.filter(event => not found.any(it => it.event == event and it.found_on < turn))
-  cups = lying.filter(event => event.plot == :love_match)
+  so_far = played.steps.filter(step => step.room == room and step.turn <= turn)
+  plots_now = so_far.filter(step => step.turn == turn).map(step => step.plot)
+  lying = so_far.filter(step => not found.any(it => it.step == step and it.found_on < turn))
+  cups = lying.filter(step => step.plot == :love_match)
   found_out = onlooker.roles_found_out(played, turn)
   drawn = Drawn {
     teacups: cups.size,
     steaming_cups: if cups.last() is some(top) and turn - top.turn <= 2 { 2 } else { 0 },
-    moved_chairs: Int(lying.any(event => event.plot == :bad_match)),
-    open_drawers: so_far.count(event => event.plot == :snooping),
-    decoys: so_far.count(event => event.plot == :swapping),
+    moved_chairs: Int(lying.any(step => step.plot == :bad_match)),
+    open_drawers: so_far.count(step => step.plot == :snooping),
+    decoys: so_far.count(step => step.plot == :swapping),
     nook_marks: Int(room == played.party.nook),
     halos: if is_watched { names.size } else { 0 },
     badges: roles_in(played, turn, room),
-    hearts: 2 * Int(steps.has(:love_match)),
-    roses: Int(steps.has(:bad_match)),
-    lenses: Int(steps.has(:snooping)),
+    hearts: 2 * Int(plots_now.has(:love_match)),
+    roses: Int(plots_now.has(:bad_match)),
+    lenses: Int(plots_now.has(:snooping)),
     sheepish_faces: if is_watched {
       0
     } else {
@@ -152,21 +152,20 @@ fn expect_picture(tab: BrowserTab, played: Evening, turn: Int, room: Room, found
 
 fn expect_captions(tab: BrowserTab, played: Evening, turn: Int, room: Room, found: [Finding]) {
   panel = panel_at(turn, room)
-  steps = played.events.filter(event => event.room == room and event.turn == turn)
-  expect tab.count(css("{panel} .secret")) == steps.size
+  steps = played.steps.filter(it => it.room == room and it.turn == turn)
+  expect tab.count(css("{panel} .step")) == steps.size
   for step in steps {
-    caption = "{panel} .secret.{step.plot.name}"
+    caption = "{panel} .step.{step.plot.name}"
     deed = tab.texts(css("{caption} .deed")).join("")
     expect tells_of(deed, played.party, step)
-    label =
-      found.first_where(it => it.event == step).map(it => "{it.number}") else "Trace not found"
+    label = found.first_where(it => it.step == step).map(it => "{it.number}") else "Trace not found"
     expect tab.texts(css(caption)) == ["{deed} {label}"]
   }
 }
 
 fn expect_interruptions(tab: BrowserTab, played: Evening, turn: Int) {
   scene = played.scenes[turn]
-  earlier = played.events.filter(event => event.turn < turn)
+  earlier = played.steps.filter(step => step.turn < turn)
   stopped = Plot.all.filter(plot => {
     plots.is_ready(plot, scene.places, earlier, [])
       and not onlooker.plots_found_out(played, turn).has(plot)
@@ -177,7 +176,7 @@ fn expect_interruptions(tab: BrowserTab, played: Evening, turn: Int) {
     == stopped.map(plot => secrets.interruption(played.party, plot))
 }
 
-fn tells_of(deed: Str, party: Party, step: Event) -> Bool {
+fn tells_of(deed: Str, party: Party, step: Step) -> Bool {
   match step.plot {
     :love_match =>
       deed.starts_with("{party.guest(:admirer).first_name} and {party.guest(:beloved).first_name} ")

@@ -72,7 +72,7 @@ fn expect_choices(tab: BrowserTab, played: Evening, turn: Int) {
   tab.click("Never mind")
 }
 
-fn has_love_note(finding: Finding) -> Bool { finding.event.plot is :love_match | :snooping }
+fn has_love_note(finding: Finding) -> Bool { finding.step.plot is :love_match | :snooping }
 
 fn expect_panel(
   tab: BrowserTab,
@@ -88,15 +88,15 @@ fn expect_panel(
   expect tab.attribute(css(panel), "data-light") == light
 
   names = names_in(played, turn, room)
-  found_here = known.filter(it => it.event.room == room)
+  found_here = known.filter(it => it.step.room == room)
   just_found = found_here.filter(it => it.found_on == turn)
   last_look = played.scenes[..turn].find_last_where(scene => scene.watched == room)
   drawn = Drawn {
-    teacups: just_found.count(it => it.event.plot == :love_match),
-    steaming_cups: 2 * Int(just_found.any(it => it.event.plot == :love_match and it.is_fresh())),
-    moved_chairs: Int(just_found.any(it => it.event.plot == :bad_match)),
-    open_drawers: found_here.count(it => it.event.plot == :snooping),
-    decoys: found_here.count(it => it.event.plot == :swapping),
+    teacups: just_found.count(it => it.step.plot == :love_match),
+    steaming_cups: 2 * Int(just_found.any(it => it.step.plot == :love_match and it.is_fresh())),
+    moved_chairs: Int(just_found.any(it => it.step.plot == :bad_match)),
+    open_drawers: found_here.count(it => it.step.plot == :snooping),
+    decoys: found_here.count(it => it.step.plot == :swapping),
     nook_marks: Int(room == played.party.nook and known.any(has_love_note)),
     halos: if watched == room { names.size } else { 0 },
     // The player has noted no suspicions, so only the heir and those who've owned up wear badges.
@@ -115,7 +115,7 @@ fn expect_panel(
     balloons = tab.texts(css("{panel} .balloon"))
     onlooker.expect_small_talk(balloons, names)
     words.extend(balloons)
-    words.extend(just_found.sorted_by(it => Int(it.event.plot)).map(it => "{it.number}"))
+    words.extend(just_found.sorted_by(it => Int(it.step.plot)).map(it => "{it.number}"))
   } else if not names.is_empty() {
     words.push("Meanwhile…")
   }
@@ -136,15 +136,15 @@ fn expect_notebook(tab: BrowserTab, played: Evening, known: [Finding]) {
 
   expect tab.texts(css(".entry")) == entries
   for plot in Plot.all {
-    traced = known.count(it => it.event.plot == plot)
+    traced = known.count(it => it.step.plot == plot)
     expect tab.count(css(".duty.{plot.name} .traced")) == traced
     expect tab.name_of(css(".duty.{plot.name} .pips")) == "{traced} of {plot.goal} steps traced"
   }
 }
 
 fn description(finding: Finding) -> Text {
-  room = finding.event.room
-  match finding.event.plot {
+  room = finding.step.room
+  match finding.step.plot {
     :love_match if finding.is_fresh() => "Two teacups, still warm."
     :love_match => "Two teacups, stone cold."
     :bad_match => "A chair, dragged out for a private word."
@@ -154,7 +154,7 @@ fn description(finding: Finding) -> Text {
 }
 
 fn deduction(played: Evening, finding: Finding) -> Text {
-  (turn, room) = (finding.event.turn, finding.event.room)
+  (turn, room) = (finding.step.turn, finding.step.room)
   if not finding.is_fresh() {
     return "Found {room.place} at {times[finding.found_on]}, too late to date."
   }

@@ -125,7 +125,7 @@ test "in any evening, each fresh trace marks the panel of its own step, and show
   expect tab.texts(css(".notebook button .clue-number"))
     == fresh.reversed().map(it => "{it.number}")
   for finding in fresh {
-    (number, time, room) = (finding.number, times[finding.event.turn], finding.event.room)
+    (number, time, room) = (finding.number, times[finding.step.turn], finding.step.room)
     tab.click(time)
     by_its_tab = tab.texts(css(".frame, .reply"))
     tab.click("Back to 11:40")

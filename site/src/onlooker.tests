@@ -6,7 +6,7 @@ import test_tabs { BrowserTab, css }
 import ./rules/evening { Evening }
 import ./rules/house { Room }
 import ./rules/party { Guest, Party, PartyNumber, Role }
-import ./rules/plots { Event, Plot }
+import ./rules/plots { Plot, Step }
 import ./rules/replay { replay }
 import ./rules/tour { after_keys, word }
 import ./rules/words { Word }
@@ -65,12 +65,12 @@ fn evening_with_words(index: Int) -> Evening {
 }
 
 // A word, with the step that left its trace and the guest who took that step.
-pub data Talk { word: Word, step: Event, culprit: Guest }
+pub data Talk { word: Word, step: Step, culprit: Guest }
 
 pub fn Talk.owns_up(self) -> Bool { @word.guest == @culprit }
 
 fn talk(played: Evening, had: Word) -> Talk {
-  step = findings(played, had.turn + 1)[had.trace - 1].event
+  step = findings(played, had.turn + 1)[had.trace - 1].step
   role: Role = match step.plot {
     :bad_match => :hunter
     :snooping => :snoop
@@ -110,7 +110,7 @@ pub fn possible_words(played: Evening, turn: Int) -> List<Word> {
     .filter(role => role != :heir and not roles_found_out(played, turn).has(role))
     .map(role => played.party.guest(role))
   excused = plots_found_out(played, turn) + [Plot.love_match]
-  traces = findings(played, turn + 1).filter(it => not excused.has(it.event.plot))
+  traces = findings(played, turn + 1).filter(it => not excused.has(it.step.plot))
   guests.flat_map(guest => traces.map(it => word(turn + 1, guest, it.number)))
 }
 
@@ -126,19 +126,17 @@ pub fn Talk.summary(self) -> Text {
   "You show {name} trace {@word.trace}. {name} {outcome}."
 }
 
-pub data Finding { number: Int, event: Event, found_on: Int }
+pub data Finding { number: Int, step: Step, found_on: Int }
 
-pub fn Finding.is_fresh(self) -> Bool { @found_on - @event.turn <= 2 }
+pub fn Finding.is_fresh(self) -> Bool { @found_on - @step.turn <= 2 }
 
 // What the first few looks turn up.
 pub fn findings(played: Evening, looks: Int) -> List<Finding> {
   var found = List<Finding>()
   for turn, scene in played.scenes[..looks] {
-    for event in played.events {
-      if event.turn < turn
-          and event.room == scene.watched
-          and not found.any(it => it.event == event) {
-        found.push(Finding { number: found.size + 1, event, found_on: turn })
+    for step in played.steps {
+      if step.turn < turn and step.room == scene.watched and not found.any(it => it.step == step) {
+        found.push(Finding { number: found.size + 1, step, found_on: turn })
       }
     }
   }
@@ -184,7 +182,7 @@ pub fn expect_drawn(tab: BrowserTab, panel: Str, drawn: Drawn) {
     (".open-drawer", drawn.open_drawers),
     (".decoy", drawn.decoys),
     (".nook", drawn.nook_marks),
-    (".favor svg", drawn.eyes),
+    (".eyes svg", drawn.eyes),
     (".halo", drawn.halos),
     (".heart", drawn.hearts),
     (".rose", drawn.roses),
@@ -222,14 +220,14 @@ pub fn expect_small_talk(balloons: [Text], present: [Text]) {
 }
 
 fn steps_on_two_turns_running(played: Evening) -> Bool {
-  played.events.any(step => {
-    played.events.any(next => next.plot == step.plot and next.turn == step.turn + 1)
+  played.steps.any(step => {
+    played.steps.any(next => next.plot == step.plot and next.turn == step.turn + 1)
   })
 }
 
 fn steps_after_owning_up(played: Evening) -> Bool {
   played.exchanges.any(exchange => {
-    played.events.any(step => exchange.confession == step.plot and step.turn > exchange.word.turn)
+    played.steps.any(step => exchange.confession == step.plot and step.turn > exchange.word.turn)
   })
 }
 

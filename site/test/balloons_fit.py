@@ -31,8 +31,8 @@ PLAY = """async (keys, words) => {
   await reveal()
 
   return all(".balloon").map(balloon => {
-    const secret = balloon.closest("figure").querySelector(".secret")
-    const occasion = secret?.className ?? balloon.closest(".frame").dataset.light
+    const step = balloon.closest("figure").querySelector(".step")
+    const occasion = step?.className ?? balloon.closest(".frame").dataset.light
     return [occasion, balloon.className, balloon.style.cssText, balloon.lastChild.textContent]
   })
 }"""

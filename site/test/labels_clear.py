@@ -34,9 +34,9 @@ STATES = {
 
 ADD_LABELS = """() => {
   for (const page of all(".reprint:not(.page-2)")) page.remove()
-  const [eyes] = all(".favor:has(:nth-child(3))")
+  const [eyes] = all(".eyes:has(:nth-child(3))")
   for (const frame of all(".frame")) {
-    all(".nook, .favor", frame).forEach(label => label.remove())
+    all(".nook, .eyes", frame).forEach(label => label.remove())
     all(".room-name", frame)[0].append(heart.cloneNode(true))
     if (eyes) frame.append(eyes.cloneNode(true))
   }
@@ -44,7 +44,7 @@ ADD_LABELS = """() => {
 }"""
 
 FAULTS = """(crowds, orders) => {
-  const LABELS = `.room-name, .name-tag, .token, .meanwhile, .favor, .watch span, .balloon,
+  const LABELS = `.room-name, .name-tag, .token, .meanwhile, .eyes, .watch span, .balloon,
     .clue-number, .left-here, .stamp`
   const boxOf = part => part.getBoundingClientRect()
   const nameOf = part => part.classList[0] ?? part.textContent

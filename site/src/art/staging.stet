@@ -64,7 +64,7 @@ pub fn percent_across(x: Int) -> F64 { F64(x) / 4.0 }
 // A figure's role, if it's taking a secret step in this panel.
 fn active_role(panel: Panel, figure: Figure) -> Role? {
   role = try figure.role
-  if panel.secrets.any(secret => secret.plot == plot_of(role)) { role } else { none }
+  if panel.steps.any(step => step.plot == plot_of(role)) { role } else { none }
 }
 
 // Bystanders keep to the left. The order of roles then puts couples side by side, and whoever is

@@ -14,7 +14,7 @@ pub fn Bookmark.mark(self, played: Evening) -> Mark? {
   claim result == match self {
     :trace(number) if 1 <= number <= played.traces.size => {
       trace = played.traces[number - 1]
-      step = played.events[trace.event]
+      step = played.steps[trace.step_id]
       if trace.found_on <= step.turn + 2 {
         some(Mark { trace: number, turn: step.turn, room: step.room })
       } else {

@@ -2,12 +2,12 @@
 import ./evening { Evening }
 import ./house { Room, Turn }
 import ./party { Guest, Party }
-import ./plots { Event, Places, Plot }
+import ./plots { Places, Plot, Step }
 
 // A trace that's older than this has gone cold, and can't be dated.
 const turns_until_cold = 2
 
-pub fn is_fresh(event: Event, turn: Turn) -> Bool { turn - event.turn <= turns_until_cold }
+pub fn is_fresh(step: Step, turn: Turn) -> Bool { turn - step.turn <= turns_until_cold }
 
 // Clues are numbered from 1 as they're found. The suspects are whoever was in the room when the
 // trace was left, so a cold one has none.
@@ -33,16 +33,16 @@ pub fn guests_in(party: Party, places: Places, room: Room) -> List<Guest> {
 
 fn clue(evening: Evening, index: Size) -> Clue {
   trace = evening.traces[index]
-  event = evening.events[trace.event]
-  can_be_dated = is_fresh(event, trace.found_on)
-  places = evening.scenes[event.turn].places
+  step = evening.steps[trace.step_id]
+  can_be_dated = is_fresh(step, trace.found_on)
+  places = evening.scenes[step.turn].places
   Clue {
     number: index + 1,
-    plot: event.plot,
-    room: event.room,
+    plot: step.plot,
+    room: step.room,
     found_on: trace.found_on,
-    left_on: if can_be_dated { event.turn } else { none },
-    suspects: if can_be_dated { guests_in(evening.party, places, event.room) } else { [] },
+    left_on: if can_be_dated { step.turn } else { none },
+    suspects: if can_be_dated { guests_in(evening.party, places, step.room) } else { [] },
   }
 }
 
@@ -50,17 +50,17 @@ pub fn found(evening: Evening) -> List<Clue> {
   claim result.size == evening.traces.size
   claim every index, trace in evening.traces {
     result[index].number == index + 1
-      and result[index].plot == evening.events[trace.event].plot
-      and result[index].room == evening.events[trace.event].room
+      and result[index].plot == evening.steps[trace.step_id].plot
+      and result[index].room == evening.steps[trace.step_id].room
   }
 
   // A trace tells when it was left and who was there, just if it's found within two turns.
   claim every index, trace in evening.traces {
-    event = evening.events[trace.event]
-    present = guests_in(evening.party, evening.scenes[event.turn].places, event.room)
+    step = evening.steps[trace.step_id]
+    present = guests_in(evening.party, evening.scenes[step.turn].places, step.room)
     result[index].found_on == trace.found_on
-      and if trace.found_on <= event.turn + 2 {
-        result[index].left_on == event.turn and result[index].suspects == present
+      and if trace.found_on <= step.turn + 2 {
+        result[index].left_on == step.turn and result[index].suspects == present
       } else {
         result[index].left_on is none and result[index].suspects.is_empty()
       }

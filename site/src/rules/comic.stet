@@ -2,9 +2,9 @@
 import ./clues { Clue }
 import ./evening { Evening }
 import ./house { Room, Turn }
-import ./movement { Favor }
+import ./movement { Eyes }
 import ./party { Guest, Role }
-import ./plots { Event, Places, Plot }
+import ./plots { Places, Plot, Step }
 
 // A room is open while the chaperone chooses. Then it's either watched or hidden, and a hidden one
 // is revealed in the reprint.
@@ -18,16 +18,16 @@ pub data Figure {
   is_found_out: Bool = false,
 }
 
-// An event as it's printed. `step` counts from 0 in its plot, and `clue` is the number of its
-// trace.
-pub data Secret { key event: Size, plot: Plot, step: Int, clue: Int? }
+// A step as the final comic prints it. `id` is its index in the evening's steps, and
+// `place_in_plot` counts from 0. It has a trace's number if that was found.
+pub data PrintedStep { key id: Size, plot: Plot, place_in_plot: Int, clue: Int? }
 
 pub data Panel {
   turn: Turn,
   key room: Room,
   light: Light,
   figures: List<Figure>,
-  favor: Favor,
+  eyes: Eyes,
   is_known_nook: Bool,
   is_searched: Bool,
   has_decoy: Bool,
@@ -35,7 +35,7 @@ pub data Panel {
   is_tea_hot: Bool,
   is_chair_moved: Bool,
   clues: List<Clue> = [],
-  secrets: List<Secret> = [],
+  steps: List<PrintedStep> = [],
   foiled: List<Plot> = [],
 }
 
@@ -51,15 +51,15 @@ fn figures(evening: Evening, turn: Turn, places: Places, room: Room) -> List<Fig
 
 spec fn has_found(evening: Evening, by_turn: Turn, plot: Plot, room: Room) -> Bool {
   any trace in evening.traces {
-    event = evening.events[trace.event]
-    trace.found_on <= by_turn and event.plot == plot and event.room == room
+    step = evening.steps[trace.step_id]
+    trace.found_on <= by_turn and step.plot == plot and step.room == room
   }
 }
 
 // A panel as the chaperone saw it. The turn may be the one that's waiting to be played.
 pub fn as_seen(evening: Evening, turn: Turn, room: Room) -> Panel {
   require turn <= evening.scenes.size
-  claim result.secrets.is_empty() and result.foiled.is_empty()
+  claim result.steps.is_empty() and result.foiled.is_empty()
   claim every figure in result.figures { figure.role is none and not figure.is_found_out }
   claim result.light == :watched or result.clues.is_empty()
   claim result.turn == turn and result.room == room
@@ -116,7 +116,7 @@ pub fn as_seen(evening: Evening, turn: Turn, room: Room) -> Panel {
     room,
     light: if scene is none { :open } else if is_watched { :watched } else { :hidden },
     figures: figures(evening, turn, scene?.places else evening.places(), room),
-    favor: movement.favor(evening.watches()[..turn], room),
+    eyes: movement.eyes_on(evening.watches()[..turn], room),
     is_known_nook: room == evening.party.nook and clues.love_note(notebook) is not none,
     is_searched: known.any(clue => clue.plot == :snooping),
     has_decoy: known.any(clue => clue.plot == :swapping),
@@ -127,39 +127,45 @@ pub fn as_seen(evening: Evening, turn: Turn, room: Room) -> Panel {
   }
 }
 
-fn secrets(evening: Evening, turn: Turn, room: Room) -> List<Secret> {
-  // Each event is printed once, in the panel of its own turn and room, and nothing else is.
-  claim every id in 0..evening.events.size {
-    result.count(secret => secret.event == id)
-      == if evening.events[id].turn == turn and evening.events[id].room == room { 1 } else { 0 }
+fn printed_steps(evening: Evening, turn: Turn, room: Room) -> List<PrintedStep> {
+  // Each step is printed once, in the panel of its own turn and room, and nothing else is.
+  claim every id in 0..evening.steps.size {
+    result.count(printed => printed.id == id)
+      == if evening.steps[id].turn == turn and evening.steps[id].room == room { 1 } else { 0 }
   }
 
-  claim every secret in result {
-    secret.event < evening.events.size
-      and evening.events[secret.event] == Event { turn, room, plot: secret.plot }
-      and secret.clue == clue_number(evening, secret.event)
-      and secret.step == evening.events[..secret.event].count(event => event.plot == secret.plot)
+  claim every printed in result {
+    printed.id < evening.steps.size
+      and evening.steps[printed.id] == Step { turn, room, plot: printed.plot }
+      and printed.clue == clue_number(evening, printed.id)
+      and printed.place_in_plot
+        == evening.steps[..printed.id].count(step => step.plot == printed.plot)
   }
 
-  var printed = List<Secret>()
-  for id, event in evening.events {
-    if event.turn != turn or event.room != room { continue }
-    step = plots.progress(evening.events[..id], event.plot)
-    printed.push(Secret { event: id, plot: event.plot, step, clue: clue_number(evening, id) })
+  var in_order = List<PrintedStep>()
+  for id, step in evening.steps {
+    if step.turn != turn or step.room != room { continue }
+    place_in_plot = plots.progress(evening.steps[..id], step.plot)
+    in_order.push(PrintedStep {
+      id,
+      plot: step.plot,
+      place_in_plot,
+      clue: clue_number(evening, id),
+    })
   }
 
-  printed
+  in_order
 }
 
-fn clue_number(evening: Evening, event: Size) -> Int? {
-  index = try evening.traces.find_where(trace => trace.event == event)
+fn clue_number(evening: Evening, step_id: Size) -> Int? {
+  index = try evening.traces.find_where(trace => trace.step_id == step_id)
   index + 1
 }
 
 // The plots that would have advanced if the chaperone had looked elsewhere.
 fn foiled(evening: Evening, turn: Turn) -> List<Plot> {
   scene = evening.scenes[turn]
-  earlier = evening.events.filter(event => event.turn < turn)
+  earlier = evening.steps.filter(step => step.turn < turn)
   found_out = evening.found_out_before(turn)
   Plot.all.filter(plot => {
     scene.places.room_of(plot.lead) == scene.watched
@@ -168,31 +174,31 @@ fn foiled(evening: Evening, turn: Turn) -> List<Plot> {
 }
 
 spec fn was_left(evening: Evening, by_turn: Turn, plot: Plot, room: Room) -> Bool {
-  any event in evening.events {
-    event.turn <= by_turn and event.plot == plot and event.room == room
+  any step in evening.steps {
+    step.turn <= by_turn and step.plot == plot and step.room == room
   }
 }
 
 // A trace lies in its room from the page where it's left through the page where it's found, which
 // is the next on which that room is watched.
-spec fn is_lying(evening: Evening, event: Event, turn: Turn, room: Room) -> Bool {
-  event.room == room
-    and event.turn <= turn
-    and every page in event.turn..turn { evening.scenes.get(page)?.watched != room }
+spec fn is_lying(evening: Evening, step: Step, turn: Turn, room: Room) -> Bool {
+  step.room == room
+    and step.turn <= turn
+    and every page in step.turn..turn { evening.scenes.get(page)?.watched != room }
 }
 
 // The room's steps since it was last watched, which cleared the earlier traces away.
-fn left_lying(evening: Evening, turn: Turn, room: Room) -> List<Event> {
+fn left_lying(evening: Evening, turn: Turn, room: Room) -> List<Step> {
   since = evening.scenes[..turn].find_last_where(scene => scene.watched == room) else 0
-  evening.events.filter(event => event.room == room and since <= event.turn <= turn)
+  evening.steps.filter(step => step.room == room and since <= step.turn <= turn)
 }
 
 // A panel of the final comic.
 pub fn reprinted(evening: Evening, turn: Turn, room: Room) -> Panel {
   require turn < evening.scenes.size
   claim result.light == if evening.scenes[turn].watched == room { :watched } else { :revealed }
-  claim result.light == :revealed or result.secrets.is_empty()
-  claim result.secrets == secrets(evening, turn, room)
+  claim result.light == :revealed or result.steps.is_empty()
+  claim result.steps == printed_steps(evening, turn, room)
 
   // It has the guests and traces that the chaperone saw, and now each guest has their true role.
   spec seen = as_seen(evening, turn, room)
@@ -220,16 +226,15 @@ pub fn reprinted(evening: Evening, turn: Turn, room: Room) -> Panel {
   claim result.is_searched == was_left(evening, turn, :snooping, room)
 
   // It has just the cups and the moved chair that are lying there. Tea steams for three pages.
-  claim result.pairs_of_cups == evening.events.count(
-    event => event.plot == :love_match and is_lying(evening, event, turn, room)
-  )
+  claim result.pairs_of_cups
+    == evening.steps.count(step => step.plot == :love_match and is_lying(evening, step, turn, room))
 
-  claim result.is_tea_hot == any event in evening.events {
-    event.plot == :love_match and is_lying(evening, event, turn, room) and turn <= event.turn + 2
+  claim result.is_tea_hot == any step in evening.steps {
+    step.plot == :love_match and is_lying(evening, step, turn, room) and turn <= step.turn + 2
   }
 
-  claim result.is_chair_moved == any event in evening.events {
-    event.plot == :bad_match and is_lying(evening, event, turn, room)
+  claim result.is_chair_moved == any step in evening.steps {
+    step.plot == :bad_match and is_lying(evening, step, turn, room)
   }
 
   var panel = as_seen(evening, turn, room)
@@ -238,15 +243,15 @@ pub fn reprinted(evening: Evening, turn: Turn, room: Room) -> Panel {
     figure.is_found_out = evening.owned_up_before(turn, figure.guest)
   }
 
-  so_far = evening.events.filter(event => event.turn <= turn)
+  so_far = evening.steps.filter(step => step.turn <= turn)
   panel.is_known_nook = room == evening.party.nook
   panel.is_searched = plots.has_happened_in(so_far, :snooping, room)
   panel.has_decoy = plots.has_happened_in(so_far, :swapping, room)
   lying = left_lying(evening, turn, room)
-  panel.pairs_of_cups = lying.count(event => event.plot == :love_match)
-  panel.is_tea_hot = lying.any(event => event.plot == :love_match and clues.is_fresh(event, turn))
-  panel.is_chair_moved = lying.any(event => event.plot == :bad_match)
-  panel.secrets = secrets(evening, turn, room)
+  panel.pairs_of_cups = lying.count(step => step.plot == :love_match)
+  panel.is_tea_hot = lying.any(step => step.plot == :love_match and clues.is_fresh(step, turn))
+  panel.is_chair_moved = lying.any(step => step.plot == :bad_match)
+  panel.steps = printed_steps(evening, turn, room)
   if panel.light == :watched {
     panel.foiled = foiled(evening, turn)
   } else {
@@ -256,13 +261,13 @@ pub fn reprinted(evening: Evening, turn: Turn, room: Room) -> Panel {
   panel
 }
 
-// Every trace that's found corresponds to one event in the final comic, which bears its number.
+// Every trace that's found corresponds to one step in the final comic, which bears its number.
 pub proof fn trace_is_reprinted_once(evening: Evening, index: Size, turn: Turn, room: Room) {
   require index < evening.traces.size and turn < evening.scenes.size
 
-  spec id = evening.traces[index].event
-  spec is_its_panel = evening.events[id].turn == turn and evening.events[id].room == room
-  spec printed = secrets(evening, turn, room)
-  claim printed.count(secret => secret.event == id) == if is_its_panel { 1 } else { 0 }
-  claim every secret in printed { (secret.clue == index + 1) == (secret.event == id) }
+  spec id = evening.traces[index].step_id
+  spec is_its_panel = evening.steps[id].turn == turn and evening.steps[id].room == room
+  spec panel_steps = printed_steps(evening, turn, room)
+  claim panel_steps.count(printed => printed.id == id) == if is_its_panel { 1 } else { 0 }
+  claim every printed in panel_steps { (printed.clue == index + 1) == (printed.id == id) }
 }

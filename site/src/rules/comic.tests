@@ -15,12 +15,12 @@ test "a decoy shows once it has been found, but in the reprint once it has been 
   expect reprinted(played, 4, :library).has_decoy
 }
 
-test "a secret has its place in its plot, and the number of its trace if that was found" {
+test "a printed step has its place in its plot, and the number of its trace if that was found" {
   played = tour.after_turns(12)
-  expect reprinted(played, 3, :terrace).secrets
-    == [Secret { event: 4, plot: :bad_match, step: 1, clue: 3 }]
-  expect reprinted(played, 7, :library).secrets
-    == [Secret { event: 7, plot: :love_match, step: 2, clue: none }]
+  expect reprinted(played, 3, :terrace).steps
+    == [PrintedStep { id: 4, plot: :bad_match, place_in_plot: 1, clue: 3 }]
+  expect reprinted(played, 7, :library).steps
+    == [PrintedStep { id: 7, plot: :love_match, place_in_plot: 2, clue: none }]
 }
 
 test "the reprint says which plots the chaperone foiled" {

@@ -3,7 +3,7 @@
 import ./house { Room, Turn, turn_count }
 import ./movement { Situation }
 import ./party { Guest, Party, Role }
-import ./plots { Event, Places, Plot, plot_of, secret_step }
+import ./plots { Places, Plot, Step, plot_of, secret_step }
 import ./words { Exchange, Word }
 
 part word_rules
@@ -11,36 +11,36 @@ part word_rules
 // One turn that has been played.
 pub data Scene { places: Places, watched: Room }
 
-// Something that the chaperone found. `event` is the index of the event that left it.
-pub data Trace { event: Size, found_on: Turn }
+// Something that the chaperone found. `step_id` is the index of the step that left it.
+pub data Trace { step_id: Size, found_on: Turn }
 
 pub type Evening {
   pub readonly party: Party,
   pub readonly scenes: List<Scene> = [],
-  pub readonly events: List<Event> = [],
+  pub readonly steps: List<Step> = [],
   pub readonly traces: List<Trace> = [],
   pub readonly exchanges: List<Exchange> = [],
 }
   claim @scenes.size <= turn_count
   // No secret step happens in the watched room.
-  claim every event in @events {
-    event.turn < @scenes.size and event.room != @scenes[event.turn].watched
+  claim every step in @steps {
+    step.turn < @scenes.size and step.room != @scenes[step.turn].watched
   }
   // Everyone who takes part in a step is in its room, so a watched guest can't act from afar.
-  claim every event in @events {
+  claim every step in @steps {
     every role: Role {
-      plot_of(role) != event.plot or @scenes[event.turn].places.room_of(role) == event.room
+      plot_of(role) != step.plot or @scenes[step.turn].places.room_of(role) == step.room
     }
   }
-  // Every trace was left by a recorded event, on an earlier turn, in the room where it was found.
+  // Every trace was left by a recorded step, on an earlier turn, in the room where it was found.
   claim every trace in @traces {
-    trace.event < @events.size
-      and @events[trace.event].turn < trace.found_on < @scenes.size
-      and @events[trace.event].room == @scenes[trace.found_on].watched
+    trace.step_id < @steps.size
+      and @steps[trace.step_id].turn < trace.found_on < @scenes.size
+      and @steps[trace.step_id].room == @scenes[trace.found_on].watched
   }
-  // No event leaves two traces.
+  // No step leaves two traces.
   claim every later in 0..@traces.size {
-    every earlier in 0..later { @traces[earlier].event != @traces[later].event }
+    every earlier in 0..later { @traces[earlier].step_id != @traces[later].step_id }
   }
   // There are two words at most, one to a page, on pages 1 to 11.
   claim @exchanges.size <= 2
@@ -51,15 +51,15 @@ pub type Evening {
   // A guest owns up just when they left the trace that they're shown.
   claim every exchange in @exchanges {
     1 <= exchange.word.trace <= @traces.size and {
-      plot = @events[@traces[exchange.word.trace - 1].event].plot
+      plot = @steps[@traces[exchange.word.trace - 1].step_id].plot
       exchange.confession
         == if exchange.word.guest == @party.guest(plot.lead) { some(plot) } else { none }
     }
   }
   // Once they have, their plot never takes another step.
   claim every exchange in @exchanges {
-    every event in @events {
-      exchange.confession != event.plot or event.turn <= exchange.word.turn
+    every step in @steps {
+      exchange.confession != step.plot or step.turn <= exchange.word.turn
     }
   }
   // Nothing rewrites the past, including a method that's added later.
@@ -70,13 +70,13 @@ pub type Evening {
 pub spec fn Evening.leads_to(self, later: Evening) -> Bool {
   later.party == @party
     and @scenes.is_prefix_of(later.scenes)
-    and @events.is_prefix_of(later.events)
+    and @steps.is_prefix_of(later.steps)
     and @traces.is_prefix_of(later.traces)
     and @exchanges.is_prefix_of(later.exchanges)
     and every index in @exchanges.size..later.exchanges.size {
       later.exchanges[index].word.turn + 1 >= @scenes.size
     }
-    and every id in @events.size..later.events.size { later.events[id].turn >= @scenes.size }
+    and every id in @steps.size..later.steps.size { later.steps[id].turn >= @scenes.size }
     and every index in @traces.size..later.traces.size {
       later.traces[index].found_on >= @scenes.size
     }
@@ -103,7 +103,7 @@ pub fn Evening.places(self) -> Places {
     party: @party,
     turn: @scenes.size,
     watches: @watches(),
-    events: @events,
+    steps: @steps,
     found_out: @found_out(),
   }
 
@@ -126,7 +126,7 @@ pub fn Evening.places(self) -> Places {
     party: @party,
     turn: @turn(),
     watches: @watches(),
-    events: @events,
+    steps: @steps,
     found_out: @found_out(),
   }.places()
 }
@@ -153,19 +153,19 @@ pub fn Evening.watch(edit self, room: Room) {
 
   // The record only grows, by this turn's steps.
   claim (old self).is_over()
-    or @events
-      == old @events + secret_steps(
+    or @steps
+      == old @steps + secret_steps(
         (old self).turn(),
         (old self).places(),
         room,
-        old @events,
+        old @steps,
         (old self).found_out(),
       )
   claim @exchanges == old @exchanges
 
   // Nothing that has happened in the room is overlooked, and nothing that was found is forgotten.
-  claim (old self).is_over() or every id in 0..@events.size {
-    @events[id].room != room or @traces.any(trace => trace.event == id)
+  claim (old self).is_over() or every id in 0..@steps.size {
+    @steps[id].room != room or @traces.any(trace => trace.step_id == id)
   }
 
   claim @traces.size >= old @traces.size and @traces[..old @traces.size] == old @traces
@@ -173,37 +173,37 @@ pub fn Evening.watch(edit self, room: Room) {
   if @is_over() { return }
   turn = @turn()
   places = @places()
-  steps = secret_steps(turn, places, room, @events, @found_out())
+  taken = secret_steps(turn, places, room, @steps, @found_out())
   @scenes.push(Scene { places, watched: room })
-  for id, event in @events {
+  for id, step in @steps {
     // The proof is much slower without this.
     invariant every done in 0..id {
-      @events[done].room != room or @traces.any(trace => trace.event == done)
+      @steps[done].room != room or @traces.any(trace => trace.step_id == done)
     }
 
-    if event.room == room and not @traces.any(trace => trace.event == id) {
-      @traces.push(Trace { event: id, found_on: turn })
+    if step.room == room and not @traces.any(trace => trace.step_id == id) {
+      @traces.push(Trace { step_id: id, found_on: turn })
     }
   }
 
-  @events.extend(steps)
+  @steps.extend(taken)
 }
 
 fn secret_steps(
   turn: Turn,
   places: Places,
   watched: Room,
-  events: [Event],
+  steps: [Step],
   found_out: [Plot],
-) -> List<Event> {
+) -> List<Step> {
   // Every plot that's ready does advance, if it's anywhere else.
   claim every plot: Plot {
-    result.any(event => event.plot == plot)
-      == (plots.is_ready(plot, places, events, found_out) and places.room_of(plot.lead) != watched)
+    result.any(step => step.plot == plot)
+      == (plots.is_ready(plot, places, steps, found_out) and places.room_of(plot.lead) != watched)
   }
 
   // No plot takes two steps in a turn.
-  claim every plot: Plot { result.count(event => event.plot == plot) <= 1 }
+  claim every plot: Plot { result.count(step => step.plot == plot) <= 1 }
 
-  Plot.all.filter_map(plot => secret_step(plot, turn, places, watched, events, found_out))
+  Plot.all.filter_map(plot => secret_step(plot, turn, places, watched, steps, found_out))
 }

@@ -10,18 +10,16 @@ test "no plot passes its goal, or takes two steps in a turn" (
   number: PartyNumber,
   watches: [Room; 12],
 ) {
-  events = replay(Party(number), watches).events
-  for plot in Plot.all {
-    expect events.count(event => event.plot == plot) <= plot.goal
-  }
+  steps = replay(Party(number), watches).steps
+  for plot in Plot.all { expect steps.count(step => step.plot == plot) <= plot.goal }
 
-  expect Set.of(events.map(event => (event.turn, event.plot))).size == events.size
+  expect Set.of(steps.map(step => (step.turn, step.plot))).size == steps.size
 }
 
 test "following the heir all evening blocks the bad match" (number: PartyNumber) {
   var evening = Evening(Party(number))
   while not evening.is_over() { evening.watch(evening.places().room_of(:heir)) }
-  expect plots.progress(evening.events, :bad_match) == 0
+  expect plots.progress(evening.steps, :bad_match) == 0
 }
 
 test "clearing the nook and then looking away shelters the good match" (
@@ -31,7 +29,7 @@ test "clearing the nook and then looking away shelters the good match" (
   party = Party(number)
   if away == party.nook { return }
   watches = List.filled_by(turn_count, turn => if turn % 2 == 0 { party.nook } else { away })
-  expect plots.is_complete(replay(party, watches).events, :love_match)
+  expect plots.is_complete(replay(party, watches).steps, :love_match)
 }
 
 test "a trace is found the first time that its room is watched afterward" (
@@ -39,10 +37,10 @@ test "a trace is found the first time that its room is watched afterward" (
   watches: [Room; 12],
 ) {
   evening = replay(Party(number), watches)
-  for id, event in evening.events {
-    wait = watches[event.turn..].find(event.room)
-    found = evening.traces.filter(trace => trace.event == id)
+  for id, step in evening.steps {
+    wait = watches[step.turn..].find(step.room)
+    found = evening.traces.filter(trace => trace.step_id == id)
     expect found.size == if wait is none { 0 } else { 1 }
-    for trace in found { expect wait == trace.found_on - event.turn }
+    for trace in found { expect wait == trace.found_on - step.turn }
   }
 }

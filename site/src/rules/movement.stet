@@ -1,12 +1,13 @@
 // Guests choose where to go from their aims and the rooms that the chaperone has lately favored.
 import ./house { Room, Turn }
 import ./party { Party, Role }
-import ./plots { Event, Places, Plot, has_happened_in, is_complete, plot_of }
+import ./plots { Places, Plot, Step, has_happened_in, is_complete, plot_of }
 
-pub type Favor = Int where 0 <= it <= 3
+pub type Eyes = Int where 0 <= it <= 3
 
-// How lately a room was watched. It's 3 just afterward, and fades by 1 on each turn.
-pub fn favor(watches: [Room], room: Room) -> Favor {
+// How lately a room was watched, as the panels show it. It has 3 eyes just afterward, and loses one
+// on each turn.
+pub fn eyes_on(watches: [Room], room: Room) -> Eyes {
   claim (result == 3) == (watches.last() == room)
 
   if watches.get(watches.size - 1) == room { return 3 }
@@ -15,7 +16,7 @@ pub fn favor(watches: [Room], room: Room) -> Favor {
   0
 }
 
-// An aim outweighs any whim, and the freshest favor outweighs the two together.
+// An aim outweighs any whim, and three eyes outweigh the two together.
 const aim_weight = 6
 const wariness = 4
 const shelter_weight = 2
@@ -25,14 +26,14 @@ pub data Situation {
   party: Party,
   turn: Turn,
   watches: List<Room>,
-  events: List<Event>,
+  steps: List<Step>,
   found_out: List<Plot>,
 }
 
 // A schemer who has just taken a step spends the next turn seeming to have no plans, and one who
 // has been found out spends the rest of the evening that way.
 fn Situation.is_lying_low(self, role: Role) -> Bool {
-  @events.any(event => event.plot == plot_of(role) and event.turn + 1 == @turn)
+  @steps.any(step => step.plot == plot_of(role) and step.turn + 1 == @turn)
     or @found_out.has(plot_of(role))
 }
 
@@ -40,8 +41,8 @@ fn Situation.serves_aim(self, role: Role, room: Room, heirs_room: Room?) -> Bool
   claim result == @is_aim(role, room, heirs_room)
 
   plot = plot_of(role)
-  is_at_leisure = @is_lying_low(role) or is_complete(@events, plot)
-  is_untouched = not has_happened_in(@events, plot, room)
+  is_at_leisure = @is_lying_low(role) or is_complete(@steps, plot)
+  is_untouched = not has_happened_in(@steps, plot, room)
   is_nook = room == @party.nook
   match role {
     :admirer | :beloved => is_nook and not is_at_leisure
@@ -52,15 +53,15 @@ fn Situation.serves_aim(self, role: Role, room: Room, heirs_room: Room?) -> Bool
   }
 }
 
-// Sweethearts have nothing to be ashamed of, and they know that the others keep out of a favored
-// room. So favor draws them to their nook, while it drives everyone else away.
+// Sweethearts have nothing to be ashamed of, and they know that the others keep out of a room
+// with eyes. So eyes draw them to their nook, and drive everyone else away.
 fn Situation.appeal(self, role: Role, room: Room, heirs_room: Room?) -> Int {
   claim result == @score(role, room, heirs_room)
 
   aim = if @serves_aim(role, room, heirs_room) { aim_weight } else { 0 }
   wish = aim + @party.whim(@turn, role, room)
-  if not role.is_sweetheart() { return wish - wariness * favor(@watches, room) }
-  if room == @party.nook { wish + shelter_weight * favor(@watches, room) } else { wish }
+  if not role.is_sweetheart() { return wish - wariness * eyes_on(@watches, room) }
+  if room == @party.nook { wish + shelter_weight * eyes_on(@watches, room) } else { wish }
 }
 
 fn Situation.choose(self, role: Role, heirs_room: Room?) -> Room {
@@ -85,8 +86,8 @@ spec fn Situation.is_aim(self, role: Role, room: Room, heirs_room: Room?) -> Boo
     :magpie => (Plot.swapping, 4)
   }
 
-  is_resting = @events.any(event => event.plot == plot and event.turn + 1 == @turn)
-    or @events.count(event => event.plot == plot) >= goal
+  is_resting = @steps.any(step => step.plot == plot and step.turn + 1 == @turn)
+    or @steps.count(step => step.plot == plot) >= goal
     or @found_out.has(plot)
   match role {
     :snoop | :magpie if is_resting => room == @party.nook
@@ -94,7 +95,7 @@ spec fn Situation.is_aim(self, role: Role, room: Room, heirs_room: Room?) -> Boo
     :admirer | :beloved => room == @party.nook
     :hunter => heirs_room == room
     :heir => false
-    :snoop | :magpie => not @events.any(event => event.plot == plot and event.room == room)
+    :snoop | :magpie => not @steps.any(step => step.plot == plot and step.room == room)
   }
 }
 

@@ -4,17 +4,17 @@ import ./tour
 fn places_after(
   number: PartyNumber,
   watches: [Room],
-  events: [Event] = [],
+  steps: [Step] = [],
   found_out: [Plot] = [],
 ) -> Places {
-  Situation { party: Party(number), turn: 8, watches, events, found_out }.places()
+  Situation { party: Party(number), turn: 8, watches, steps, found_out }.places()
 }
 
-test "favor fades over three turns" {
+test "eyes fade over three turns" {
   watches: List<Room> = [:library, :drawing_room, :music_room, :conservatory]
-  expect Room.all.map(room => favor(watches, room)) == [0, 1, 2, 3, 0, 0]
-  expect favor([], :library) == 0
-  expect favor([:library, :library, :terrace], :library) == 2
+  expect Room.all.map(room => eyes_on(watches, room)) == [0, 1, 2, 3, 0, 0]
+  expect eyes_on([], :library) == 0
+  expect eyes_on([:library, :library, :terrace], :library) == 2
 }
 
 test "the hunter follows the heir, and the sweethearts make for the nook" (number: PartyNumber) {
@@ -27,19 +27,19 @@ test "the hunter follows the heir, and the sweethearts make for the nook" (numbe
 test "the snoop and the magpie go on to rooms that they haven't done" (number: PartyNumber) {
   role = each(Role.snoop, Role.magpie)
   done: List<Room> = [:library, :gallery, :terrace]
-  events = done.map(room => Event { turn: 0, room, plot: plot_of(role) })
-  expect not done.has(places_after(number, [], events).room_of(role))
+  steps = done.map(room => Step { turn: 0, room, plot: plot_of(role) })
+  expect not done.has(places_after(number, [], steps).room_of(role))
 }
 
 test "after a step, the snoop and the magpie loiter in the nook" (number: PartyNumber) {
   role = each(Role.snoop, Role.magpie)
-  step = Event { turn: 7, room: :library, plot: plot_of(role) }
+  step = Step { turn: 7, room: :library, plot: plot_of(role) }
   expect places_after(number, [], [step]).room_of(role) == Party(number).nook
 }
 
 test "a schemer who's found out goes where they would just after a step" (number: PartyNumber) {
   plot = each(Plot.bad_match, Plot.snooping, Plot.swapping)
-  step = Event { turn: 7, room: :library, plot }
+  step = Step { turn: 7, room: :library, plot }
   expect places_after(number, [], found_out: [plot]) == places_after(number, [], [step])
 }
 
@@ -62,7 +62,7 @@ test "the README's example is scored as it says" {
     party: played.party,
     turn: 3,
     watches: played.watches(),
-    events: played.events,
+    steps: played.steps,
     found_out: [],
   }
 

@@ -17,8 +17,8 @@ pub table plot_of(role: Role) -> Plot {
   :magpie              => :swapping
 }
 
-// One secret step.
-pub data Event { turn: Turn, room: Room, plot: Plot }
+// One secret step. SPEC.md calls it a recorded event.
+pub data Step { turn: Turn, room: Room, plot: Plot }
 
 // Where everyone is for one turn, in the order of their roles.
 pub data Places { rooms: [Room; 6] }
@@ -27,44 +27,44 @@ pub fn Places.room_of(self, role: Role) -> Room { @rooms[Int(role)] }
 
 pub fn Places.head_count(self, room: Room) -> Int { @rooms.count(other => other == room) }
 
-// There's no other count of a plot's progress, so it can't advance without a recorded event.
-pub fn progress(events: [Event], plot: Plot) -> Int { events.count(event => event.plot == plot) }
+// There's no other count of a plot's progress, so it can't advance without a recorded step.
+pub fn progress(steps: [Step], plot: Plot) -> Int { steps.count(step => step.plot == plot) }
 
-pub fn is_complete(events: [Event], plot: Plot) -> Bool { progress(events, plot) >= plot.goal }
+pub fn is_complete(steps: [Step], plot: Plot) -> Bool { progress(steps, plot) >= plot.goal }
 
-pub fn has_happened_in(events: [Event], plot: Plot, room: Room) -> Bool {
-  events.any(event => event.plot == plot and event.room == room)
+pub fn has_happened_in(steps: [Step], plot: Plot, room: Room) -> Bool {
+  steps.any(step => step.plot == plot and step.room == room)
 }
 
 // The table of plots in README.md. It says who is in the room, where the code counts heads.
-spec fn has_what_it_needs(plot: Plot, places: Places, events: [Event]) -> Bool {
+spec fn has_what_it_needs(plot: Plot, places: Places, steps: [Step]) -> Bool {
   [admirer, beloved, hunter, heir, snoop, magpie] = places.rooms
-  taken = events.count(event => event.plot == plot)
+  taken = steps.count(step => step.plot == plot)
   match plot {
     :love_match =>
       taken < 6 and admirer == beloved and not [hunter, heir, snoop, magpie].has(admirer)
     :bad_match => taken < 5 and hunter == heir
     :snooping => taken < 4
       and not [admirer, beloved, hunter, heir, magpie].has(snoop)
-      and not events.any(event => event.plot == plot and event.room == snoop)
+      and not steps.any(step => step.plot == plot and step.room == snoop)
     :swapping => taken < 4
       and [admirer, beloved, hunter, heir, snoop].has(magpie)
-      and not events.any(event => event.plot == plot and event.room == magpie)
+      and not steps.any(step => step.plot == plot and step.room == magpie)
   }
 }
 
 // Whether the plot will take a step this turn, unless the chaperone is watching.
-pub fn is_ready(plot: Plot, places: Places, events: [Event], found_out: [Plot]) -> Bool {
-  claim result == (has_what_it_needs(plot, places, events) and not found_out.has(plot))
+pub fn is_ready(plot: Plot, places: Places, steps: [Step], found_out: [Plot]) -> Bool {
+  claim result == (has_what_it_needs(plot, places, steps) and not found_out.has(plot))
 
-  if is_complete(events, plot) or found_out.has(plot) { return false }
+  if is_complete(steps, plot) or found_out.has(plot) { return false }
 
   room = places.room_of(plot.lead)
   match plot {
     :love_match => places.room_of(:beloved) == room and places.head_count(room) == 2
     :bad_match => places.room_of(:heir) == room
-    :snooping => places.head_count(room) == 1 and not has_happened_in(events, plot, room)
-    :swapping => places.head_count(room) >= 2 and not has_happened_in(events, plot, room)
+    :snooping => places.head_count(room) == 1 and not has_happened_in(steps, plot, room)
+    :swapping => places.head_count(room) >= 2 and not has_happened_in(steps, plot, room)
   }
 }
 
@@ -74,19 +74,19 @@ pub fn secret_step(
   turn: Turn,
   places: Places,
   watched: Room,
-  events: [Event],
+  steps: [Step],
   found_out: [Plot],
-) -> Event? {
+) -> Step? {
   claim (result is none)
-    == (places.room_of(plot.lead) == watched or not is_ready(plot, places, events, found_out))
-  claim if result is some(event) {
-    event.turn == turn
-      and event.plot == plot
-      and event.room != watched
-      and every role: Role { plot_of(role) != plot or places.room_of(role) == event.room }
+    == (places.room_of(plot.lead) == watched or not is_ready(plot, places, steps, found_out))
+  claim if result is some(step) {
+    step.turn == turn
+      and step.plot == plot
+      and step.room != watched
+      and every role: Role { plot_of(role) != plot or places.room_of(role) == step.room }
   }
 
   room = places.room_of(plot.lead)
-  if room == watched or not is_ready(plot, places, events, found_out) { return none }
-  Event { turn, room, plot }
+  if room == watched or not is_ready(plot, places, steps, found_out) { return none }
+  Step { turn, room, plot }
 }

@@ -7,8 +7,8 @@ fn moved(role: Role, room: Room) -> Places {
   places
 }
 
-fn advancing(places: Places, watched: Room, events: [Event] = []) -> List<Plot> {
-  Plot.all.filter(plot => secret_step(plot, 6, places, watched, events, []) is not none)
+fn advancing(places: Places, watched: Room, steps: [Step] = []) -> List<Plot> {
+  Plot.all.filter(plot => secret_step(plot, 6, places, watched, steps, []) is not none)
 }
 
 test "watching a room stops every plot in it, and no other" {
@@ -30,14 +30,14 @@ test "the hunter needs the heir, the snoop needs solitude and the magpie needs c
 }
 
 test "a room can be searched once, and robbed once" {
-  expect not is_ready(:snooping, busy, [Event { turn: 0, room: :library, plot: :snooping }], [])
-  expect is_ready(:snooping, busy, [Event { turn: 0, room: :library, plot: :swapping }], [])
-  expect not is_ready(:swapping, busy, [Event { turn: 0, room: :gallery, plot: :swapping }], [])
-  expect is_ready(:swapping, busy, [Event { turn: 0, room: :library, plot: :swapping }], [])
+  expect not is_ready(:snooping, busy, [Step { turn: 0, room: :library, plot: :snooping }], [])
+  expect is_ready(:snooping, busy, [Step { turn: 0, room: :library, plot: :swapping }], [])
+  expect not is_ready(:swapping, busy, [Step { turn: 0, room: :gallery, plot: :swapping }], [])
+  expect is_ready(:swapping, busy, [Step { turn: 0, room: :library, plot: :swapping }], [])
 }
 
 test "a plot stops at its goal" {
-  step = Event { turn: 0, room: :gallery, plot: :bad_match }
+  step = Step { turn: 0, room: :gallery, plot: :bad_match }
   expect is_ready(:bad_match, busy, List.filled(4, step), [])
   expect not is_ready(:bad_match, busy, List.filled(5, step), [])
 }

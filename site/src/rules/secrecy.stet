@@ -99,7 +99,7 @@ pub proof fn word_keeps_the_secrets(one: Evening, other: Evening, word: Word) {
 
 spec fn left_it(played: Evening, word: Word) -> Bool {
   played.traces.get(word.trace - 1) is some(trace)
-    and word.guest == played.party.guest(played.events[trace.event].plot.lead)
+    and word.guest == played.party.guest(played.steps[trace.step_id].plot.lead)
 }
 
 proof fn notes_stay(earlier: Evening, later: Evening, turn: Turn) {

@@ -81,9 +81,9 @@ test "with no words, every party has the moves, steps, traces and stars that it 
   for number in 1..=500 {
     played = replay(Party(number), List.filled_by(12, _ => Room.all[dice.below(6)]))
     facts = played.scenes.flat_map(scene => scene.places.rooms.map(room => Int(room)))
-      + played.events.flat_map(event => [Int(event.turn), Int(event.room), Int(event.plot)])
-      + played.traces.flat_map(trace => [Int(trace.event), Int(trace.found_on)])
-      + [Int(verdict.stars(played.events))]
+      + played.steps.flat_map(step => [Int(step.turn), Int(step.room), Int(step.plot)])
+      + played.traces.flat_map(trace => [Int(trace.step_id), Int(trace.found_on)])
+      + [Int(verdict.stars(played.steps))]
     for fact in facts { checksum = (checksum * 31 + fact) % 1_000_000_007 }
   }
 

@@ -1,18 +1,18 @@
 // How well the chaperone did.
-import ./plots { Event, Plot, is_complete }
+import ./plots { Plot, Step, is_complete }
 
 // The good match should be made by midnight, and every other plot should fall short.
-pub fn went_well(events: [Event], plot: Plot) -> Bool {
-  spec taken = events.count(event => event.plot == plot)
+pub fn went_well(steps: [Step], plot: Plot) -> Bool {
+  spec taken = steps.count(step => step.plot == plot)
   claim result == match plot {
     :love_match => taken >= 6
     :bad_match => taken < 5
     :snooping | :swapping => taken < 4
   }
 
-  is_complete(events, plot) == (plot == :love_match)
+  is_complete(steps, plot) == (plot == :love_match)
 }
 
 pub type Stars = Int where 0 <= it <= 4
 
-pub fn stars(events: [Event]) -> Stars { Plot.all.count(plot => went_well(events, plot)) }
+pub fn stars(steps: [Step]) -> Stars { Plot.all.count(plot => went_well(steps, plot)) }

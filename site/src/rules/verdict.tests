@@ -4,8 +4,8 @@ import ./evening { Evening }
 import ./house { Room, turn_count }
 import ./party { Party, party_count }
 
-fn steps(plot: Plot, count: Size) -> List<Event> {
-  List.filled(count, Event { turn: 0, room: :library, plot })
+fn steps(plot: Plot, count: Size) -> List<Step> {
+  List.filled(count, Step { turn: 0, room: :library, plot })
 }
 
 expect stars([]) == 3
@@ -20,9 +20,9 @@ expect stars(steps(:bad_match, 5) + steps(:snooping, 4) + steps(:swapping, 4)) =
 // How much a chaperone who knew every secret would want to watch a room.
 fn urgency(evening: Evening, places: plots.Places, room: Room) -> Int {
   Plot.all.sum(plot => {
-    steps_left = plot.goal - plots.progress(evening.events, plot)
+    steps_left = plot.goal - plots.progress(evening.steps, plot)
     would_block =
-      plots.is_ready(plot, places, evening.events, []) and places.room_of(plot.lead) == room
+      plots.is_ready(plot, places, evening.steps, []) and places.room_of(plot.lead) == room
     would_shelter = steps_left > 0 and room == evening.party.nook
     match plot {
       :love_match if would_block => -100
@@ -35,12 +35,12 @@ fn urgency(evening: Evening, places: plots.Places, room: Room) -> Int {
 
 fn is_spoiled(evening: Evening) -> Bool {
   turns_left = turn_count - evening.turn()
-  plots.progress(evening.events, :love_match) + turns_left < Plot.love_match.goal
-    or Plot.all.any(plot => plot != :love_match and is_complete(evening.events, plot))
+  plots.progress(evening.steps, :love_match) + turns_left < Plot.love_match.goal
+    or Plot.all.any(plot => plot != :love_match and is_complete(evening.steps, plot))
 }
 
 fn can_be_perfect(evening: Evening) -> Bool {
-  if evening.is_over() or is_spoiled(evening) { return stars(evening.events) == 4 }
+  if evening.is_over() or is_spoiled(evening) { return stars(evening.steps) == 4 }
 
   places = evening.places()
   for room in Room.all.sorted_by(room => -urgency(evening, places, room)) {
@@ -61,7 +61,7 @@ test "watching at random earns four stars at fewer than one party in fifty" {
   for number in 1..=party_count {
     var played = Evening(Party(number))
     while not played.is_over() { played.watch(Room.all[dice.below(6)]) }
-    if stars(played.events) == 4 { wins += 1 }
+    if stars(played.steps) == 4 { wins += 1 }
   }
 
   expect wins < party_count / 50
@@ -72,7 +72,7 @@ test "just following the heir earns four stars at fewer than one party in ten" {
   for number in 1..=party_count {
     var played = Evening(Party(number))
     while not played.is_over() { played.watch(played.places().room_of(:heir)) }
-    if stars(played.events) == 4 { wins += 1 }
+    if stars(played.steps) == 4 { wins += 1 }
   }
 
   expect wins < party_count / 10

@@ -29,11 +29,11 @@ pub fn Evening.allows(self, word: Word) -> Bool {
       and @scenes[word.turn].places.room_of(@party.role(word.guest)) == @scenes[word.turn].watched
       and @party.role(word.guest) != :heir
       and 1 <= word.trace <= @traces.size
-      and @events[@traces[word.trace - 1].event].plot is :bad_match | :snooping | :swapping
+      and @steps[@traces[word.trace - 1].step_id].plot is :bad_match | :snooping | :swapping
       and every earlier in @exchanges {
         earlier.word.turn != word.turn
           and (earlier.confession is none or earlier.word.guest != word.guest)
-          and earlier.confession != @events[@traces[word.trace - 1].event].plot
+          and earlier.confession != @steps[@traces[word.trace - 1].step_id].plot
       })
 
   word.turn + 1 == @turn()
@@ -60,7 +60,7 @@ pub fn Evening.have_word(edit self, word: Word) {
 }
 
 // The plot that left the trace with this number.
-pub fn Evening.plot_behind(self, trace: Int) -> Plot { @events[@traces[trace - 1].event].plot }
+pub fn Evening.plot_behind(self, trace: Int) -> Plot { @steps[@traces[trace - 1].step_id].plot }
 
 pub fn Evening.words(self) -> List<Word> { @exchanges.map(exchange => exchange.word) }
 

@@ -3,7 +3,9 @@ import ./house { Room }
 import ./tour { after_keys, word }
 import ./verdict { stars }
 
-fn steps(played: Evening) -> List<Int> { Plot.all.map(plot => plots.progress(played.events, plot)) }
+fn progress(played: Evening) -> List<Int> {
+  Plot.all.map(plot => plots.progress(played.steps, plot))
+}
 
 fn confessions(played: Evening) -> List<Plot?> { played.exchanges.map(it => it.confession) }
 
@@ -26,7 +28,7 @@ test "a word needs a guest in the watched room, a trace that isn't teacups, and 
   expect allowed(after_keys("12345")) == [(:bertie, 1), (:bertie, 2)]
   expect allowed(after_keys("1234561"))
     == [Guest.augusta, :bertie, :dolly].flat_map(guest => [1, 2, 3, 6].map(it => (guest, it)))
-  expect steps(after_keys("123456123456")) == [5, 3, 3, 2]
+  expect progress(after_keys("123456123456")) == [5, 3, 3, 2]
 }
 
 test "a guest who's found out lies low, and still counts as company" {
@@ -35,9 +37,9 @@ test "a guest who's found out lies low, and still counts as company" {
   played = after_keys("123456123456", words)
   expect confessions(played) == [:bad_match] and played.words_left() == 1
   expect company(played, 4, :gallery) == [:bertie, :ezra]
-  expect played.events.has(plots.Event { turn: 3, room: :gallery, plot: :swapping })
+  expect played.steps.has(plots.Step { turn: 3, room: :gallery, plot: :swapping })
   expect company(played, 4, :terrace) == [:farida]
-  expect steps(played) == [5, 1, 3, 3]
+  expect progress(played) == [5, 1, 3, 3]
 }
 
 test "a hunter who's found out doesn't woo the heir even when they meet by chance" {
@@ -55,9 +57,9 @@ test "a hunter who's found out doesn't woo the heir even when they meet by chanc
     expect allowed(after_keys("121564341524"[..pages], words)) == []
   }
 
-  expect steps(played) == [6, 1, 1, 3] and stars(played.events) == 4
+  expect progress(played) == [6, 1, 1, 3] and stars(played.steps) == 4
   silent = after_keys("121564341524")
-  expect steps(silent) == [6, 5, 2, 3] and stars(silent.events) == 3
+  expect progress(silent) == [6, 5, 2, 3] and stars(silent.steps) == 3
 }
 
 test "an offense keeps the chaperone in the room for one look, and changes nothing else" {
@@ -66,25 +68,25 @@ test "an offense keeps the chaperone in the room for one look, and changes nothi
   expect watchable(after_keys("1233", words)) == [:music_room]
   expect watchable(after_keys("12333", words)) == Room.all
   played = after_keys("123336123456", words)
-  expect confessions(played) == [none, none] and steps(played) == [5, 5, 2, 3]
+  expect confessions(played) == [none, none] and progress(played) == [5, 5, 2, 3]
   silent = after_keys("123336123456")
-  expect (played.scenes, played.events, played.traces)
-    == (silent.scenes, silent.events, silent.traces)
+  expect (played.scenes, played.steps, played.traces)
+    == (silent.scenes, silent.steps, silent.traces)
 }
 
 test "a word can come too late, and the earlier steps' traces can still be found" {
   late = after_keys("233163361123", [word(9, :ezra, 1)])
-  expect confessions(late) == [:swapping] and steps(late) == [4, 5, 3, 4]
-  expect stars(late.events) == 1
+  expect confessions(late) == [:swapping] and progress(late) == [4, 5, 3, 4]
+  expect stars(late.steps) == 1
   found = clues.found(late)
   expect found[0].left_on is none
   expect (found[5].plot, found[5].room, found[5].found_on + 1) == (:swapping, :drawing_room, 11)
   early = after_keys("233163361123", [word(4, :ezra, 1)])
-  expect confessions(early) == [:swapping] and steps(early) == [4, 5, 3, 2]
+  expect confessions(early) == [:swapping] and progress(early) == [4, 5, 3, 2]
 }
 
 test "an offense on page 11 takes the last look" {
   words = [word(11, :ezra, 1)]
   expect watchable(after_keys("12345612345", words)) == [:gallery]
-  expect steps(after_keys("123456123455", words)) == [5, 4, 3, 2]
+  expect progress(after_keys("123456123455", words)) == [5, 4, 3, 2]
 }

@@ -50,9 +50,8 @@ fn polite_lines(panel: Panel, cue: Size) -> List<Line> {
 }
 
 fn candid_lines(party: Party, panel: Panel, cue: Size) -> List<Line> {
-  if panel.secrets.first() is some(secret) {
-    return secrets.speeches(secret)
-      .map(((role, words)) => Line { speaker: party.guest(role), words })
+  if panel.steps.first() is some(step) {
+    return secrets.speeches(step).map(((role, words)) => Line { speaker: party.guest(role), words })
   }
 
   found_out = panel.figures.filter(figure => figure.is_found_out)

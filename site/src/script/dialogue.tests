@@ -1,6 +1,6 @@
 import ../art/staging
 import ../onlooker
-import ../rules/comic { Secret }
+import ../rules/comic { PrintedStep }
 import ../rules/house { Room, turn_count }
 import ../rules/party { PartyNumber, Role }
 import ../rules/plots { Plot }
@@ -36,8 +36,8 @@ test "nothing that's said in private counts as small talk" {
   }
 
   for plot in Plot.all {
-    for step in 0..plot.goal {
-      for (_, words) in secrets.speeches(Secret { event: 0, plot, step, clue: none }) {
+    for place_in_plot in 0..plot.goal {
+      for (_, words) in secrets.speeches(PrintedStep { id: 0, plot, place_in_plot, clue: none }) {
         private.push(words)
       }
     }
@@ -61,7 +61,7 @@ test "a guest who's found out has the panel's line, unless they're watched or a 
       })
 
       has_floor = panel.light == :revealed
-        and panel.secrets.is_empty()
+        and panel.steps.is_empty()
         and onlooker.roles_in(played, turn, room).any(role => found_out.has(role))
       expect if has_floor { is_sheepish == [true] } else { not is_sheepish.has(true) }
     }

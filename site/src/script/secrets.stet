@@ -1,5 +1,5 @@
 // What was really said and done in the hidden panels.
-import ../rules/comic { Secret }
+import ../rules/comic { PrintedStep }
 import ../rules/house { Room }
 import ../rules/party { Party, Role }
 import ../rules/plots { Plot }
@@ -30,7 +30,7 @@ const fortune_hunt: List<Beat> = [
   beat("proposes, and is accepted by", "Be mine! And sign here.", "Oh! Where’s a pen?"),
 ]
 
-const discoveries: List<Text> = [
+const scoops: List<Text> = [
   "Unpaid bills! How delicious.",
   "A diary! It practically fell open.",
   "So that’s who the butler really is.",
@@ -44,26 +44,27 @@ const excuses: List<Text> = [
   "And that’s the sack full. Taxi!",
 ]
 
-expect [love_story.size, fortune_hunt.size, discoveries.size, excuses.size]
+expect [love_story.size, fortune_hunt.size, scoops.size, excuses.size]
   == Plot.all.map(plot => plot.goal)
 
-pub fn caption(party: Party, room: Room, secret: Secret) -> Text {
-  lead = party.guest(secret.plot.lead).first_name
-  match secret.plot {
-    :love_match => "{lead} and {party.guest(:beloved).first_name} {love_story[secret.step].deed}."
-    :bad_match => "{lead} {fortune_hunt[secret.step].deed} {party.guest(:heir).first_name}."
+pub fn caption(party: Party, room: Room, step: PrintedStep) -> Text {
+  lead = party.guest(step.plot.lead).first_name
+  match step.plot {
+    :love_match =>
+      "{lead} and {party.guest(:beloved).first_name} {love_story[step.place_in_plot].deed}."
+    :bad_match => "{lead} {fortune_hunt[step.place_in_plot].deed} {party.guest(:heir).first_name}."
     :snooping => "{lead} goes through the drawers."
     :swapping => "{lead} swaps {room.treasure} for {room.decoy}."
   }
 }
 
-pub fn speeches(secret: Secret) -> List<(Role, Text)> {
-  step = secret.step
-  match secret.plot {
-    :love_match => [(:admirer, love_story[step].line), (:beloved, love_story[step].answer)]
-    :bad_match => [(:hunter, fortune_hunt[step].line), (:heir, fortune_hunt[step].answer)]
-    :snooping => [(:snoop, discoveries[step])]
-    :swapping => [(:magpie, excuses[step])]
+pub fn speeches(step: PrintedStep) -> List<(Role, Text)> {
+  place = step.place_in_plot
+  match step.plot {
+    :love_match => [(:admirer, love_story[place].line), (:beloved, love_story[place].answer)]
+    :bad_match => [(:hunter, fortune_hunt[place].line), (:heir, fortune_hunt[place].answer)]
+    :snooping => [(:snoop, scoops[place])]
+    :swapping => [(:magpie, excuses[place])]
   }
 }
 

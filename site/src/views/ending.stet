@@ -14,7 +14,7 @@ import ../script/briefing
 import ../script/epilogue
 
 pub view Ending(evening: Evening) {
-  live stars = verdict.stars(evening.events)
+  live stars = verdict.stars(evening.steps)
 
   <section class="verdict" tabindex="-1" autofocus aria-label="The verdict">
     <div class="stars" role="img" aria-label="{@stars} of 4 stars">
@@ -24,7 +24,7 @@ pub view Ending(evening: Evening) {
     </div>
     <h2>{epilogue.headline(@stars)}</h2>
     <p class="tally">
-      "You saw through {game.right_guesses} of 5 guests, and traced {evening.traces.size} of {evening.events.size.with_noun("secret step", "secret steps")}."
+      "You saw through {game.right_guesses} of 5 guests, and traced {evening.traces.size} of {evening.steps.size.with_noun("secret step", "secret steps")}."
     </p>
     <div class="outcomes">
       for plot in Plot.all { <Outcome evening={evening} plot={plot}/> }
@@ -48,8 +48,8 @@ pub view Ending(evening: Evening) {
 }
 
 view Outcome(evening: Evening, plot: Plot) {
-  live went_well = verdict.went_well(evening.events, plot)
-  live is_complete = plots.is_complete(evening.events, plot)
+  live went_well = verdict.went_well(evening.steps, plot)
+  live is_complete = plots.is_complete(evening.steps, plot)
   live is_found_out = evening.found_out().has(plot)
 
   <article class="outcome" class.won={@went_well}>
@@ -81,7 +81,7 @@ view Outcome(evening: Evening, plot: Plot) {
         {epilogue.outcome(evening.party, plot, @is_complete)}
       }
     </p>
-    <p class="steps">"{plots.progress(evening.events, plot)} of {plot.goal} steps taken"</p>
+    <p class="steps">"{plots.progress(evening.steps, plot)} of {plot.goal} steps taken"</p>
   </article>
 }
 

@@ -35,13 +35,13 @@ test "guesses are marked, including one that's changed at the last moment" {
 test "clearing the nook and looking away gets the sweethearts engaged, as the narrator says" {
   tab = at_midnight("161616161616")
   expect tab.is_visible("Augusta and Dolly are engaged! You saw nothing, beautifully.")
-  expect tab.count(css(".secret.love_match")) == 6
+  expect tab.count(css(".step.love_match")) == 6
 }
 
 test "a chaperone who stays out on the terrace loses to the hunter and the magpie" {
   tab = at_midnight("235666666666", party: 73)
   expect tab.count(css(".earned")) == 1 and tab.is_visible("You Meant Well")
-  expect tab.count(css(".secret.bad_match")) == 5 and tab.count(css(".secret.swapping")) == 4
+  expect tab.count(css(".step.bad_match")) == 5 and tab.count(css(".step.swapping")) == 4
   expect tab.is_visible("Dolly is to marry Cosmo, who is already pricing the furniture.")
   expect tab.is_visible("Farida clanks off into the night, leaving you the groceries.")
 }

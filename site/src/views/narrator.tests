@@ -61,7 +61,7 @@ test "the hint allows for Bertie's wooing on two turns running" {
   reveal_everything(tab)
   for (page, time, room) in [(5, "9:20", "music_room"), (6, "9:40", "library")] {
     expect tab.has_text(css(".page-{page} h3"), time)
-    wooing = css(".page-{page} figure:has(.{room}) .secret.bad_match")
+    wooing = css(".page-{page} figure:has(.{room}) .step.bad_match")
     expect tab.has_text(wooing, "Bertie") and tab.has_text(wooing, "Farida")
   }
 }

@@ -48,7 +48,7 @@
 .nook { margin-left: 0.3em; color: var(--red) }
 .nook :global(svg) { fill: currentColor }
 
-.favor {
+.eyes {
   position: absolute;
   inset: 0 0 auto auto;
   display: flex;
@@ -59,7 +59,7 @@
   font-size: max(10px, 4.4cqw);
 }
 
-:is(.nook, .favor) :global(svg) { width: 1.1em; height: 1.1em }
+:is(.nook, .eyes) :global(svg) { width: 1.1em; height: 1.1em }
 
 .name-tag :global(.token) { position: absolute; bottom: 105%; left: 50%; translate: -50%; font-size: max(1em, 9px) }
 
@@ -89,4 +89,4 @@
 }
 
 /* Three eyes in a row would reach the end of the room's name. */
-@container (width < 170px) { .favor { flex-direction: column; padding-inline: 0.25em } }
+@container (width < 170px) { .eyes { flex-direction: column; padding-inline: 0.25em } }

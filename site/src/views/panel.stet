@@ -38,7 +38,7 @@ pub view Frame(panel: Panel, children: view(), ...div) {
 }
 
 view RoomName(panel: Panel) {
-  live turns_ago = 4 - panel.favor
+  live turns_ago = 4 - panel.eyes
 
   <span class="room-name">
     {panel.room.title}
@@ -48,9 +48,9 @@ view RoomName(panel: Panel) {
       </span>
     }
   </span>
-  if panel.favor > 0 and panel.light == :open {
-    <span class="favor" role="img" aria-label="Watched {@turns_ago.with_noun("turn", "turns")} ago">
-      for _ in 0..panel.favor { <Icon name={icons.eye}/> }
+  if panel.eyes > 0 and panel.light == :open {
+    <span class="eyes" role="img" aria-label="Watched {@turns_ago.with_noun("turn", "turns")} ago">
+      for _ in 0..panel.eyes { <Icon name={icons.eye}/> }
     </span>
   }
 }

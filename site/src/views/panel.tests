@@ -67,8 +67,8 @@ test "eyes mark the last three rooms that were watched" {
   tab = after_looks("1234")
   tab.click("Turn the page")
   rooms = ["library", "drawing_room", "music_room", "conservatory", "gallery"]
-  expect rooms.map(room => tab.count(css(".{room} .favor svg"))) == [0, 1, 2, 3, 0]
-  expect tab.attribute(css(".conservatory .favor"), "aria-label") == "Watched 1 turn ago"
+  expect rooms.map(room => tab.count(css(".{room} .eyes svg"))) == [0, 1, 2, 3, 0]
+  expect tab.attribute(css(".conservatory .eyes"), "aria-label") == "Watched 1 turn ago"
 }
 
 test "the names in a marked crowd are large enough to read, and clear of each other" {

@@ -15,9 +15,9 @@ figure { margin: 0 }
 figcaption { margin: 0; color: var(--ink); font-size: 0.95rem; line-height: 1.25 }
 figcaption p { display: flex; align-items: center; gap: 2px 8px; margin: 0; padding: 5px 8px; border: 3px solid var(--ink); border-top: 0 }
 
-.secret { background: var(--caption); scroll-margin-top: 60vh }
-.secret.love_match { background: #fcdfe4 }
-.secret small { max-width: 5em; font-size: 0.72rem; font-style: italic; line-height: 1; text-align: right }
+.step { background: var(--caption); scroll-margin-top: 60vh }
+.step.love_match { background: #fcdfe4 }
+.step small { max-width: 5em; font-size: 0.72rem; font-style: italic; line-height: 1; text-align: right }
 figure:has(:target) :global(.frame) { box-shadow: 0 0 0 5px var(--red) }
 .deed { flex: 1 }
 .foiled { background: var(--ink); color: white }

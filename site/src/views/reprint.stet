@@ -30,13 +30,10 @@ view PrintedPanel(evening: Evening, panel: Panel) {
       if panel.light == :watched { <span class="stamp">"You were here"</span> }
     </Frame>
     <figcaption>
-      for secret in panel.secrets {
-        <p
-          class="secret {secret.plot.name}"
-          id={if secret.clue is some(number) { "trace-{number}" }}
-        >
-          <span class="deed">{secrets.caption(@party, panel.room, secret)}</span>
-          if secret.clue is some(number) {
+      for step in panel.steps {
+        <p class="step {step.plot.name}" id={if step.clue is some(number) { "trace-{number}" }}>
+          <span class="deed">{secrets.caption(@party, panel.room, step)}</span>
+          if step.clue is some(number) {
             <ClueNumber number={number}/>
           } else {
             <small>"Trace not found"</small>
