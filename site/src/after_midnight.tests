@@ -21,13 +21,13 @@ test "every trace links to its own step, from the panel where it was found" {
     step = finding.step
     tab.click(css("{panel_at(finding.found_on, step.room)} a", text: "trace {finding.number}"))
     caption = "{panel_at(step.turn, step.room)} .step.{step.plot.name}"
-    expect tab.texts(css("{caption}:target .clue-number")) == ["{finding.number}"]
+    expect tab.texts(css("{caption}:target .trace-number")) == ["{finding.number}"]
   }
 
   for talk in onlooker.talks(played, 12) {
     tab.click(css(".page-{talk.word.turn + 1} .reply a"))
     caption = "{panel_at(talk.step.turn, talk.step.room)} .step.{talk.step.plot.name}"
-    expect tab.texts(css("{caption}:target .clue-number")) == ["{talk.word.trace}"]
+    expect tab.texts(css("{caption}:target .trace-number")) == ["{talk.word.trace}"]
   }
 }
 

@@ -65,7 +65,7 @@ fn expect_words(tab: BrowserTab, played: Evening, turn: Int, talked: Int) {
 
 fn expect_choices(tab: BrowserTab, played: Evening, turn: Int) {
   tab.click("Have a word")
-  traces = tab.texts(css("dialog .clue-number"))
+  traces = tab.texts(css("dialog .trace-number"))
   offered = tab.texts(css(".guests label")).flat_map(name => traces.map(it => "{name} {it}"))
   possible = onlooker.possible_words(played, turn).map(it => "{it.guest.first_name} {it.trace}")
   expect offered.sorted() == possible.sorted()

@@ -12,7 +12,7 @@ fn page(tab: BrowserTab) -> Text { tab.texts(css(".time, [aria-selected=true]"))
 fn marks(tab: BrowserTab) -> List<Text> {
   rooms = Room.all.filter(room => tab.count(css(".{room.name}.marked")) > 0)
   expect tab.count(css(".left-here")) == rooms.size
-  rooms.map(room => "{room.name} {tab.texts(css(".{room.name} .clue-number")).join(" ")}")
+  rooms.map(room => "{room.name} {tab.texts(css(".{room.name} .trace-number")).join(" ")}")
 }
 
 test "a trace turns back to the page where it was left, and spends nothing" {
@@ -33,7 +33,7 @@ test "a trace turns back to the page where it was left, and spends nothing" {
 
 test "a cold trace can't be followed, since that would date it" {
   tab = after_looks("1234561")
-  expect tab.texts(css(".notebook button .clue-number")) == ["6", "3", "2", "1"]
+  expect tab.texts(css(".notebook button .trace-number")) == ["6", "3", "2", "1"]
   screen = tab.screen()
   tab.click(css(".notebook [aria-label='Trace {each(4, 5)}']"))
   expect tab.screen() == screen
@@ -122,7 +122,7 @@ test "in any evening, each fresh trace marks the panel of its own step, and show
   tab = resume(played)
   save = tab.stored(:local, "session")
   fresh = onlooker.findings(played, 12).filter(it => it.is_fresh())
-  expect tab.texts(css(".notebook button .clue-number"))
+  expect tab.texts(css(".notebook button .trace-number"))
     == fresh.reversed().map(it => "{it.number}")
   for finding in fresh {
     (number, time, room) = (finding.number, times[finding.step.turn], finding.step.room)

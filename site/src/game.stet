@@ -69,11 +69,11 @@ pub fn begin_word() { @draft = Draft.begun(@choices) }
 
 pub fn drop_word() { @draft = none }
 
-pub fn have_word(guest: Guest, trace: Int) {
+pub fn have_word(guest: Guest, trace_number: Int) {
   some(:begun(begun)) = copy @draft else return
 
   // This tab may not have heard yet of what another has played.
-  if not @saved.change(it => it.have_word(begun, guest, trace)) {
+  if not @saved.change(it => it.have_word(begun, guest, trace_number)) {
     @draft = Draft.overtaken
     return
   }
@@ -92,11 +92,11 @@ pub fn show_page(wanted: Turn) {
   @bookmark = if wanted < @turn { :page(wanted) } else { :present }
 }
 
-pub fn follow(trace: Int) {
+pub fn follow(trace_number: Int) {
   // It spends nothing, and changes no look, word or suspicion, since those are all in the save.
   claim never uses Storage
 
-  @bookmark = :trace(trace)
+  @bookmark = :trace(trace_number)
   Window.scroll_into_view("marked")
 }
 

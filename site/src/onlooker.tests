@@ -1,6 +1,6 @@
 // A plain model of what the player should know, for page tests that play any evening. It reads the
-// record's scenes, steps and words, and works out the rest without the game's traces, clues,
-// answers or panels.
+// record's scenes, steps and words, and works out the rest without the game's discoveries,
+// traces, answers or panels.
 import random
 import test_tabs { BrowserTab, css }
 import ./rules/evening { Evening }

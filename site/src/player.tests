@@ -71,14 +71,14 @@ pub fn press_each(tab: BrowserTab, keys: Str) {
   }
 }
 
-pub fn begin_word(tab: BrowserTab, guest: Guest, trace: Int) {
+pub fn begin_word(tab: BrowserTab, guest: Guest, trace_number: Int) {
   tab.click("Have a word")
   tab.click(css("[name=guest][value={guest.name}]"))
-  tab.click(css("[name=trace][value='{trace}']"))
+  tab.click(css("[name=trace][value='{trace_number}']"))
 }
 
-pub fn show(tab: BrowserTab, guest: Guest, trace: Int) {
-  begin_word(tab, guest, trace)
+pub fn show(tab: BrowserTab, guest: Guest, trace_number: Int) {
+  begin_word(tab, guest, trace_number)
   tab.click("Show the trace")
 }
 
@@ -89,7 +89,9 @@ pub fn reveal_everything(tab: BrowserTab) {
 }
 
 // A trace's entry in the notebook, if it can be pressed.
-pub fn entry(trace: Int) -> Text { css(".notebook button:has([aria-label='Trace {trace}'])") }
+pub fn entry(trace_number: Int) -> Text {
+  css(".notebook button:has([aria-label='Trace {trace_number}'])")
+}
 
 // What the narrator is saying.
 pub fn narrator(tab: BrowserTab) -> Text { tab.texts(css(".narrator p")).join(" ") }

@@ -69,8 +69,8 @@ test "the marked panel comes into full view, and its number covers no name" {
   tab.resize(width, height)
 
   // These were left in five different rooms.
-  for trace in [1, 2, 10, 14, 18] {
-    tab.click(entry(trace))
+  for trace_number in [1, 2, 10, 14, 18] {
+    tab.click(entry(trace_number))
     expect is_in_full_view(tab, ".marked", height)
     number = tab.bounding_box(css(".left-here"))
     names = tab.bounding_boxes(css(".marked :is(.room-name, .name-tag, .token)"))
@@ -87,7 +87,7 @@ test "in a low, wide window, the marked panel is in full view" {
   play(tab, "12")
   tab.click(entry(1))
   expect tab.texts(css(".time")) == ["8:00"] and is_in_full_view(tab, ".drawing_room", height)
-  expect tab.texts(css(".drawing_room :is(.room-name, .name-tag, .clue-number)"))
+  expect tab.texts(css(".drawing_room :is(.room-name, .name-tag, .trace-number)"))
     == ["Drawing Room", "Bertie", "Farida", "1"]
 }
 

@@ -40,7 +40,7 @@ PLAY = """async (keys, words) => {
 MISFITS = """(occasion, classes, places, lines) => {
   const frame = all(".terrace:has(.ring.love_match)")[0], panel = frame.getBoundingClientRect()
   const [balloon] = all(".balloon", frame), [roomName] = all(".room-name", frame)
-  const numbers = occasion == "watched" ? all(".clue-number", frame) : []
+  const numbers = occasion == "watched" ? all(".trace-number", frame) : []
   const toRead = [
     ...ROOMS.map(room => ((roomName.firstChild.data = room), letters(roomName))),
     ...all(".name-tag", frame).map(letters),

@@ -45,7 +45,7 @@ ADD_LABELS = """() => {
 
 FAULTS = """(crowds, orders) => {
   const LABELS = `.room-name, .name-tag, .token, .meanwhile, .eyes, .watch span, .balloon,
-    .clue-number, .left-here, .stamp`
+    .trace-number, .left-here, .stamp`
   const boxOf = part => part.getBoundingClientRect()
   const nameOf = part => part.classList[0] ?? part.textContent
   const isInside = (inner, outer) => inner.left >= outer.left && inner.right <= outer.right

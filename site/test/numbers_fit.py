@@ -18,7 +18,7 @@ REDRAW = """(places, counts) => {
   for (const [plot, count] of Object.entries(counts)) {
     frame.append(ring.cloneNode(true))
     frame.lastChild.classList.replace("bad_match", plot)
-    const [number] = all(".clue-number", frame.lastChild)
+    const [number] = all(".trace-number", frame.lastChild)
     number.parentNode.replaceChildren(...Array.from(Array(count), () => number.cloneNode(true)))
   }
 
@@ -30,13 +30,13 @@ FAULTS = """names => {
   const frame = all("#redrawn")[0], panel = frame.getBoundingClientRect(), faults = []
   nameCrowd(frame, names)
 
-  for (const number of all(".clue-number", frame)) {
+  for (const number of all(".trace-number", frame)) {
     const box = number.getBoundingClientRect()
     if (box.left < panel.left || box.right > panel.right || box.bottom > panel.bottom) {
       faults.push("a number is cut off")
     }
 
-    for (const other of all(".room-name, .name-tag, .token, .clue-number", frame)) {
+    for (const other of all(".room-name, .name-tag, .token, .trace-number", frame)) {
       if (other != number && overlap(box, other.getBoundingClientRect())) {
         faults.push(`a number meets ${other.ariaLabel ?? other.textContent}`)
       }

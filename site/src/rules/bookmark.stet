@@ -1,22 +1,22 @@
 // Which page the player is reading, and which of its panels is marked as where a trace was left.
-import ./clues
 import ./evening { Evening }
 import ./house { Room, Turn }
+import ./traces
 
 // The player turns back by a page's tab, or by following the trace with this number.
 pub type Bookmark = present | page(Turn) | trace(Int)
 
 // The panel where a trace was left.
-pub data Mark { trace: Int, turn: Turn, room: Room }
+pub data Mark { trace_number: Int, turn: Turn, room: Room }
 
 pub fn Bookmark.mark(self, played: Evening) -> Mark? {
   // It's the page and room of the step that left the trace. A cold trace has to keep those secret.
   claim result == match self {
-    :trace(number) if 1 <= number <= played.traces.size => {
-      trace = played.traces[number - 1]
-      step = played.steps[trace.step_id]
-      if trace.found_on <= step.turn + 2 {
-        some(Mark { trace: number, turn: step.turn, room: step.room })
+    :trace(number) if 1 <= number <= played.discoveries.size => {
+      discovery = played.discoveries[number - 1]
+      step = played.steps[discovery.step_id]
+      if discovery.found_on <= step.turn + 2 {
+        some(Mark { trace_number: number, turn: step.turn, room: step.room })
       } else {
         none
       }
@@ -30,9 +30,9 @@ pub fn Bookmark.mark(self, played: Evening) -> Mark? {
   }
 
   :trace(number) = self else return none
-  notebook = clues.found(played)
-  clue = try notebook.get(number - 1)
-  Mark { trace: number, turn: try clue.left_on, room: clue.room }
+  notebook = traces.found(played)
+  trace = try notebook.get(number - 1)
+  Mark { trace_number: number, turn: try trace.left_on, room: trace.room }
 }
 
 // `latest` is the page that the player has reached.

@@ -1,10 +1,10 @@
 // What each panel of the comic shows, during the evening and in the final reprint.
-import ./clues { Clue }
 import ./evening { Evening }
 import ./house { Room, Turn }
 import ./movement { Eyes }
 import ./party { Guest, Role }
 import ./plots { Places, Plot, Step }
+import ./traces { Trace }
 
 // A room is open while the chaperone chooses. Then it's either watched or hidden, and a hidden one
 // is revealed in the reprint.
@@ -20,7 +20,7 @@ pub data Figure {
 
 // A step as the final comic prints it. `id` is its index in the evening's steps, and
 // `place_in_plot` counts from 0. It has a trace's number if that was found.
-pub data PrintedStep { key id: Size, plot: Plot, place_in_plot: Int, clue: Int? }
+pub data PrintedStep { key id: Size, plot: Plot, place_in_plot: Int, trace_number: Int? }
 
 pub data Panel {
   turn: Turn,
@@ -34,7 +34,7 @@ pub data Panel {
   pairs_of_cups: Int,
   is_tea_hot: Bool,
   is_chair_moved: Bool,
-  clues: List<Clue> = [],
+  traces: List<Trace> = [],
   steps: List<PrintedStep> = [],
   foiled: List<Plot> = [],
 }
@@ -43,16 +43,16 @@ fn figures(evening: Evening, turn: Turn, places: Places, room: Room) -> List<Fig
   claim every figure in result { figure.role is none and not figure.is_found_out }
 
   previous = evening.scenes.get(turn - 1)
-  clues.guests_in(evening.party, places, room).map(guest => Figure {
+  traces.guests_in(evening.party, places, room).map(guest => Figure {
     guest,
     came_from: previous.map(scene => scene.places.room_of(evening.party.role(guest))),
   })
 }
 
 spec fn has_found(evening: Evening, by_turn: Turn, plot: Plot, room: Room) -> Bool {
-  any trace in evening.traces {
-    step = evening.steps[trace.step_id]
-    trace.found_on <= by_turn and step.plot == plot and step.room == room
+  any discovery in evening.discoveries {
+    step = evening.steps[discovery.step_id]
+    discovery.found_on <= by_turn and step.plot == plot and step.room == room
   }
 }
 
@@ -61,7 +61,7 @@ pub fn as_seen(evening: Evening, turn: Turn, room: Room) -> Panel {
   require turn <= evening.scenes.size
   claim result.steps.is_empty() and result.foiled.is_empty()
   claim every figure in result.figures { figure.role is none and not figure.is_found_out }
-  claim result.light == :watched or result.clues.is_empty()
+  claim result.light == :watched or result.traces.is_empty()
   claim result.turn == turn and result.room == room
 
   // Once a room is watched, the other five are hidden.
@@ -73,7 +73,7 @@ pub fn as_seen(evening: Evening, turn: Turn, room: Room) -> Panel {
 
   // The figures are the guests who are in the room, and each comes from where they last were.
   spec places = evening.scenes.get(turn)?.places else evening.places()
-  spec present = clues.guests_in(evening.party, places, room)
+  spec present = traces.guests_in(evening.party, places, room)
   claim result.figures.size == present.size
   claim every slot, figure in result.figures {
     figure.guest == present[slot]
@@ -86,16 +86,16 @@ pub fn as_seen(evening: Evening, turn: Turn, room: Room) -> Panel {
   }
 
   // A trace is ringed in the panel where it was found, and in no other.
-  claim every index, trace in evening.traces {
-    result.clues.any(clue => clue.number == index + 1)
-      == (trace.found_on == turn and result.light == :watched)
+  claim every index, discovery in evening.discoveries {
+    result.traces.any(trace => trace.number == index + 1)
+      == (discovery.found_on == turn and result.light == :watched)
   }
 
   // Teacups and a moved chair show just where they're ringed, and only fresh tea steams.
-  claim result.pairs_of_cups == result.clues.count(clue => clue.plot == :love_match)
-  claim result.is_chair_moved == any clue in result.clues { clue.plot == :bad_match }
+  claim result.pairs_of_cups == result.traces.count(trace => trace.plot == :love_match)
+  claim result.is_chair_moved == any trace in result.traces { trace.plot == :bad_match }
   claim result.is_tea_hot
-    == any clue in result.clues { clue.plot == :love_match and clue.left_on is not none }
+    == any trace in result.traces { trace.plot == :love_match and trace.left_on is not none }
 
   // A decoy, an open drawer and the nook show from the page on which they're found, and no sooner.
   claim result.has_decoy == has_found(evening, turn, :swapping, room)
@@ -108,22 +108,22 @@ pub fn as_seen(evening: Evening, turn: Turn, room: Room) -> Panel {
 
   scene = evening.scenes.get(turn)
   is_watched = scene?.watched == room
-  notebook = clues.found_by(evening, turn)
-  known = notebook.filter(clue => clue.room == room)
-  just_found = known.filter(clue => is_watched and clue.found_on == turn)
+  notebook = traces.found_by(evening, turn)
+  known = notebook.filter(trace => trace.room == room)
+  just_found = known.filter(trace => is_watched and trace.found_on == turn)
   Panel {
     turn,
     room,
     light: if scene is none { :open } else if is_watched { :watched } else { :hidden },
     figures: figures(evening, turn, scene?.places else evening.places(), room),
     eyes: movement.eyes_on(evening.watches()[..turn], room),
-    is_known_nook: room == evening.party.nook and clues.love_note(notebook) is not none,
-    is_searched: known.any(clue => clue.plot == :snooping),
-    has_decoy: known.any(clue => clue.plot == :swapping),
-    pairs_of_cups: just_found.count(clue => clue.plot == :love_match),
-    is_tea_hot: just_found.any(clue => clue.plot == :love_match and clue.left_on is not none),
-    is_chair_moved: just_found.any(clue => clue.plot == :bad_match),
-    clues: just_found,
+    is_known_nook: room == evening.party.nook and traces.love_note(notebook) is not none,
+    is_searched: known.any(trace => trace.plot == :snooping),
+    has_decoy: known.any(trace => trace.plot == :swapping),
+    pairs_of_cups: just_found.count(trace => trace.plot == :love_match),
+    is_tea_hot: just_found.any(trace => trace.plot == :love_match and trace.left_on is not none),
+    is_chair_moved: just_found.any(trace => trace.plot == :bad_match),
+    traces: just_found,
   }
 }
 
@@ -137,7 +137,7 @@ fn printed_steps(evening: Evening, turn: Turn, room: Room) -> List<PrintedStep> 
   claim every printed in result {
     printed.id < evening.steps.size
       and evening.steps[printed.id] == Step { turn, room, plot: printed.plot }
-      and printed.clue == clue_number(evening, printed.id)
+      and printed.trace_number == trace_number_of(evening, printed.id)
       and printed.place_in_plot
         == evening.steps[..printed.id].count(step => step.plot == printed.plot)
   }
@@ -150,15 +150,15 @@ fn printed_steps(evening: Evening, turn: Turn, room: Room) -> List<PrintedStep> 
       id,
       plot: step.plot,
       place_in_plot,
-      clue: clue_number(evening, id),
+      trace_number: trace_number_of(evening, id),
     })
   }
 
   in_order
 }
 
-fn clue_number(evening: Evening, step_id: Size) -> Int? {
-  index = try evening.traces.find_where(trace => trace.step_id == step_id)
+fn trace_number_of(evening: Evening, step_id: Size) -> Int? {
+  index = try evening.discoveries.find_where(discovery => discovery.step_id == step_id)
   index + 1
 }
 
@@ -202,7 +202,7 @@ pub fn reprinted(evening: Evening, turn: Turn, room: Room) -> Panel {
 
   // It has the guests and traces that the chaperone saw, and now each guest has their true role.
   spec seen = as_seen(evening, turn, room)
-  claim result.turn == turn and result.room == room and result.clues == seen.clues
+  claim result.turn == turn and result.room == room and result.traces == seen.traces
   claim result.figures.size == seen.figures.size
   claim every slot, figure in result.figures {
     figure.guest == seen.figures[slot].guest and figure.role == evening.party.role(figure.guest)
@@ -249,7 +249,7 @@ pub fn reprinted(evening: Evening, turn: Turn, room: Room) -> Panel {
   panel.has_decoy = plots.has_happened_in(so_far, :swapping, room)
   lying = left_lying(evening, turn, room)
   panel.pairs_of_cups = lying.count(step => step.plot == :love_match)
-  panel.is_tea_hot = lying.any(step => step.plot == :love_match and clues.is_fresh(step, turn))
+  panel.is_tea_hot = lying.any(step => step.plot == :love_match and traces.is_fresh(step, turn))
   panel.is_chair_moved = lying.any(step => step.plot == :bad_match)
   panel.steps = printed_steps(evening, turn, room)
   if panel.light == :watched {
@@ -263,11 +263,11 @@ pub fn reprinted(evening: Evening, turn: Turn, room: Room) -> Panel {
 
 // Every trace that's found corresponds to one step in the final comic, which bears its number.
 pub proof fn trace_is_reprinted_once(evening: Evening, index: Size, turn: Turn, room: Room) {
-  require index < evening.traces.size and turn < evening.scenes.size
+  require index < evening.discoveries.size and turn < evening.scenes.size
 
-  spec id = evening.traces[index].step_id
+  spec id = evening.discoveries[index].step_id
   spec is_its_panel = evening.steps[id].turn == turn and evening.steps[id].room == room
   spec panel_steps = printed_steps(evening, turn, room)
   claim panel_steps.count(printed => printed.id == id) == if is_its_panel { 1 } else { 0 }
-  claim every printed in panel_steps { (printed.clue == index + 1) == (printed.id == id) }
+  claim every printed in panel_steps { (printed.trace_number == index + 1) == (printed.id == id) }
 }

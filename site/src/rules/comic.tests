@@ -18,9 +18,9 @@ test "a decoy shows once it has been found, but in the reprint once it has been 
 test "a printed step has its place in its plot, and the number of its trace if that was found" {
   played = tour.after_turns(12)
   expect reprinted(played, 3, :terrace).steps
-    == [PrintedStep { id: 4, plot: :bad_match, place_in_plot: 1, clue: 3 }]
+    == [PrintedStep { id: 4, plot: :bad_match, place_in_plot: 1, trace_number: 3 }]
   expect reprinted(played, 7, :library).steps
-    == [PrintedStep { id: 7, plot: :love_match, place_in_plot: 2, clue: none }]
+    == [PrintedStep { id: 7, plot: :love_match, place_in_plot: 2, trace_number: none }]
 }
 
 test "the reprint says which plots the chaperone foiled" {

@@ -11,14 +11,15 @@ part word_rules
 // One turn that has been played.
 pub data Scene { places: Places, watched: Room }
 
-// Something that the chaperone found. `step_id` is the index of the step that left it.
-pub data Trace { step_id: Size, found_on: Turn }
+// The chaperone found the trace of the step with this index. That names the step, so it's a secret,
+// and traces.stet works out what the player may be told. Trace 1 is the first discovery.
+pub data Discovery { step_id: Size, found_on: Turn }
 
 pub type Evening {
   pub readonly party: Party,
   pub readonly scenes: List<Scene> = [],
   pub readonly steps: List<Step> = [],
-  pub readonly traces: List<Trace> = [],
+  pub readonly discoveries: List<Discovery> = [],
   pub readonly exchanges: List<Exchange> = [],
 }
   claim @scenes.size <= turn_count
@@ -33,14 +34,14 @@ pub type Evening {
     }
   }
   // Every trace was left by a recorded step, on an earlier turn, in the room where it was found.
-  claim every trace in @traces {
-    trace.step_id < @steps.size
-      and @steps[trace.step_id].turn < trace.found_on < @scenes.size
-      and @steps[trace.step_id].room == @scenes[trace.found_on].watched
+  claim every discovery in @discoveries {
+    discovery.step_id < @steps.size
+      and @steps[discovery.step_id].turn < discovery.found_on < @scenes.size
+      and @steps[discovery.step_id].room == @scenes[discovery.found_on].watched
   }
   // No step leaves two traces.
-  claim every later in 0..@traces.size {
-    every earlier in 0..later { @traces[earlier].step_id != @traces[later].step_id }
+  claim every later in 0..@discoveries.size {
+    every earlier in 0..later { @discoveries[earlier].step_id != @discoveries[later].step_id }
   }
   // There are two words at most, one to a page, on pages 1 to 11.
   claim @exchanges.size <= 2
@@ -50,8 +51,8 @@ pub type Evening {
   claim every exchange in @exchanges { exchange.word.turn < min(@scenes.size, 11) }
   // A guest owns up just when they left the trace that they're shown.
   claim every exchange in @exchanges {
-    1 <= exchange.word.trace <= @traces.size and {
-      plot = @steps[@traces[exchange.word.trace - 1].step_id].plot
+    1 <= exchange.word.trace <= @discoveries.size and {
+      plot = @steps[@discoveries[exchange.word.trace - 1].step_id].plot
       exchange.confession
         == if exchange.word.guest == @party.guest(plot.lead) { some(plot) } else { none }
     }
@@ -71,14 +72,14 @@ pub spec fn Evening.leads_to(self, later: Evening) -> Bool {
   later.party == @party
     and @scenes.is_prefix_of(later.scenes)
     and @steps.is_prefix_of(later.steps)
-    and @traces.is_prefix_of(later.traces)
+    and @discoveries.is_prefix_of(later.discoveries)
     and @exchanges.is_prefix_of(later.exchanges)
     and every index in @exchanges.size..later.exchanges.size {
       later.exchanges[index].word.turn + 1 >= @scenes.size
     }
     and every id in @steps.size..later.steps.size { later.steps[id].turn >= @scenes.size }
-    and every index in @traces.size..later.traces.size {
-      later.traces[index].found_on >= @scenes.size
+    and every index in @discoveries.size..later.discoveries.size {
+      later.discoveries[index].found_on >= @scenes.size
     }
 }
 
@@ -165,10 +166,11 @@ pub fn Evening.watch(edit self, room: Room) {
 
   // Nothing that has happened in the room is overlooked, and nothing that was found is forgotten.
   claim (old self).is_over() or every id in 0..@steps.size {
-    @steps[id].room != room or @traces.any(trace => trace.step_id == id)
+    @steps[id].room != room or @discoveries.any(discovery => discovery.step_id == id)
   }
 
-  claim @traces.size >= old @traces.size and @traces[..old @traces.size] == old @traces
+  claim @discoveries.size >= old @discoveries.size
+    and @discoveries[..old @discoveries.size] == old @discoveries
 
   if @is_over() { return }
   turn = @turn()
@@ -178,11 +180,11 @@ pub fn Evening.watch(edit self, room: Room) {
   for id, step in @steps {
     // The proof is much slower without this.
     invariant every done in 0..id {
-      @steps[done].room != room or @traces.any(trace => trace.step_id == done)
+      @steps[done].room != room or @discoveries.any(discovery => discovery.step_id == done)
     }
 
-    if step.room == room and not @traces.any(trace => trace.step_id == id) {
-      @traces.push(Trace { step_id: id, found_on: turn })
+    if step.room == room and not @discoveries.any(discovery => discovery.step_id == id) {
+      @discoveries.push(Discovery { step_id: id, found_on: turn })
     }
   }
 

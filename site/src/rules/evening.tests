@@ -39,8 +39,8 @@ test "a trace is found the first time that its room is watched afterward" (
   evening = replay(Party(number), watches)
   for id, step in evening.steps {
     wait = watches[step.turn..].find(step.room)
-    found = evening.traces.filter(trace => trace.step_id == id)
+    found = evening.discoveries.filter(discovery => discovery.step_id == id)
     expect found.size == if wait is none { 0 } else { 1 }
-    for trace in found { expect wait == trace.found_on - step.turn }
+    for discovery in found { expect wait == discovery.found_on - step.turn }
   }
 }

@@ -1,6 +1,5 @@
 // Proofs that a page of the comic shows only what the player knew by then.
 import ./bookmark { Bookmark }
-import ./clues
 import ./comic { as_seen }
 import ./evening { Evening }
 import ./house { Room, Turn }
@@ -8,6 +7,7 @@ import ./party { Guest, Party }
 import ./plots { Places }
 import ./replay { after_word, replay_keeps_the_past }
 import ./session { Session }
+import ./traces
 import ./words { Word }
 
 spec fn whereabouts(evening: Evening, turn: Int, guest: Guest) -> Room {
@@ -18,9 +18,9 @@ spec fn whereabouts(evening: Evening, turn: Int, guest: Guest) -> Room {
 // Up to this page, the player has looked in the same rooms, seen the same guests come and go, and
 // made the same notes. The roles, the secret steps and a nook that no note names may all differ.
 spec fn look_alike(one: Evening, other: Evening, turn: Turn) -> Bool {
-  notes = clues.found_by(one, turn)
-  notes == clues.found_by(other, turn)
-    and (clues.love_note(notes) is none or one.party.nook == other.party.nook)
+  notes = traces.found_by(one, turn)
+  notes == traces.found_by(other, turn)
+    and (traces.love_note(notes) is none or one.party.nook == other.party.nook)
     and every page in 0..=turn {
       one.scenes.get(page)?.watched == other.scenes.get(page)?.watched and every guest: Guest {
         whereabouts(one, page, guest) == whereabouts(other, page, guest)
@@ -39,7 +39,7 @@ proof fn same_company(
     places.room_of(party.role(guest)) == other_places.room_of(other_party.role(guest))
   }
 
-  claim clues.guests_in(party, places, room) == clues.guests_in(other_party, other_places, room)
+  claim traces.guests_in(party, places, room) == traces.guests_in(other_party, other_places, room)
 }
 
 // No part of a panel can tell such evenings apart, including a field that's added later.
@@ -67,14 +67,14 @@ pub proof fn panel_keeps_the_secrets(one: Evening, other: Evening, turn: Turn, r
   )
   spec panel = as_seen(one, turn, room)
   spec twin = as_seen(other, turn, room)
-  prove panel.clues == twin.clues
+  prove panel.traces == twin.traces
   prove panel.figures.size == twin.figures.size
   prove every slot in 0..panel.figures.size { panel.figures[slot] == twin.figures[slot] }
 }
 
 // Following a trace tells the player nothing that isn't already in their notebook.
 pub proof fn mark_keeps_the_secrets(one: Evening, other: Evening, followed: Bookmark) {
-  require clues.found(one) == clues.found(other)
+  require traces.found(one) == traces.found(other)
 
   claim followed.mark(one) == followed.mark(other)
 }
@@ -93,22 +93,22 @@ pub proof fn word_keeps_the_secrets(one: Evening, other: Evening, word: Word) {
       or told.exchanges == twin.exchanges
   }
 
-  prove clues.found_by(one, word.turn) == clues.found(one)
-  prove clues.found_by(other, word.turn) == clues.found(other)
+  prove traces.found_by(one, word.turn) == traces.found(one)
+  prove traces.found_by(other, word.turn) == traces.found(other)
 }
 
 spec fn left_it(played: Evening, word: Word) -> Bool {
-  played.traces.get(word.trace - 1) is some(trace)
-    and word.guest == played.party.guest(played.steps[trace.step_id].plot.lead)
+  played.discoveries.get(word.trace - 1) is some(discovery)
+    and word.guest == played.party.guest(played.steps[discovery.step_id].plot.lead)
 }
 
 proof fn notes_stay(earlier: Evening, later: Evening, turn: Turn) {
   require earlier.leads_to(later) and turn < earlier.scenes.size
 
-  claim clues.found_by(earlier, turn) == clues.found_by(later, turn)
+  claim traces.found_by(earlier, turn) == traces.found_by(later, turn)
 
-  spec before = clues.found(earlier)
-  spec after = clues.found(later)
+  spec before = traces.found(earlier)
+  spec after = traces.found(later)
   prove after == before + after[before.size..]
 }
 

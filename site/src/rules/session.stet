@@ -97,9 +97,9 @@ pub fn Session.watch(edit self, room: Room) {
 }
 
 // `begun` is the session as it was when the player began to choose. Returns whether it was had.
-pub fn Session.have_word(edit self, begun: Session, guest: Guest, trace: Int) -> Bool {
+pub fn Session.have_word(edit self, begun: Session, guest: Guest, trace_number: Int) -> Bool {
   // It's had between a look and the turn of the page, and only if nothing has been played since.
-  spec chosen = Word { turn: (old self).turn(), guest, trace }
+  spec chosen = Word { turn: (old self).turn(), guest, trace: trace_number }
   claim result
     == (old self == begun and old @phase == :watching and (old self).evening().allows(chosen))
   claim if result {
@@ -108,7 +108,7 @@ pub fn Session.have_word(edit self, begun: Session, guest: Guest, trace: Int) ->
     identical(self, old self)
   }
 
-  word = Word { turn: @turn(), guest, trace }
+  word = Word { turn: @turn(), guest, trace: trace_number }
   if self != begun or @phase != :watching or not @evening().allows(word) { return false }
   @words.push(word)
   prove stays_fair(begun, self) by {

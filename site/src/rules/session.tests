@@ -5,9 +5,9 @@ const old_save = `{"number":1,"watches":["library","drawing_room"],"phase":"watc
 
 fn on_page_two() -> Session { read_save(old_save) else panic("it can't be read") }
 
-fn with_word(session: Session, guest: Guest, trace: Int) -> Session {
+fn with_word(session: Session, guest: Guest, trace_number: Int) -> Session {
   var next = session
-  _ = next.have_word(session, guest, trace)
+  _ = next.have_word(session, guest, trace_number)
   next
 }
 
@@ -55,7 +55,7 @@ test "a save can't be read if the rules don't allow its words or its looks" {
   expect not can_read("123", [word(3, :farida, 1)])
   expect not can_read("123", [word(3, :ezra, 1), word(3, :bertie, 1)])
   expect not can_read("1233", [word(4, :augusta, 1), word(3, :ezra, 1)])
-  for trace in [Int.min_value(), 0, 2, Int.max_value()] {
-    expect not can_read("12", [word(2, :bertie, trace)])
+  for number in [Int.min_value(), 0, 2, Int.max_value()] {
+    expect not can_read("12", [word(2, :bertie, number)])
   }
 }

@@ -3,11 +3,11 @@
 // Augusta and Dolly are the sweethearts, and their nook is the library. Bertie is after Farida's
 // fortune, Cosmo is the snoop and Ezra is the magpie.
 import random
-import ./clues
 import ./evening { Evening }
 import ./house { Room }
 import ./party { Guest, Party, PartyNumber }
 import ./replay { replay }
+import ./traces
 import ./verdict
 import ./words { Word }
 
@@ -19,7 +19,9 @@ pub fn rooms(looks: Str) -> List<Room> { looks.bytes.map(key => Room.all[key - '
 pub fn keys_of(looks: [Room]) -> Text { looks.map(room => "{Int(room) + 1}").join("") }
 
 // A word on a page, counting from 1 as the comic does.
-pub fn word(page: Int, guest: Guest, trace: Int) -> Word { Word { turn: page - 1, guest, trace } }
+pub fn word(page: Int, guest: Guest, trace_number: Int) -> Word {
+  Word { turn: page - 1, guest, trace: trace_number }
+}
 
 pub fn after_keys(looks: Str, words: [Word] = [], party: PartyNumber = 1) -> Evening {
   replay(Party(party), rooms(looks), words)
@@ -34,7 +36,7 @@ test "the guests of party 1 go where they always have" {
   played = after_turns(12)
   rows = played.scenes.map(scene => {
     cells = Room.all.map(room => {
-      guests = clues.guests_in(played.party, scene.places, room)
+      guests = traces.guests_in(played.party, scene.places, room)
       guests.map(guest => "{guest.first_name.first_bytes(1)}").join("").pad_end(4)
     })
 
@@ -82,7 +84,7 @@ test "with no words, every party has the moves, steps, traces and stars that it 
     played = replay(Party(number), List.filled_by(12, _ => Room.all[dice.below(6)]))
     facts = played.scenes.flat_map(scene => scene.places.rooms.map(room => Int(room)))
       + played.steps.flat_map(step => [Int(step.turn), Int(step.room), Int(step.plot)])
-      + played.traces.flat_map(trace => [Int(trace.step_id), Int(trace.found_on)])
+      + played.discoveries.flat_map(discovery => [Int(discovery.step_id), Int(discovery.found_on)])
       + [Int(verdict.stars(played.steps))]
     for fact in facts { checksum = (checksum * 31 + fact) % 1_000_000_007 }
   }

@@ -14,9 +14,9 @@ pub fn Evening.can_take_aside(self, guest: Guest) -> Bool {
   scene.places.room_of(role) == scene.watched and role != :heir and not @is_found_out(guest)
 }
 
-pub fn Evening.can_show(self, trace: Int) -> Bool {
-  if not (1 <= trace <= @traces.size) { return false }
-  plot = @plot_behind(trace)
+pub fn Evening.can_show(self, trace_number: Int) -> Bool {
+  if not (1 <= trace_number <= @discoveries.size) { return false }
+  plot = @plot_behind(trace_number)
   plot != :love_match and not @found_out().has(plot)
 }
 
@@ -28,12 +28,12 @@ pub fn Evening.allows(self, word: Word) -> Bool {
       and @exchanges.size < 2
       and @scenes[word.turn].places.room_of(@party.role(word.guest)) == @scenes[word.turn].watched
       and @party.role(word.guest) != :heir
-      and 1 <= word.trace <= @traces.size
-      and @steps[@traces[word.trace - 1].step_id].plot is :bad_match | :snooping | :swapping
+      and 1 <= word.trace <= @discoveries.size
+      and @steps[@discoveries[word.trace - 1].step_id].plot is :bad_match | :snooping | :swapping
       and every earlier in @exchanges {
         earlier.word.turn != word.turn
           and (earlier.confession is none or earlier.word.guest != word.guest)
-          and earlier.confession != @steps[@traces[word.trace - 1].step_id].plot
+          and earlier.confession != @steps[@discoveries[word.trace - 1].step_id].plot
       })
 
   word.turn + 1 == @turn()
@@ -60,7 +60,9 @@ pub fn Evening.have_word(edit self, word: Word) {
 }
 
 // The plot that left the trace with this number.
-pub fn Evening.plot_behind(self, trace: Int) -> Plot { @steps[@traces[trace - 1].step_id].plot }
+pub fn Evening.plot_behind(self, trace_number: Int) -> Plot {
+  @steps[@discoveries[trace_number - 1].step_id].plot
+}
 
 pub fn Evening.words(self) -> List<Word> { @exchanges.map(exchange => exchange.word) }
 

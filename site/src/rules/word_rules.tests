@@ -1,6 +1,6 @@
-import ./clues
 import ./house { Room }
 import ./tour { after_keys, word }
+import ./traces
 import ./verdict { stars }
 
 fn progress(played: Evening) -> List<Int> {
@@ -10,13 +10,13 @@ fn progress(played: Evening) -> List<Int> {
 fn confessions(played: Evening) -> List<Plot?> { played.exchanges.map(it => it.confession) }
 
 fn company(played: Evening, page: Int, room: Room) -> List<Guest> {
-  clues.guests_in(played.party, played.scenes[page - 1].places, room)
+  traces.guests_in(played.party, played.scenes[page - 1].places, room)
 }
 
 // Every word that could be had on the latest page.
 fn allowed(played: Evening) -> List<(Guest, Int)> {
   Guest.all
-    .flat_map(guest => List.filled_by(22, trace => word(played.turn(), guest, trace - 1)))
+    .flat_map(guest => List.filled_by(22, index => word(played.turn(), guest, index - 1)))
     .filter(it => played.allows(it))
     .map(it => (it.guest, it.trace))
 }
@@ -70,15 +70,15 @@ test "an offense keeps the chaperone in the room for one look, and changes nothi
   played = after_keys("123336123456", words)
   expect confessions(played) == [none, none] and progress(played) == [5, 5, 2, 3]
   silent = after_keys("123336123456")
-  expect (played.scenes, played.steps, played.traces)
-    == (silent.scenes, silent.steps, silent.traces)
+  expect (played.scenes, played.steps, played.discoveries)
+    == (silent.scenes, silent.steps, silent.discoveries)
 }
 
 test "a word can come too late, and the earlier steps' traces can still be found" {
   late = after_keys("233163361123", [word(9, :ezra, 1)])
   expect confessions(late) == [:swapping] and progress(late) == [4, 5, 3, 4]
   expect stars(late.steps) == 1
-  found = clues.found(late)
+  found = traces.found(late)
   expect found[0].left_on is none
   expect (found[5].plot, found[5].room, found[5].found_on + 1) == (:swapping, :drawing_room, 11)
   early = after_keys("233163361123", [word(4, :ezra, 1)])

@@ -5,7 +5,7 @@ import ./house { Turn }
 import ./party { Guest }
 import ./plots { Plot }
 
-// What the chaperone chooses. `trace` is the trace's number in the notebook.
+// What the chaperone chooses. `trace` is a trace's number, under the name that saves have for it.
 pub data Word { turn: Turn, guest: Guest, trace: Int }
 pub Word is Json
 

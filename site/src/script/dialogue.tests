@@ -37,7 +37,12 @@ test "nothing that's said in private counts as small talk" {
 
   for plot in Plot.all {
     for place_in_plot in 0..plot.goal {
-      for (_, words) in secrets.speeches(PrintedStep { id: 0, plot, place_in_plot, clue: none }) {
+      for (_, words) in secrets.speeches(PrintedStep {
+        id: 0,
+        plot,
+        place_in_plot,
+        trace_number: none,
+      }) {
         private.push(words)
       }
     }

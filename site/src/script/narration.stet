@@ -1,9 +1,9 @@
 // The narrator's words during the evening.
 import ../rules/bookmark { Mark }
-import ../rules/clues { Clue }
 import ../rules/comic { Panel }
 import ../rules/house { Room, Turn, clock_time, turn_count }
 import ../rules/party { Guest, Party }
+import ../rules/traces { Trace }
 
 pub fn names(guests: [Guest]) -> Text {
   last = guests.last() else return "Nobody"
@@ -54,25 +54,25 @@ pub fn report(panel: Panel) -> Text {
     else => "{names(guests)} behave perfectly."
   }
 
-  match panel.clues[..] {
+  match panel.traces[..] {
     [] => "{scene} You find no new traces."
-    [clue] => "{scene} But look! {trace(clue)}"
-    else => "{scene} But look! You find {panel.clues.size} traces, and put them in your notebook."
+    [trace] => "{scene} But look! {describe(trace)}"
+    else => "{scene} But look! You find {panel.traces.size} traces, and put them in your notebook."
   }
 }
 
 // This takes the report's place while a trace is being followed.
 pub fn where_left(mark: Mark) -> Text {
-  "Trace {mark.trace} was left {mark.room.place} at {clock_time(mark.turn)}."
+  "Trace {mark.trace_number} was left {mark.room.place} at {clock_time(mark.turn)}."
 }
 
-pub fn trace(clue: Clue) -> Text {
-  match clue.plot {
-    :love_match if clue.left_on is none => "Two teacups, stone cold."
+pub fn describe(trace: Trace) -> Text {
+  match trace.plot {
+    :love_match if trace.left_on is none => "Two teacups, stone cold."
     :love_match => "Two teacups, still warm."
     :bad_match => "A chair, dragged out for a private word."
     :snooping => "A drawer, thoroughly rummaged."
-    :swapping => "That’s {clue.room.decoy}, where {clue.room.treasure} should be."
+    :swapping => "That’s {trace.room.decoy}, where {trace.room.treasure} should be."
   }
 }
 

@@ -24,7 +24,7 @@ pub view Ending(evening: Evening) {
     </div>
     <h2>{epilogue.headline(@stars)}</h2>
     <p class="tally">
-      "You saw through {game.right_guesses} of 5 guests, and traced {evening.traces.size} of {evening.steps.size.with_noun("secret step", "secret steps")}."
+      "You saw through {game.right_guesses} of 5 guests, and traced {evening.discoveries.size} of {evening.steps.size.with_noun("secret step", "secret steps")}."
     </p>
     <div class="outcomes">
       for plot in Plot.all { <Outcome evening={evening} plot={plot}/> }

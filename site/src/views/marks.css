@@ -29,7 +29,7 @@
   font-size: max(13px, 6cqw);
 }
 
-.clue-number {
+.trace-number {
   display: inline-grid;
   place-items: center;
   flex: none;

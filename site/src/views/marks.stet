@@ -1,24 +1,24 @@
 // The chaperone's red pencil, which rings each trace and gives it its number in the notebook.
-import ../rules/clues { Clue }
 import ../rules/plots { Plot }
+import ../rules/traces { Trace }
 
-pub view Marks(clues: List<Clue>) {
-  for plot in Plot.all if clues.any(clue => clue.plot == plot) {
+pub view Marks(traces: List<Trace>) {
+  for plot in Plot.all if traces.any(trace => trace.plot == plot) {
     <div class="ring {plot.name}">
       <div>
-        for clue in clues if clue.plot == plot { <ClueNumber number={clue.number}/> }
+        for trace in traces if trace.plot == plot { <TraceNumber number={trace.number}/> }
       </div>
     </div>
   }
 }
 
 // This goes in the corner of the panel where a trace was left.
-pub view LeftHere(trace: Int) {
+pub view LeftHere(trace_number: Int) {
   <span class="left-here">
-    <ClueNumber number={trace}/><span class="sr-only">"was left here"</span>
+    <TraceNumber number={trace_number}/><span class="sr-only">"was left here"</span>
   </span>
 }
 
-pub view ClueNumber(number: Int) {
-  <span class="clue-number" role="img" aria-label="Trace {number}">"{number}"</span>
+pub view TraceNumber(number: Int) {
+  <span class="trace-number" role="img" aria-label="Trace {number}">"{number}"</span>
 }

@@ -1,20 +1,20 @@
 // The chaperone's notebook has the four duties, the quiet words, and every trace that's been found.
 import icons { Icon }
-import ./marks { ClueNumber }
+import ./marks { TraceNumber }
 import ../art/emblems { Emblem }
 import ../game
-import ../rules/clues { Clue }
 import ../rules/evening { Evening }
 import ../rules/house { clock_time }
 import ../rules/party { Party }
 import ../rules/plots { Plot }
+import ../rules/traces { Trace }
 import ../rules/words { Exchange }
 import ../script/briefing
 import ../script/narration
 import ../script/replies
 
 pub view Notebook(evening: Evening) {
-  live found = clues.found(evening)
+  live found = traces.found(evening)
 
   <aside class="notebook" aria-label="Notebook" tabindex="0">
     <h2>"Before midnight"</h2>
@@ -23,7 +23,7 @@ pub view Notebook(evening: Evening) {
         <Duty
           party={evening.party}
           plot={plot}
-          found={@found.count(clue => clue.plot == plot)}
+          found={@found.count(trace => trace.plot == plot)}
           is_found_out={evening.found_out().has(plot)}
         />
       }
@@ -39,14 +39,14 @@ pub view Notebook(evening: Evening) {
       </p>
     }
     <ul>
-      for clue in @found.reversed() {
+      for trace in @found.reversed() {
         <li>
           // Turning back from a cold trace would date it.
-          if clue.left_on is none {
-            <Entry evening={evening} clue={clue}/>
+          if trace.left_on is none {
+            <Entry evening={evening} trace={trace}/>
           } else {
-            <button class="plain follow" on.click={game.follow(clue.number)}>
-              <Entry evening={evening} clue={clue}/>
+            <button class="plain follow" on.click={game.follow(trace.number)}>
+              <Entry evening={evening} trace={trace}/>
               <Icon name={icons.undo_2}/>
               <span class="sr-only">"Turn back to that page."</span>
             </button>
@@ -83,19 +83,19 @@ view WordHad(exchange: Exchange) {
   <li class="word-had"><b>"{clock_time(exchange.word.turn)} "</b>{replies.summary(exchange)}</li>
 }
 
-pub view Entry(evening: Evening, clue: Clue) {
+pub view Entry(evening: Evening, trace: Trace) {
   <div class="entry">
-    <ClueNumber number={clue.number}/>
+    <TraceNumber number={trace.number}/>
     <div>
-      <p><b>{narration.trace(clue)}</b></p>
+      <p><b>{narration.describe(trace)}</b></p>
       <p class="deduction">
-        if clue.left_on is some(turn) {
-          "Left {clue.room.place} at {clock_time(turn)}. Present: {narration.names(clue.suspects)}."
+        if trace.left_on is some(turn) {
+          "Left {trace.room.place} at {clock_time(turn)}. Present: {narration.names(trace.suspects)}."
         } else {
-          "Found {clue.room.place} at {clock_time(clue.found_on)}, too late to date."
+          "Found {trace.room.place} at {clock_time(trace.found_on)}, too late to date."
         }
       </p>
-      if clues.love_note(clues.found(evening)) == clue {
+      if traces.love_note(traces.found(evening)) == trace {
         <p class="love-note">"With it, a love note: “Meet me {evening.party.nook.place}.”"</p>
       }
     </div>

@@ -12,7 +12,7 @@ test "the notebook begins with the heir's name and no traces" {
 
 test "the notebook lists the traces, newest first, and counts only those" {
   tab = after_looks("1234561")
-  expect tab.texts(css(".entry .clue-number")) == ["6", "5", "4", "3", "2", "1"]
+  expect tab.texts(css(".entry .trace-number")) == ["6", "5", "4", "3", "2", "1"]
   expect tab.texts(css(".entry b"))[..2]
     == ["That’s a cabbage, where the antique globe should be.", "Two teacups, stone cold."]
   expect tab.texts(css(".deduction")) == [

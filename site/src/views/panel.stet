@@ -32,7 +32,7 @@ pub view Frame(panel: Panel, children: view(), ...div) {
     if panel.light == :hidden and not panel.figures.is_empty() {
       <span class="meanwhile">"Meanwhile…"</span>
     }
-    <Marks clues={panel.clues}/>
+    <Marks traces={panel.traces}/>
     children()
   </div>
 }

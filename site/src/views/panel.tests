@@ -19,9 +19,9 @@ test "a trace can't be seen until its room is watched" {
 test "each of several traces is drawn and numbered" {
   tab = after_looks("1234561")
   expect tab.count(css(".library .teacups")) == 2 and tab.count(css(".library .steam")) == 0
-  expect tab.texts(css(".library .love_match .clue-number")) == ["4", "5"]
+  expect tab.texts(css(".library .love_match .trace-number")) == ["4", "5"]
   expect tab.count(css(".library .decoy")) == 1
-  expect tab.texts(css(".library .swapping .clue-number")) == ["6"]
+  expect tab.texts(css(".library .swapping .trace-number")) == ["6"]
   expect narrator(tab).contains("You find 3 traces")
 
   // The gallery's drawer was found earlier. The music room's is being searched just now, unseen.
@@ -33,7 +33,7 @@ test "three numbers on a chair leave the names of six guests clear" {
   tab = open_party(139)
   tab.set_reduced_motion(true)
   play(tab, "253355446")
-  (names, numbers) = (css(".terrace .name-tag"), css(".terrace .clue-number"))
+  (names, numbers) = (css(".terrace .name-tag"), css(".terrace .trace-number"))
   expect tab.count(names) == 6 and tab.texts(numbers).sorted() == ["3", "4", "5", "6"]
   for width in [360, 660, 1280] {
     tab.resize(width, 900)

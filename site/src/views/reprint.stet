@@ -1,5 +1,5 @@
 // The final comic, with every hidden panel revealed.
-import ./marks { ClueNumber }
+import ./marks { TraceNumber }
 import ./panel { Frame }
 import ./word { Reply }
 import ../rules/comic { Panel }
@@ -31,20 +31,23 @@ view PrintedPanel(evening: Evening, panel: Panel) {
     </Frame>
     <figcaption>
       for step in panel.steps {
-        <p class="step {step.plot.name}" id={if step.clue is some(number) { "trace-{number}" }}>
+        <p
+          class="step {step.plot.name}"
+          id={if step.trace_number is some(number) { "trace-{number}" }}
+        >
           <span class="deed">{secrets.caption(@party, panel.room, step)}</span>
-          if step.clue is some(number) {
-            <ClueNumber number={number}/>
+          if step.trace_number is some(number) {
+            <TraceNumber number={number}/>
           } else {
             <small>"Trace not found"</small>
           }
         </p>
       }
       for plot in panel.foiled { <p class="foiled">{secrets.interruption(@party, plot)}</p> }
-      if not panel.clues.is_empty() {
+      if not panel.traces.is_empty() {
         <p class="sources">
           "See what left"
-          for clue in panel.clues { <a href="#trace-{clue.number}">"trace {clue.number}"</a> }
+          for trace in panel.traces { <a href="#trace-{trace.number}">"trace {trace.number}"</a> }
         </p>
       }
       if panel.light == :watched and evening.exchange_on(panel.turn) is some(exchange) {
@@ -55,12 +58,12 @@ view PrintedPanel(evening: Evening, panel: Panel) {
 }
 
 view PrintedWord(evening: Evening, exchange: Exchange) {
-  live trace = exchange.word.trace
-  live culprit = evening.party.guest(evening.plot_behind(@trace).lead)
+  live trace_number = exchange.word.trace
+  live culprit = evening.party.guest(evening.plot_behind(@trace_number).lead)
 
   <Reply exchange={exchange}>
     "{replies.summary(exchange)} "
     if exchange.confession is none { <b>"It was {@culprit.first_name} who left it."</b>" " }
-    <a href="#trace-{@trace}">"See the step"</a>
+    <a href="#trace-{@trace_number}">"See the step"</a>
   </Reply>
 }

@@ -35,7 +35,7 @@ test "every secret step is printed, in order" {
 
 test "each of the nine traces is on one step, and links to it from where it was found" {
   tab = at_midnight()
-  expect tab.texts(css(".step .clue-number")) == ["1", "4", "5", "2", "3", "6", "7", "8", "9"]
+  expect tab.texts(css(".step .trace-number")) == ["1", "4", "5", "2", "3", "6", "7", "8", "9"]
   expect tab.count(css(".step small")) == 4
   expect tab.texts(css(".page-7 .sources a")) == ["trace 4", "trace 5", "trace 6"]
   expect tab.attribute("trace 6", "href") == "#trace-6"

@@ -52,7 +52,7 @@ view LivePanel(room: Room) {
       }
     }
   >
-    if @is_marked and game.mark is some(mark) { <LeftHere trace={mark.trace}/> }
+    if @is_marked and game.mark is some(mark) { <LeftHere trace_number={mark.trace_number}/> }
     if @can_watch {
       <button
         class="plain watch"

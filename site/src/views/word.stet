@@ -27,11 +27,11 @@ pub view WordDialog() {
 
 view Choices(options: Options) {
   var chosen_guest: Guest? = none
-  var chosen_trace: Int? = none
+  var chosen_number: Int? = none
 
   fn have_word() {
-    if @chosen_guest is some(guest) and @chosen_trace is some(trace) {
-      game.have_word(guest, trace)
+    if @chosen_guest is some(guest) and @chosen_number is some(number) {
+      game.have_word(guest, number)
     }
   }
 
@@ -61,16 +61,16 @@ view Choices(options: Options) {
   </fieldset>
   <fieldset class="traces">
     <legend>"Which trace did they leave?"</legend>
-    for clue in options.clues {
+    for trace in options.traces {
       <label>
         <input
           type="radio"
           name="trace"
-          value="{clue.number}"
-          checked={@chosen_trace == clue.number}
-          on.change={@chosen_trace = clue.number}
+          value="{trace.number}"
+          checked={@chosen_number == trace.number}
+          on.change={@chosen_number = trace.number}
         />
-        <Entry evening={game.evening} clue={clue}/>
+        <Entry evening={game.evening} trace={trace}/>
       </label>
     }
   </fieldset>
@@ -78,7 +78,7 @@ view Choices(options: Options) {
     <button on.click={game.drop_word()}>"Never mind"</button>
     <button
       class="primary"
-      disabled={@chosen_guest is none or @chosen_trace is none}
+      disabled={@chosen_guest is none or @chosen_number is none}
       on.click={have_word()}
     >
       "Show the trace"

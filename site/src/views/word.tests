@@ -37,14 +37,14 @@ test "the choices are faces and notebook entries, with what a mistake would cost
   tab.click("Have a word")
   expect tab.texts(css(".guests label")) == ["Bertie"]
   expect tab.texts(css("dialog .entry")) == tab.texts(css(".notebook .entry")).reversed()
-  expect tab.texts(css("dialog .clue-number")) == ["1", "2"]
+  expect tab.texts(css("dialog .trace-number")) == ["1", "2"]
   expect tab.has_text(css(".stakes"), "your next look has to be at this same room")
   tab.click("Never mind")
   play(tab, "61")
   tab.click("Have a word")
   expect tab.texts(css(".guests label")) == ["Augusta", "Bertie", "Dolly"]
   expect tab.count(css(".guests .portrait")) == 3
-  expect tab.texts(css("dialog .clue-number")) == ["1", "2", "3", "6"]
+  expect tab.texts(css("dialog .trace-number")) == ["1", "2", "3", "6"]
 }
 
 test "a confession is shown apart from the panels, which stay as they were, and can be reread" {

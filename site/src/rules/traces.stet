@@ -1,4 +1,4 @@
-// What the chaperone can tell from a trace.
+// A trace as the player knows it, with all that the notebook says of it.
 import ./evening { Evening }
 import ./house { Room, Turn }
 import ./party { Guest, Party }
@@ -9,9 +9,9 @@ const turns_until_cold = 2
 
 pub fn is_fresh(step: Step, turn: Turn) -> Bool { turn - step.turn <= turns_until_cold }
 
-// Clues are numbered from 1 as they're found. The suspects are whoever was in the room when the
+// Traces are numbered from 1 as they're found. The suspects are whoever was in the room when the
 // trace was left, so a cold one has none.
-pub data Clue {
+pub data Trace {
   key number: Int,
   plot: Plot,
   room: Room,
@@ -31,50 +31,50 @@ pub fn guests_in(party: Party, places: Places, room: Room) -> List<Guest> {
   Guest.all.filter(guest => places.room_of(party.role(guest)) == room)
 }
 
-fn clue(evening: Evening, index: Size) -> Clue {
-  trace = evening.traces[index]
-  step = evening.steps[trace.step_id]
-  can_be_dated = is_fresh(step, trace.found_on)
+fn trace_at(evening: Evening, index: Size) -> Trace {
+  discovery = evening.discoveries[index]
+  step = evening.steps[discovery.step_id]
+  can_be_dated = is_fresh(step, discovery.found_on)
   places = evening.scenes[step.turn].places
-  Clue {
+  Trace {
     number: index + 1,
     plot: step.plot,
     room: step.room,
-    found_on: trace.found_on,
+    found_on: discovery.found_on,
     left_on: if can_be_dated { step.turn } else { none },
     suspects: if can_be_dated { guests_in(evening.party, places, step.room) } else { [] },
   }
 }
 
-pub fn found(evening: Evening) -> List<Clue> {
-  claim result.size == evening.traces.size
-  claim every index, trace in evening.traces {
+pub fn found(evening: Evening) -> List<Trace> {
+  claim result.size == evening.discoveries.size
+  claim every index, discovery in evening.discoveries {
     result[index].number == index + 1
-      and result[index].plot == evening.steps[trace.step_id].plot
-      and result[index].room == evening.steps[trace.step_id].room
+      and result[index].plot == evening.steps[discovery.step_id].plot
+      and result[index].room == evening.steps[discovery.step_id].room
   }
 
   // A trace tells when it was left and who was there, just if it's found within two turns.
-  claim every index, trace in evening.traces {
-    step = evening.steps[trace.step_id]
+  claim every index, discovery in evening.discoveries {
+    step = evening.steps[discovery.step_id]
     present = guests_in(evening.party, evening.scenes[step.turn].places, step.room)
-    result[index].found_on == trace.found_on
-      and if trace.found_on <= step.turn + 2 {
+    result[index].found_on == discovery.found_on
+      and if discovery.found_on <= step.turn + 2 {
         result[index].left_on == step.turn and result[index].suspects == present
       } else {
         result[index].left_on is none and result[index].suspects.is_empty()
       }
   }
 
-  List.filled_by(evening.traces.size, index => clue(evening, index))
+  List.filled_by(evening.discoveries.size, index => trace_at(evening, index))
 }
 
 // The notebook as it stood on one turn.
-pub fn found_by(evening: Evening, turn: Turn) -> List<Clue> {
-  found(evening).filter(clue => clue.found_on <= turn)
+pub fn found_by(evening: Evening, turn: Turn) -> List<Trace> {
+  found(evening).filter(trace => trace.found_on <= turn)
 }
 
 // The first trace of the sweethearts or of the snoop comes with a love note, which names the nook.
-pub fn love_note(clues: [Clue]) -> Clue? {
-  clues.first_where(clue => clue.plot == :love_match or clue.plot == :snooping)
+pub fn love_note(traces: [Trace]) -> Trace? {
+  traces.first_where(trace => trace.plot == :love_match or trace.plot == :snooping)
 }

@@ -14,7 +14,7 @@ test "a fresh trace tells when it was left and who was there, and a cold one doe
 
 test "a trace goes cold on its third turn" {
   late = replay(Party(1), [:library, :library, :library, :drawing_room])
-  expect found(late).first_where(it => it.plot == :bad_match) is some(Clue { left_on: none, .. })
+  expect found(late).first_where(it => it.plot == :bad_match) is some(Trace { left_on: none, .. })
 }
 
 test "the love note comes with the first trace of the sweethearts or the snoop" {
