@@ -1,4 +1,5 @@
 @import "stet/look";
+@import "./layout.css";
 
 @palette { color: #b8322a; gray: warm }
 
@@ -44,19 +45,11 @@ dialog p:where(:not(#notices p)) { color: var(--ink) }
 .ink text { fill: var(--ink); stroke: none; font-family: var(--font-lettering); font-weight: 700; text-anchor: middle }
 .emblem { border-radius: 50%; background: #c9dcd6 }
 
-.comic-page {
-  --across: 3;
-  display: grid;
-  grid-template-columns: repeat(var(--across), minmax(0, var(--widest-panel, 1fr)));
-  justify-content: center;
-  gap: 10px;
-}
-
 .picture { display: block; width: 100%; transition: filter 0.6s, opacity 0.6s }
 .scenery { transition: opacity 0.6s }
 [data-light="hidden"] .picture { filter: grayscale(1); opacity: 0.75 }
 [data-light="hidden"] .scenery { opacity: 0.4 }
-.live [data-light="watched"] { box-shadow: 0 0 0 4px var(--red) }
+.live [data-light="watched"] { box-shadow: 0 0 0 var(--ring-width) var(--red) }
 .live .frame.marked { border-color: white; outline: 5px dashed var(--blue); outline-offset: -3px }
 
 /* Guests walk in from the side that they came from. They freeze as soon as they're watched. */
@@ -75,18 +68,6 @@ dialog p:where(:not(#notices p)) { color: var(--ink) }
 @keyframes sway { from { rotate: -1.5deg } to { rotate: 1.5deg } }
 @keyframes pop { from { opacity: 0; scale: 0.6 } 70% { scale: 1.08 } }
 @keyframes appear { from { opacity: 0 } }
-
-@media screen and (width < 640px) {
-  .comic-page { --across: 2; gap: 6px }
-  .comic-page.watching { --across: 3 }
-  .comic-page.watching [data-light="watched"] { grid-column: 1 / -1; order: -2 }
-}
-
-/* A third of a phone's width is too small for a panel's labels, and a marked one gets all of it. */
-@media screen and (width < 480px) {
-  .comic-page.watching { --across: 2 }
-  .comic-page.watching .marked { grid-column: 1 / -1; order: -1 }
-}
 
 @media (prefers-reduced-motion: reduce) {
   *, ::before, ::after, ::backdrop { animation: none !important; transition: none !important }

@@ -4,6 +4,9 @@
   background: repeating-conic-gradient(at 50% 12%, var(--caption) 0 6deg, #ffefb5 0 12deg);
   outline: none;
   text-align: center;
+
+  /* The verdict takes the focus at midnight. With a whole window to spare above it, any scroll to
+     it goes to the top of the page, and shows the title too. */
   scroll-margin-top: 100vh;
 }
 

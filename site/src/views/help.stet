@@ -46,7 +46,7 @@ pub view Help() {
         <b>"If they didn’t, they’re offended. "</b>
         "The word is spent, and you stay to write an apology, so your next look has to be at the same room."
       </p>
-      <shortcuts.Sheet class="keys wide-only" commands={keys.commands}/>
+      <shortcuts.Sheet class="keys" commands={keys.commands}/>
       <footer>
         <button class="primary" on.click={@is_open = false}>"Back to the party"</button>
       </footer>

@@ -4,7 +4,7 @@
   position: relative;
   container-type: inline-size;
   overflow: hidden;
-  border: 3px solid var(--ink);
+  border: var(--frame-border) solid var(--ink);
   background: #e4e1dc;
   font-family: var(--font-lettering);
   font-weight: 700;

@@ -1,6 +1,5 @@
 .reprint {
   margin-top: 22px;
-  padding: clamp(8px, 1.6vw, 20px);
   background: var(--card-paper);
   box-shadow: 0 0 0 1px #2a202633, 5px 5px #2a202622;
   break-inside: avoid;
@@ -15,6 +14,7 @@ figure { margin: 0 }
 figcaption { margin: 0; color: var(--ink); font-size: 0.95rem; line-height: 1.25 }
 figcaption p { display: flex; align-items: center; gap: 2px 8px; margin: 0; padding: 5px 8px; border: 3px solid var(--ink); border-top: 0 }
 
+/* A link to a caption puts it over halfway down the window, so that its panel shows above it. */
 .step { background: var(--caption); scroll-margin-top: 60vh }
 .step.love_match { background: #fcdfe4 }
 .step small { max-width: 5em; font-size: 0.72rem; font-style: italic; line-height: 1; text-align: right }
@@ -34,17 +34,7 @@ figcaption :global(.reply) { --face-width: 22%; border-top: 0; font-size: 0.9em 
   text-transform: uppercase;
 }
 
-@media screen and (width < 640px) {
-  figure { grid-column: 1 / -1 }
-  .deserted { grid-column: auto; order: 1 }
-}
-
-@media screen and (480px <= width < 640px) { .comic-page { --across: 3 } }
-
 @media print {
   figcaption { font-size: 0.7rem }
-
-  /* A page with a word is taller, so it's drawn smaller to fit a sheet on its side. */
-  .comic-page:has(:global(.reply)) { max-width: 720px; margin-inline: auto }
   figcaption :global(.reply) { --face-width: 15% }
 }
