@@ -4,6 +4,7 @@ import widgets/tooltips
 import ./game
 import ./invitations
 import ./keys
+import ./scrolling { Landmark }
 import ./views/ending { Ending }
 import ./views/help { Help }
 import ./views/notebook { Notebook }
@@ -15,7 +16,7 @@ import ./views/word { WordDialog }
 claim before game.start(_) { not game.has_begun or dialog.confirm returned true }
 
 view Page() {
-  <main id="top" class="light" on.keydown={keys.press(event)}>
+  <main id={Landmark.top.name} class="light" on.keydown={keys.press(event)}>
     <header>
       <h1>"Wherever You " <em>"Aren’t"</em> " Looking"</h1>
       <span class="issue">"Party No. {game.evening.party.number}"</span>

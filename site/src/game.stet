@@ -6,6 +6,7 @@ import ./rules/offers { Options }
 import ./rules/party { Guest, PartyNumber }
 import ./rules/session { Session }
 import ./rules/suspicions { Suspicion }
+import ./scrolling { Landmark, bring_into_view }
 
 live saved = storage.slot(
   "session",
@@ -48,12 +49,12 @@ fn catch_up() {
 pub fn start(number: PartyNumber) {
   @saved.set(Session(number))
   @bookmark = :present
-  Window.scroll_to("top")
+  scrolling.go_to_top()
 }
 
 pub fn watch(room: Room) {
   @saved.change(it => it.watch(room))
-  Window.scroll_into_view("watched")
+  bring_into_view(:watched)
 }
 
 pub fn turn_page() {
@@ -62,7 +63,7 @@ pub fn turn_page() {
 }
 
 fn show_any_apology() {
-  if @evening.owed_apology() is not none { Window.scroll_into_view("apology") }
+  if @evening.owed_apology() is not none { bring_into_view(:apology) }
 }
 
 pub fn begin_word() { @draft = Draft.begun(@choices) }
@@ -79,8 +80,8 @@ pub fn have_word(guest: Guest, trace_number: Int) {
   }
 
   @draft = none
-  Window.focus("reply")
-  Window.scroll_into_view("reply")
+  Window.focus(Landmark.reply.name)
+  bring_into_view(:reply)
 }
 
 pub fn show_page(wanted: Turn) {
@@ -97,7 +98,7 @@ pub fn follow(trace_number: Int) {
   claim never uses Storage
 
   @bookmark = :trace(trace_number)
-  Window.scroll_into_view("marked")
+  bring_into_view(:marked)
 }
 
 pub fn suspect(guest: Guest, choice: Suspicion) { @saved.change(it => it.suspect(guest, choice)) }

@@ -7,11 +7,12 @@ import ./panel { Frame }
 import ./timeline { Timeline }
 import ./word { Reply }
 import ../game
-import ../rules/comic
+import ../rules/comic { Light }
 import ../rules/house { Room, clock_time }
 import ../rules/offers
 import ../script/narration
 import ../script/replies
+import ../scrolling { Landmark }
 
 pub view Stage() {
   <section class="stage" aria-label="The house" tabindex="-1">
@@ -25,7 +26,7 @@ pub view Stage() {
         for room in Room.all { <LivePanel room={room}/> }
       </div>
       if game.evening.exchange_on(game.shown_turn) is some(exchange) {
-        <Reply id="reply" tabindex="-1" exchange={exchange}>{replies.summary(exchange)}</Reply>
+        <Reply id={Landmark.reply.name} tabindex="-1" exchange={exchange}>{replies.summary(exchange)}</Reply>
       }
     </tabs.Panel>
     <Narrator/>
@@ -38,20 +39,9 @@ view LivePanel(room: Room) {
   live is_marked = game.mark?.room == room
   live can_watch = @shown.light == :open and game.evening.can_watch(room)
   live is_only_choice = @can_watch and game.evening.owed_apology() is not none
+  live landmark = landmark_of(@shown.light, @is_marked, @is_only_choice)
 
-  <Frame
-    panel={@shown}
-    class.marked={@is_marked}
-    id={
-      if @shown.light == :watched {
-        "watched"
-      } else if @is_marked {
-        "marked"
-      } else if @is_only_choice {
-        "apology"
-      }
-    }
-  >
+  <Frame panel={@shown} class.marked={@is_marked} id={@landmark?.name}>
     if @is_marked and game.mark is some(mark) { <LeftHere trace_number={mark.trace_number}/> }
     if @can_watch {
       <button
@@ -64,6 +54,13 @@ view LivePanel(room: Room) {
       </button>
     }
   </Frame>
+}
+
+table landmark_of(light: Light, is_marked: Bool, is_only_choice: Bool) -> Landmark? {
+  :watched | _    | _    => :watched
+  _        | true | _    => :marked
+  _        | _    | true => :apology
+  _        | _    | _    => none
 }
 
 view Narrator() {
