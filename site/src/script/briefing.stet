@@ -1,6 +1,10 @@
-// What the chaperone is told about each plot.
+// What the chaperone is told about the plots.
 import ../rules/party { Party }
 import ../rules/plots { Plot }
+
+// The narrator and the help both give this hint, which is a rule and then its details.
+pub const delay_rule = "A look only delays a plot."
+pub const delay_details = "A schemer who’s interrupted tries again on the next turn. One who has taken a step lies low for a turn, but still takes another if the chance comes."
 
 pub table duty(plot: Plot) -> Str {
   :love_match => "Shelter the good match"

@@ -1,52 +1,78 @@
 // The narrator's words during the evening.
+import ./briefing
 import ../rules/bookmark { Mark }
 import ../rules/comic { Panel }
+import ../rules/evening { Evening }
 import ../rules/house { Room, Turn, clock_time, turn_count }
 import ../rules/party { Guest, Party }
 import ../rules/traces { Trace }
 
-pub fn names(guests: [Guest]) -> Text {
-  last = guests.last() else return "Nobody"
-  if guests.size == 1 { return last.first_name }
-  others = guests[..guests.size - 1].map(guest => "{guest.first_name}").join(", ")
-  "{others} and {last.first_name}"
+// What's said on the page that's showing. `mark` is where a trace has been followed to, if one has.
+pub fn speech(evening: Evening, turn: Turn, mark: Mark?) -> Text {
+  if mark is some(followed) { return where_left(followed) }
+  if evening.scenes.get(turn) is some(scene) {
+    return report(comic.as_seen(evening, turn, scene.watched))
+  }
+
+  if evening.owed_apology() is some(guest) and evening.scenes.last() is some(latest) {
+    return apology(evening.party, turn, guest, latest.watched)
+  }
+
+  prompt(evening.party, turn)
 }
+
+// What's said before a look. The opening and the closing ask for a room, if the lesson doesn't, so
+// an apology has the lesson alone.
+data Prompt { opening: Text = "", lesson: Text, closing: Text = "" }
 
 // The first few pages teach the game, a rule at a time. The rest count the looks.
-fn lesson(party: Party, turn: Turn) -> Text {
+fn prompt_on(party: Party, turn: Turn) -> Prompt {
   heir = party.guest(:heir).first_name
-  match turn {
-    0 => "You’re the chaperone, and someone here is after {heir}’s fortune. Choose a room to watch. Nobody misbehaves there, but the other five rooms are another matter."
-    1 => "Schemers avoid the rooms you’ve lately watched, which are marked with eyes. Follow the guests, or look for traces where they’ve just been."
-    2 => "A look only delays a plot. A schemer who’s interrupted tries again on the next turn. One who has taken a step lies low for a turn, but still takes another if the chance comes."
-    3 => "A trace stays fresh for two turns. Find it by then, and you’ll know who was in the room."
-    4 => "Who’s up to what? Note your suspicions below, and a badge will follow each guest around the house."
-    5 => "The sweethearts have a favorite nook. Watch it to clear everyone else out, then look away, and they’ll have it to themselves."
-    _ if turn == turn_count - 1 => "There’s time for one last look before midnight."
-    else => "You have {turn_count - turn} looks left."
+  page = turn + 1
+  match page {
+    1 => Prompt {
+      lesson: "You’re the chaperone, and someone here is after {heir}’s fortune. Choose a room to watch. Nobody misbehaves there, but the other five rooms are another matter.",
+    }
+    2 => Prompt {
+      lesson: "Schemers avoid the rooms you’ve lately watched, which are marked with eyes. Follow the guests, or look for traces where they’ve just been.",
+    }
+    3 => Prompt { lesson: "{briefing.delay_rule} {briefing.delay_details}" }
+    4 => Prompt {
+      lesson: "A trace stays fresh for two turns. Find it by then, and you’ll know who was in the room.",
+      closing: " Where next?",
+    }
+    5 => Prompt {
+      lesson: "Who’s up to what? Note your suspicions below, and a badge will follow each guest around the house.",
+      closing: " Then choose a room.",
+    }
+    6 => Prompt {
+      lesson: "The sweethearts have a favorite nook. Watch it to clear everyone else out, then look away, and they’ll have it to themselves.",
+    }
+    _ if page == turn_count => Prompt {
+      lesson: "There’s time for one last look before midnight.",
+      closing: " Choose a room.",
+    }
+    else => Prompt {
+      opening: "The guests drift about. Choose a room to watch. ",
+      lesson: "You have {turn_count - turn} looks left.",
+    }
   }
 }
 
-pub fn prompt(party: Party, turn: Turn) -> Text {
-  taught = lesson(party, turn)
-  match turn {
-    0..=2 | 5 => taught
-    3 => "{taught} Where next?"
-    4 => "{taught} Then choose a room."
-    _ if turn == turn_count - 1 => "{taught} Choose a room."
-    else => "The guests drift about. Choose a room to watch. {taught}"
-  }
+fn prompt(party: Party, turn: Turn) -> Text {
+  said = prompt_on(party, turn)
+  "{said.opening}{said.lesson}{said.closing}"
 }
 
 // This takes the prompt's place when there's no room to choose.
-pub fn apology(party: Party, turn: Turn, offended: Guest, room: Room) -> Text {
-  "You stay {room.place} to write {offended.first_name} an apology, so you can watch no other room. {lesson(party, turn)}"
+fn apology(party: Party, turn: Turn, offended: Guest, room: Room) -> Text {
+  "You stay {room.place} to write {offended.first_name} an apology, so you can watch no other room. {prompt_on(party, turn).lesson}"
 }
 
 pub const first_chance = "Did someone here leave a trace? You can have a word."
 
 // What the chaperone sees in the watched panel.
-pub fn report(panel: Panel) -> Text {
+fn report(panel: Panel) -> Text {
   guests = panel.figures.map(figure => figure.guest)
   scene = match guests.size {
     0 => "There’s nobody {panel.room.place}."
@@ -62,7 +88,7 @@ pub fn report(panel: Panel) -> Text {
 }
 
 // This takes the report's place while a trace is being followed.
-pub fn where_left(mark: Mark) -> Text {
+fn where_left(mark: Mark) -> Text {
   "Trace {mark.trace_number} was left {mark.room.place} at {clock_time(mark.turn)}."
 }
 
@@ -74,6 +100,13 @@ pub fn describe(trace: Trace) -> Text {
     :snooping => "A drawer, thoroughly rummaged."
     :swapping => "That’s {trace.room.decoy}, where {trace.room.treasure} should be."
   }
+}
+
+pub fn names(guests: [Guest]) -> Text {
+  last = guests.last() else return "Nobody"
+  if guests.size == 1 { return last.first_name }
+  others = guests[..guests.size - 1].map(guest => "{guest.first_name}").join(", ")
+  "{others} and {last.first_name}"
 }
 
 expect names([:dolly]) == "Dolly"

@@ -2,6 +2,7 @@
 import widgets/dialog
 import widgets/shortcuts
 import ../keys
+import ../script/briefing
 
 pub view Help() {
   var is_open = false
@@ -14,10 +15,7 @@ pub view Help() {
         <b>"Watch one room on each of twelve turns. "</b>
         "Nothing secret happens there. In the other five, each plot that has what it needs takes a step. Your notebook says what they need, and each plot that ends your way earns a star."
       </p>
-      <p>
-        <b>"A look only delays a plot. "</b>
-        "A schemer who’s interrupted tries again on the next turn. One who has taken a step lies low for a turn, but still takes another if the chance comes."
-      </p>
+      <p><b>"{briefing.delay_rule} "</b>{briefing.delay_details}</p>
       <p>
         <b>"Read the traces. "</b>
         "Every step leaves one, which you find when you next watch that room. If that’s within two turns, you learn when it was left and who was there."

@@ -2,12 +2,10 @@ import test_tabs { css }
 import ../onlooker { delay_lesson }
 import ../player { after_looks, narrator, open_party, play, reveal_everything, show }
 import ../rules/comic
-import ../rules/evening
 import ../rules/house { Room, Turn }
 import ../rules/party { Party }
 import ../rules/replay { replay }
 import ../rules/tour
-import ../script/narration
 
 with test_tabs
 
@@ -67,7 +65,7 @@ test "the hint allows for Bertie's wooing on two turns running" {
 }
 
 test "whatever the narrator says of lying low is borne out in play" {
-  prompts = List.filled_by(12, turn => narration.prompt(Party(1), Turn(turn)))
+  prompts = List.filled_by(12, turn => narration.speech(tour.after_turns(turn), Turn(turn), none))
   passages = prompts.filter(passage => passage.contains(" low"))
   expect passages.size == 1
   for passage in passages { onlooker.expect_true_of_lying_low(passage) }

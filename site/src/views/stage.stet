@@ -2,15 +2,13 @@
 import widgets/tabs
 import ./lineup { Lineup }
 import ./marks { LeftHere }
-import ./midnight { Midnight }
+import ./narrator { Narrator }
 import ./panel { Frame }
 import ./timeline { Timeline }
 import ./word { Reply }
 import ../game
 import ../rules/comic { Light }
-import ../rules/house { Room, clock_time }
-import ../rules/offers
-import ../script/narration
+import ../rules/house { Room }
 import ../script/replies
 import ../scrolling { Landmark }
 
@@ -26,7 +24,9 @@ pub view Stage() {
         for room in Room.all { <LivePanel room={room}/> }
       </div>
       if game.evening.exchange_on(game.shown_turn) is some(exchange) {
-        <Reply id={Landmark.reply.name} tabindex="-1" exchange={exchange}>{replies.summary(exchange)}</Reply>
+        <Reply id={Landmark.reply.name} tabindex="-1" exchange={exchange}>
+          {replies.summary(exchange)}
+        </Reply>
       }
     </tabs.Panel>
     <Narrator/>
@@ -61,37 +61,4 @@ table landmark_of(light: Light, is_marked: Bool, is_only_choice: Bool) -> Landma
   _        | true | _    => :marked
   _        | _    | true => :apology
   _        | _    | _    => none
-}
-
-view Narrator() {
-  <div class="narrator">
-    <strong class="time">{clock_time(game.shown_turn)}</strong>
-    <p role="status">
-      if game.mark is some(mark) {
-        {narration.where_left(mark)}
-      } else if game.evening.scenes.get(game.shown_turn) is some(scene) {
-        {narration.report(comic.as_seen(game.evening, game.shown_turn, scene.watched))}
-        if game.word_options is not none and offers.is_first_chance(game.evening) {
-          <b>" {narration.first_chance}"</b>
-        }
-      } else if game.evening.owed_apology() is some(guest)
-          and game.evening.scenes.last() is some(latest) {
-        {narration.apology(game.evening.party, game.shown_turn, guest, latest.watched)}
-      } else {
-        {narration.prompt(game.evening.party, game.shown_turn)}
-      }
-    </p>
-    if game.is_looking_back {
-      <button on.click={game.show_page(game.turn)}>"Back to {clock_time(game.turn)}"</button>
-    } else if game.evening.is_over() {
-      <Midnight/>
-    } else if game.phase == :watching {
-      <div class="moves">
-        if game.word_options is not none {
-          <button on.click={game.begin_word()}>"Have a word"</button>
-        }
-        <button class="primary" autofocus on.click={game.turn_page()}>"Turn the page"</button>
-      </div>
-    }
-  </div>
 }
